@@ -1,0 +1,34 @@
+fn at(x: pond.X, y: pond.Y) -> Point { Point { x, y } }
+
+test "marks are evenly spaced, however the pen's points were" {
+  marks = marks_of([[at(0, 0), at(30, 0), at(30, 0), at(35, 0), at(210, 0)]], 50.0)
+  expect marks.map(mark => Int(mark.place.x)) == [0, 50, 100, 150, 200]
+  expect marks.all(mark => mark.dx == 100 and mark.dy == 0)
+}
+
+test "marks follow a corner, and don't bridge the gap between strokes" {
+  marks = marks_of([[at(0, 0), at(70, 0), at(70, 90)], [at(900, 900), at(870, 940)]], 50.0)
+  places = marks.map(mark => mark.place)
+  expect places == [at(0, 0), at(50, 0), at(70, 30), at(70, 80), at(900, 900), at(870, 940)]
+  expect marks.last() == Mark { place: at(870, 940), dx: -60, dy: 80 }
+}
+
+test "a tap is one mark with no direction, which a ring from any side covers" {
+  dot = Mark { place: at(1000, 1000), dx: 0, dy: 0 }
+  expect marks_of([[at(1000, 1000)], []], 50.0) == [dot]
+  expect covers(Ring { center: at(1300, 1400), radius: 500 }, dot)
+}
+
+test "a ring covers a line that it runs along, but not one that it misses or crosses" {
+  level = Mark { place: at(5000, 5000), dx: 100, dy: 0 }
+  below = at(5000, 6000)
+  expect covers(Ring { center: below, radius: 980 }, level)
+  expect covers(Ring { center: below, radius: 1020 }, level)
+  expect not covers(Ring { center: below, radius: 979 }, level)
+  expect not covers(Ring { center: below, radius: 1021 }, level)
+
+  // These pass right through it, at 16, 20 and 90 degrees.
+  expect covers(Ring { center: at(5280, 5960), radius: 1000 }, level)
+  expect not covers(Ring { center: at(5342, 5940), radius: 1000 }, level)
+  expect not covers(Ring { center: at(6000, 5000), radius: 1000 }, level)
+}

@@ -1,0 +1,25 @@
+// The puddle, and what can be drawn on it. Lengths are whole units, each a small part of a pixel,
+// so that the rules are exact and don't depend on the size of the screen.
+
+pub const width = 16_000
+pub const height = 10_000
+
+pub type X = Int where 0 <= it <= width
+pub type Y = Int where 0 <= it <= height
+
+pub data Point { x: X, y: Y }
+
+// The path of the pen from when it's put down until it's lifted. One point makes a dot.
+pub type Stroke = List<Point>
+pub type Sketch = List<Stroke>
+
+// The place on the water that's closest to these coordinates.
+pub fn nearest_point(x: F64, y: F64) -> Point {
+  Point { x: x.round().to_int_clamped(0, width), y: y.round().to_int_clamped(0, height) }
+}
+
+pub fn Point.distance_to(self, other: Point) -> F64 { F64(other.x - @x).hypot(F64(other.y - @y)) }
+
+expect nearest_point(10.4, 19.6) == Point { x: 10, y: 20 }
+expect nearest_point(-5.0, 1e9) == Point { x: 0, y: 10_000 }
+expect Point { x: 1, y: 1 }.distance_to(Point { x: 4, y: 5 }) == 5.0

@@ -14,6 +14,9 @@ pub type Component = Int where -direction_length <= it <= direction_length
 // `dx` and `dy` say which way the line runs here. For a dot, both are zero.
 pub data Mark { place: Point, dx: Component, dy: Component }
 
+pub fn Mark.is_dot(self) -> Bool { @dx == 0 and @dy == 0 }
+pub fn Mark.angle(self) -> F64 { F64(@dy).atan2(F64(@dx)) }
+
 // Whether the ring passes through the mark and runs the same way, to within about 17 degrees. A
 // ring that only crosses a line doesn't draw it.
 pub fn covers(ring: Ring, mark: Mark) -> Bool {

@@ -20,6 +20,15 @@ pub fn nearest_point(x: F64, y: F64) -> Point {
 
 pub fn Point.distance_to(self, other: Point) -> F64 { F64(other.x - @x).hypot(F64(other.y - @y)) }
 
+// This is none if it would be off the water.
+pub fn Point.moved(self, distance: F64, angle: F64) -> Point? {
+  x = try (F64(@x) + distance * angle.cos()).round().to_int(0, width)
+  y = try (F64(@y) + distance * angle.sin()).round().to_int(0, height)
+  Point { x, y }
+}
+
+expect Point { x: 9, y: 9 }.moved(5.0, 0.0) == Point { x: 14, y: 9 }
+expect Point { x: 9, y: 9 }.moved(-10.0, 0.0) is none
 expect nearest_point(10.4, 19.6) == Point { x: 10, y: 20 }
 expect nearest_point(-5.0, 1e9) == Point { x: 0, y: 10_000 }
 expect Point { x: 1, y: 1 }.distance_to(Point { x: 4, y: 5 }) == 5.0

@@ -1,0 +1,88 @@
+// Works out where and when drops have to land to draw some sketches, one after another.
+import math { tau }
+import random
+import ./cover { Candidate }
+import ./marks { Mark, covers }
+import ./pond { Sketch }
+import ./rings { Ring }
+import ./schedule { narrowest, widest }
+
+pub const max_drops = 3000
+
+// This many rings on a line are enough to make it shine.
+const coats = 9
+
+const tries_per_mark = 10
+
+// Marks are spread out further if there would be more than this, so that a long scribble doesn't
+// take long to plan.
+const most_marks = 6000.0
+const closest_spacing = 50.0
+
+// `picks` is in the order that they were picked. The marks are numbered through all the pictures,
+// and `mark_counts` says how many each has.
+pub data Plan { picks: List<Candidate> = [], mark_counts: List<Size> = [] }
+
+// The pictures compete for the same drops, so a longer line gets more of them.
+pub fn plan(sketches: [Sketch]) -> Plan {
+  spacing = spacing_for(sketches)
+  var candidates = List<Candidate>(), mark_counts = List<Size>()
+  for picture, sketch in sketches {
+    line = marks.marks_of(sketch, spacing)
+    first_mark = u32(mark_counts.sum())
+    for ring in rings_to_try(line) {
+      candidates.push(candidate_for(ring, schedule.moment_of(picture), line, first_mark))
+    }
+
+    mark_counts.push(line.size)
+  }
+
+  Plan { picks: cover.pick_drops(candidates, mark_counts.sum(), max_drops, coats), mark_counts }
+}
+
+fn spacing_for(sketches: [Sketch]) -> F64 {
+  length = sketches.sum(sketch => sketch.sum(stroke => marks.length_of(stroke)))
+  max(closest_spacing, length / most_marks)
+}
+
+// Rings of many sizes that touch the line, from either side. The seed is fixed, so a sketch always
+// gets the same rain.
+fn rings_to_try(line: [Mark]) -> List<Ring> {
+  claim every ring in result { narrowest <= ring.radius <= widest }
+
+  var rng = random.new(1)
+  var found = List<Ring>()
+  for mark in line {
+    for attempt in 0..tries_per_mark {
+      radius = narrowest + rng.below(widest - narrowest + 1)
+      side = if attempt % 2 == 0 { 0.25 * tau } else { -0.25 * tau }
+      angle = if mark.is_dot() { rng.float() * tau } else { mark.angle() + side }
+      if mark.place.moved(F64(radius), angle) is some(center) {
+        found.push(Ring { center, radius })
+      }
+    }
+  }
+
+  found
+}
+
+fn candidate_for(ring: Ring, moment: Int, line: [Mark], first_mark: u32) -> Candidate {
+  // A drop is credited with just the marks that its ring covers when the moment comes.
+  claim result.drop.ring_at(moment) == ring
+  claim every number in result.marks {
+    first_mark <= number < first_mark + line.size and covers(ring, line[number - first_mark])
+  }
+
+  claim every i, mark in line {
+    if covers(ring, mark) {
+      any number in result.marks { number == first_mark + i }
+    }
+  }
+
+  var covered = List<u32>()
+  for i, mark in line {
+    if covers(ring, mark) { covered.push(first_mark + u32(i)) }
+  }
+
+  Candidate { drop: ring.drop_for(moment), marks: covered }
+}

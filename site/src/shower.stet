@@ -1,0 +1,58 @@
+// The drops that really fall, which are the best of a plan's, up to the number that's allowed.
+import ./cover { Candidate }
+import ./planner { Plan }
+import ./rings { Drop }
+
+// How well one picture comes out. `layers` adds up the rings on all of its marks.
+pub data Coverage { marks: Size, touched: Size, layers: Int }
+
+pub type Shower {
+  pub readonly allowed: Size,
+  pub readonly drops: List<Drop>,
+  pub readonly pictures: List<Coverage>,
+}
+  claim @drops.size <= @allowed
+
+pub fn Shower.new(plan: Plan, allowed: Size) -> Shower {
+  claim result.allowed == allowed and result.drops.size == min(allowed, plan.picks.size)
+  claim every i, drop in result.drops { drop == plan.picks[i].drop }
+
+  picks = plan.picks[..min(allowed, plan.picks.size)]
+  Shower {
+    allowed,
+    drops: picks.map(pick => pick.drop),
+    pictures: coverages(picks, plan.mark_counts),
+  }
+}
+
+fn coverages(picks: [Candidate], mark_counts: [Size]) -> List<Coverage> {
+  var depths = List.filled(mark_counts.sum(), 0)
+  for pick in picks {
+    for mark in pick.marks { depths[mark] += 1 }
+  }
+
+  List.filled_by(mark_counts.size, picture => {
+    own = depths[mark_counts[..picture].sum()..mark_counts[..picture + 1].sum()]
+    Coverage { marks: own.size, touched: own.count(depth => depth > 0), layers: own.sum() }
+  })
+}
+
+pub fn Shower.overall(self) -> Coverage {
+  Coverage {
+    marks: @pictures.sum(picture => Int(picture.marks)),
+    touched: @pictures.sum(picture => Int(picture.touched)),
+    layers: @pictures.sum(picture => picture.layers),
+  }
+}
+
+// The share of the line that has a ring on it. It's rounded down, so 100 means all of it.
+pub fn Coverage.percent(self) -> Int {
+  claim if 0 < @marks and @touched <= @marks { (result == 100) == (@touched == @marks) }
+
+  if @marks == 0 { 0 } else { 100 * @touched / @marks }
+}
+
+// How many rings lie along the line, on average.
+pub fn Coverage.depth(self) -> F64 {
+  if @marks == 0 { 0.0 } else { F64(@layers) / F64(@marks) }
+}

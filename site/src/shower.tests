@@ -1,0 +1,62 @@
+import ./pond { Point, Sketch }
+import ./schedule
+
+fn at(x: pond.X, y: pond.Y) -> Point { Point { x, y } }
+
+const corner: Sketch = [[at(5000, 3000), at(5000, 6000), at(8000, 6000)]]
+const slash: Sketch = [[at(9000, 7000), at(12_000, 3000)], [at(3000, 3000)]]
+
+test "coverage counts only the drops that are allowed, picture by picture" {
+  drop = Drop { place: at(0, 0), lands_at: 0 }
+  picks = [[0, 1], [1], [3, 4], [2]].map(marks => Candidate { drop, marks: marks.map(n => u32(n)) })
+  shower = Shower(Plan { picks, mark_counts: [3, 2] }, 3)
+  expect shower.pictures.map(picture => (picture.percent(), picture.depth()))
+    == [(66, 1.0), (100, 1.0)]
+  expect shower.overall() == Coverage { marks: 5, touched: 4, layers: 5 }
+}
+
+test "with nothing drawn, nothing falls" {
+  shower = Shower(planner.plan([]), 100)
+  expect shower.drops.is_empty() and shower.overall().percent() == 0
+  expect shower.overall().depth() == 0.0
+}
+
+// How many rings pass through a place, by plain geometry that the planner doesn't share.
+fn rings_through(shower: Shower, place: Point, time: Int) -> Int {
+  shower.drops.count(
+    drop => (drop.place.distance_to(place) - F64(time - drop.lands_at)).abs() <= 21.0
+  )
+}
+
+test "the rings gather on each sketch at its own moment, and not just before or after" {
+  shower = Shower(planner.plan([corner, slash]), 3000)
+  on_corner = List.filled_by(12, i => at(5000, 3100 + 250 * i))
+    + List.filled_by(12, i => at(5100 + 250 * i, 6000))
+  on_slash = List.filled_by(20, i => at(9000 + 150 * i, 7000 - 200 * i)) + [at(3000, 3000)]
+  for (places, moment) in [(on_corner, 3600), (on_slash, 7500)] {
+    expect places.all(place => rings_through(shower, place, moment) >= 7)
+    for offset in [-3900, -400, 400, 3900] {
+      expect places.sum(place => rings_through(shower, place, moment + offset)) < 3 * places.size
+    }
+  }
+}
+
+test "a few drops are shared between the pictures, and more never cover less" {
+  plan = planner.plan([corner, slash])
+  expect Shower(plan, 8).pictures.all(picture => 20 < picture.percent() < 70)
+  percents = [0, 1, 5, 10, 20, 60].map(allowed => Shower(plan, allowed).overall().percent())
+  expect percents == percents.sorted() and percents[0] == 0 and percents[5] == 100
+}
+
+test "any strokes get a plan whose drops fall within the shower" (
+  from: Point,
+  to: Point,
+  allowed: u8,
+) {
+  // A twentieth of the way is enough, and keeps the test quick.
+  near = at(from.x + (to.x - from.x) / 20, from.y + (to.y - from.y) / 20)
+  shower = Shower(planner.plan([[[from, near]], [[to], []]]), allowed)
+  expect shower.drops.size <= allowed
+  expect rings.rings_at(shower.drops, 0).is_empty()
+  expect rings.rings_at(shower.drops, schedule.duration_of(2)).is_empty()
+}

@@ -10,9 +10,10 @@ import ./schedule { narrowest, widest }
 pub const max_drops = 3000
 
 // This many rings on a line are enough to make it shine.
-const coats = 9
+const coats = 8
 
-const tries_per_mark = 10
+// With any fewer, a dot couldn't get all of its coats.
+const tries_per_mark = coats
 
 // Marks are spread out further if there would be more than this, so that a long scribble doesn't
 // take long to plan.
@@ -54,7 +55,7 @@ fn rings_to_try(line: [Mark]) -> List<Ring> {
   var found = List<Ring>()
   for mark in line {
     for attempt in 0..tries_per_mark {
-      radius = narrowest + rng.below(widest - narrowest + 1)
+      radius = random_radius(edit rng)
       side = if attempt % 2 == 0 { 0.25 * tau } else { -0.25 * tau }
       angle = if mark.is_dot() { rng.float() * tau } else { mark.angle() + side }
       if mark.place.moved(F64(radius), angle) is some(center) {
@@ -64,6 +65,13 @@ fn rings_to_try(line: [Mark]) -> List<Ring> {
   }
 
   found
+}
+
+// A wide ring lies along more of a straight line, and so tends to be picked. If they weren't
+// scarce, all the drops would land in one burst, which doesn't look like rain.
+fn random_radius(edit rng: random.Rng) -> Int {
+  range = widest - narrowest
+  narrowest + (F64(range) * rng.float().powi(5)).to_int_clamped(0, range)
 }
 
 fn candidate_for(ring: Ring, moment: Int, line: [Mark], first_mark: u32) -> Candidate {

@@ -1,0 +1,12 @@
+// A picture of the water. This module and what it calls run as Wasm, for speed.
+import ./light
+import ./rings { Ring }
+import ./waves { Columns, Surface }
+
+// Gives four bytes for each pixel: red, green, blue and opacity. `depth` is how many rings are
+// expected to line up. It sets the exposure, so that a thin shower still shines.
+export fn picture(on_water: [Ring], columns: Columns, depth: F64) -> List<u8> {
+  var surface = Surface(columns)
+  surface.show(on_water)
+  light.shade(surface, 1.6 + 0.66 * depth)
+}

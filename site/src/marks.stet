@@ -11,10 +11,13 @@ pub const direction_length = 100
 
 pub type Component = Int where -direction_length <= it <= direction_length
 
-// `dx` and `dy` say which way the line runs here. For a dot, both are zero.
+// A mark is on a corner if cutting straight past it takes no more than this share of the distance.
+const corner_shortcut = 0.95
+
+// `dx` and `dy` say which way the line runs here. For a dot or a corner, both are zero.
 pub data Mark { place: Point, dx: Component, dy: Component }
 
-pub fn Mark.is_dot(self) -> Bool { @dx == 0 and @dy == 0 }
+pub fn Mark.is_point(self) -> Bool { @dx == 0 and @dy == 0 }
 pub fn Mark.angle(self) -> F64 { F64(@dy).atan2(F64(@dx)) }
 
 // Whether the ring passes through the mark and runs the same way, to within about 17 degrees. A
@@ -72,8 +75,11 @@ fn between(from: Point, to: Point, share: F64) -> Point {
 }
 
 fn mark_at(place: Point, behind: Point, ahead: Point) -> Mark {
-  if behind == ahead { return Mark { place, dx: 0, dy: 0 } }
   length = behind.distance_to(ahead)
+  if length <= corner_shortcut * (behind.distance_to(place) + place.distance_to(ahead)) {
+    return Mark { place, dx: 0, dy: 0 }
+  }
+
   dx = component(F64(ahead.x - behind.x) / length)
   dy = component(F64(ahead.y - behind.y) / length)
   Mark { place, dx, dy }

@@ -32,3 +32,9 @@ test "a ring covers a line that it runs along, but not one that it misses or cro
   expect not covers(Ring { center: at(5342, 5940), radius: 1000 }, level)
   expect not covers(Ring { center: at(6000, 5000), radius: 1000 }, level)
 }
+
+test "a sharp corner has no direction, so it needs no tiny ring of its own" {
+  marks = marks_of([[at(0, 0), at(300, 0), at(300, 300)]], 50.0)
+  expect marks.filter(mark => mark.is_point()).map(mark => mark.place)
+    == [at(250, 0), at(300, 0), at(300, 50)]
+}

@@ -15,6 +15,10 @@ const coats = 8
 // With any fewer, a dot couldn't get all of its coats.
 const tries_per_mark = coats
 
+// A ring that hugs a curve for more marks than this isn't tried. Such drops would all land in a
+// huddle inside the curve, and trace a small copy of it long before the moment.
+const longest_hug = 16
+
 // Marks are spread out further if there would be more than this, so that a long scribble doesn't
 // take long to plan.
 const most_marks = 6000.0
@@ -32,7 +36,8 @@ pub fn plan(sketches: [Sketch]) -> Plan {
     line = marks.marks_of(sketch, spacing)
     first_mark = u32(mark_counts.sum())
     for ring in rings_to_try(line) {
-      candidates.push(candidate_for(ring, schedule.moment_of(picture), line, first_mark))
+      candidate = candidate_for(ring, schedule.moment_of(picture), line, first_mark)
+      if longest_run(candidate.marks) <= longest_hug { candidates.push(candidate) }
     }
 
     mark_counts.push(line.size)
@@ -57,7 +62,7 @@ fn rings_to_try(line: [Mark]) -> List<Ring> {
     for attempt in 0..tries_per_mark {
       radius = random_radius(edit rng)
       side = if attempt % 2 == 0 { 0.25 * tau } else { -0.25 * tau }
-      angle = if mark.is_dot() { rng.float() * tau } else { mark.angle() + side }
+      angle = if mark.is_point() { rng.float() * tau } else { mark.angle() + side }
       if mark.place.moved(F64(radius), angle) is some(center) {
         found.push(Ring { center, radius })
       }
@@ -94,3 +99,17 @@ fn candidate_for(ring: Ring, moment: Int, line: [Mark], first_mark: u32) -> Cand
 
   Candidate { drop: ring.drop_for(moment), marks: covered }
 }
+
+// The most marks that come one after another.
+fn longest_run(numbers: [u32]) -> Int {
+  var longest = 0, run = 0
+  for i, number in numbers {
+    run = if i > 0 and number == numbers[i - 1] + 1 { run + 1 } else { 1 }
+    longest = max(longest, run)
+  }
+
+  longest
+}
+
+expect longest_run([]) == 0
+expect longest_run([1, 2, 5, 6, 7, 9]) == 3

@@ -1,28 +1,21 @@
-import browser
+// Rain That Draws: sketch on a puddle, and watch a shower's rings line up into the picture.
 import site
-import ./figures { Figure }
-import ./planner
-import ./rings
-import ./schedule
-import ./shower { Shower }
-import ./water
+import ./puddle { Puddle }
+import ./transport { Transport }
+import ./weather { Weather }
 
-const config = site.Config { wasm: ["site/src/water"] }
-
-var rain = Shower(planner.plan([Figure.umbrella.sketch()]), planner.max_drops)
-
-fn paint(canvas: HTMLCanvasElement) {
-  pen = canvas.get_context("2d") else return
-  on_water = rings.rings_at(@rain.drops, schedule.moment_of(0))
-  pen.put_image_data(ImageData(water.picture(on_water, 800, @rain.overall().depth()), 800), 0, 0)
-}
+const config = site.Config { base: "./", wasm: ["site/src/water"] }
 
 view Page() {
-  <canvas
-    width="800"
-    height="500"
-    role="img"
-    aria-label="The puddle"
-    on.mount={paint(element)}
-  ></canvas>
+  <div class="page dark">
+    <header>
+      <h1>"Rain That Draws"</h1>
+      <p>"Every ring spreads at the same speed. The picture is all in the timing."</p>
+    </header>
+    <main>
+      <Puddle/>
+      <Transport/>
+    </main>
+    <aside><Weather/></aside>
+  </div>
 }

@@ -1,10 +1,85 @@
-import test_tabs { open_tab, role }
+// Watching a shower, by way of the sample that the page opens with.
+import test_tabs { BrowserTab, css, open_blank_tab, wait }
+import ./helpers { figures, open_page, reading, settle, shines }
 
-test "the rings shine along the umbrella's handle, and not beside it" with test_tabs {
-  tab = open_tab("/")
+with test_tabs
 
-  // Other rings cross the ridge and make it glitter, so this takes an average.
-  ys = List.filled_by(10, i => 260.0 + 10.0 * F64(i))
-  expect ys.sum(y => tab.color_at(role(:img, "The puddle"), 400.0, y).r) / 10 > 150
-  expect ys.sum(y => tab.color_at(role(:img, "The puddle"), 450.0, y).r) / 10 < 60
+fn shows_umbrella(tab: BrowserTab) -> Bool { shines(tab, (8000, 5200), (8000, 7600)) }
+fn shows_fish(tab: BrowserTab) -> Bool { shines(tab, (12_750, 3200), (12_750, 6800)) }
+
+test "the sample starts by itself, and can be paused and played on" {
+  tab = open_page()
+  wait(1s)
+  tab.click("Pause")
+  paused_at = reading(tab)
+  expect paused_at.starts_with("2.") and paused_at.ends_with(" s before")
+  wait(1s)
+  expect reading(tab) == paused_at
+  tab.click("Play")
+  wait(1s)
+  expect reading(tab).starts_with("1.")
+}
+
+test "each picture shows at its own moment, and only then" {
+  tab = open_page()
+  tab.click("Hold picture 1")
+  settle()
+  expect reading(tab) == "Lined up" and shows_umbrella(tab) and not shows_fish(tab)
+  tab.click("Hold picture 3")
+  settle()
+  expect reading(tab) == "Lined up" and shows_fish(tab) and not shows_umbrella(tab)
+}
+
+test "scrubbing gathers the picture and scatters it, in either direction" {
+  tab = open_page()
+  for (position, expected) in [
+    (6060, "0.54 s after"), (4560, "Lined up"), (3060, "0.54 s before"),
+  ] {
+    tab.type("Time", "{position}")
+    settle()
+    expect reading(tab) == expected
+    expect shows_umbrella(tab) == (expected == "Lined up")
+  }
+}
+
+test "the water is still at both ends of the shower" {
+  tab = open_page()
+  tab.type("Time", each("0", "21060"))
+  settle()
+  colors = List.filled_by(20, i => tab.color_at(css("canvas"), 20.0 + 25.0 * F64(i), 150.0))
+  expect colors.all(color => color == colors[0]) and colors[0].b > colors[0].r
+}
+
+test "the clock slows down for a picture, unless that's turned off" {
+  tab = open_page()
+  tab.click("Hold picture 1")
+  tab.click("Play")
+  wait(1s)
+  expect reading(tab).starts_with("0.1")
+  tab.click("Slow down for each picture")
+  wait(1s)
+  expect reading(tab).starts_with("1.1")
+}
+
+test "allowing fewer drops thins the shower, and holds a picture to show it" {
+  tab = open_page()
+  all = figures(tab)
+  expect all[1] == "100%"
+  tab.type("Drops allowed", "1")
+  settle()
+  expect figures(tab)[0] == "1" and figures(tab)[2] == "0.0"
+  expect reading(tab) == "Lined up" and not shows_umbrella(tab)
+  tab.type("Drops allowed", "700")
+  settle()
+  expect figures(tab)[0] == "700" and shows_umbrella(tab)
+  tab.press_in("Drops allowed", "end")
+  expect figures(tab) == all
+}
+
+test "with reduced motion, the page opens on a still picture" {
+  tab = open_blank_tab()
+  tab.set_reduced_motion(true)
+  tab.visit("/")
+  settle()
+  expect tab.is_visible("Play") and reading(tab) == "Lined up" and shows_umbrella(tab)
 }

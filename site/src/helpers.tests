@@ -1,0 +1,42 @@
+// Steps and questions that the page tests share.
+import test_tabs { BrowserTab, css, open_blank_tab, wait }
+
+// Painting the water is the slow part of a test, so the tab has few frames and a small window.
+pub fn open_page(address: Str = "/") -> BrowserTab {
+  tab = open_blank_tab()
+  tab.resize(900, 700)
+  tab.set_frame_rate(5)
+  tab.visit(address)
+  settle()
+  tab
+}
+
+// Waits for the plan and the next frame.
+pub fn settle() { wait(250ms) }
+
+pub fn reading(tab: BrowserTab) -> Text { tab.texts(css(".reading")).join("") }
+pub fn figures(tab: BrowserTab) -> List<Text> { tab.texts(css(".weather dd")) }
+
+// Turns a place on the pond into pixels from the puddle's corner.
+pub fn on_screen(tab: BrowserTab, x: Int, y: Int) -> (F64, F64) {
+  scale = tab.bounding_box(css(".puddle")).width / 16_000.0
+  (F64(x) * scale, F64(y) * scale)
+}
+
+// Whether the water shines along a straight line. A ridge glitters, so this takes an average of the
+// red in it, of which unlit water has little.
+pub fn shines(tab: BrowserTab, from: (Int, Int), to: (Int, Int)) -> Bool {
+  (left, top) = on_screen(tab, from.0, from.1)
+  (right, bottom) = on_screen(tab, to.0, to.1)
+  var red = 0
+  for i in 1..=10 {
+    share = F64(i) / 11.0
+    red += tab.color_at(
+      css("canvas"),
+      left + (right - left) * share,
+      top + (bottom - top) * share,
+    ).r
+  }
+
+  red / 10 > 120
+}

@@ -1,0 +1,78 @@
+// The shower that's falling, and how far through it we are.
+import worker
+import ./planner { Plan }
+import ./rings
+import ./shower { Shower }
+import ./studio
+import ./timeline
+
+var plan = Plan {}
+pub var is_planning = true
+
+// This is none until the person limits the drops.
+var limit: Size? = none
+
+pub var position = 0.0
+pub var is_playing = false
+pub var lingers = true
+
+pub live pictures = @plan.mark_counts.size
+pub live most_drops = @plan.picks.size
+pub live rain = Shower(@plan, @limit else @most_drops)
+pub live time = timeline.time_at(@position, @pictures).round().to_int_clamped()
+pub live picture = timeline.picture_near(@position, @pictures)
+pub live on_water = rings.rings_at(@rain.drops, @time)
+
+task plan_shower {
+  restart on studio.sketches
+
+  @plan = Plan {}
+  @is_planning = true
+  @is_playing = false
+  sketches = studio.sketches
+  planned = await worker.run(() => planner.plan(sketches))
+  @plan = planned else planner.plan(sketches)
+  @is_planning = false
+  begin()
+}
+
+fn begin() {
+  if Window.matches_media("(prefers-reduced-motion: reduce)") {
+    hold(0)
+  } else {
+    @position = 0.0
+    @is_playing = true
+  }
+}
+
+task play {
+  run while @is_playing
+
+  var last_frame = await Window.next_frame()
+  loop {
+    now = await Window.next_frame()
+
+    // A hidden tab gets no frames, so a long gap counts as a short one.
+    @position = timeline.advance(@position, min(now - last_frame, 250.0), @pictures, @lingers)
+    last_frame = now
+  }
+}
+
+pub fn toggle() { @is_playing = not @is_playing }
+pub fn pause() { @is_playing = false }
+pub fn set_lingers(is_on: Bool) { @lingers = is_on }
+
+pub fn scrub_to(to: Int) {
+  @is_playing = false
+  @position = F64(to.clamp(0, timeline.length_of(@pictures)))
+}
+
+// Stops the rain at the moment when a picture has formed.
+pub fn hold(number: Int) { scrub_to(timeline.position_of(number)) }
+
+// The nearest picture is held, so that the difference can be seen. Allowing all that the plan can
+// use lifts the limit, and drawings that are added later then get their drops too.
+pub fn allow(drops: Size) {
+  @limit = if drops < @most_drops { drops } else { none }
+  hold(@picture)
+}

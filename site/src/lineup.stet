@@ -1,0 +1,92 @@
+// A person's drawings, in the order that the rain makes them.
+import ./pond { Sketch, Stroke }
+import ./schedule { max_pictures }
+
+pub data Drawing { key id: Int, sketch: Sketch }
+
+// `open` is the position of the drawing that's being sketched, during which it doesn't rain.
+pub type Lineup { pub readonly drawings: List<Drawing>, pub readonly open: Int? }
+  // There's always something to sketch on or to watch, and the rain is never given a blank.
+  claim 1 <= @drawings.size <= max_pictures
+  claim if @open is some(open) { 0 <= open < @drawings.size }
+  claim every i, drawing in @drawings { @open == i or not drawing.sketch.is_empty() }
+
+pub fn Lineup.new() -> Lineup {
+  Lineup { drawings: [Drawing { id: 0, sketch: [] }], open: 0 }
+}
+
+pub fn Lineup.sketches(self) -> List<Sketch> {
+  @drawings.map(drawing => drawing.sketch).filter(sketch => not sketch.is_empty())
+}
+
+pub fn Lineup.open_sketch(self) -> Sketch {
+  if @open is some(open) { @drawings[open].sketch } else { [] }
+}
+
+pub fn Lineup.is_full(self) -> Bool { @drawings.size == max_pictures }
+
+// Opens a blank drawing at the end, unless a blank one is open already or there's no room.
+pub fn Lineup.add(edit self) {
+  claim @drawings[..old @drawings.size] == old @drawings
+
+  if @is_full() or @has_blank() { return }
+  id = (@drawings.map(drawing => drawing.id).max() else 0) + 1
+  @drawings.push(Drawing { id, sketch: [] })
+  @open = @drawings.size - 1
+}
+
+pub fn Lineup.has_blank(self) -> Bool {
+  if @open is some(open) { @drawings[open].sketch.is_empty() } else { false }
+}
+
+pub fn Lineup.add_stroke(edit self, take stroke: Stroke) {
+  if @open is some(open) { @drawings[open].sketch.push(stroke) }
+}
+
+pub fn Lineup.replace_sketch(edit self, take sketch: Sketch) {
+  if @open is some(open) { @drawings[open].sketch = sketch }
+}
+
+// Stops sketching. A blank drawing is dropped, unless it's the only one, which stays open.
+pub fn Lineup.close(edit self) {
+  open = @open else return
+  if @has_blank() {
+    if @drawings.size == 1 { return }
+    _ = @drawings.remove(open)
+  }
+
+  @open = none
+}
+
+pub fn Lineup.reopen(edit self, id: Int) {
+  @close()
+  if @position_of(id) is some(position) { @open = position }
+}
+
+pub fn Lineup.remove(edit self, id: Int) {
+  position = @position_of(id) else return
+  if @drawings.size == 1 {
+    self = Lineup()
+    return
+  }
+
+  _ = @drawings.remove(position)
+  if @open is some(open) {
+    @open = if open == position { none } else if open > position { open - 1 } else { open }
+  }
+}
+
+// Moves a drawing to a position. The one that's open stays open.
+pub fn Lineup.move(edit self, id: Int, to: Int) {
+  claim is_permutation(@drawings, old @drawings)
+
+  var at = @position_of(id) else return
+  while at != to.clamp(0, @drawings.size - 1) {
+    next = if to > at { at + 1 } else { at - 1 }
+    @drawings.swap(at, next)
+    if @open == at { @open = next } else if @open == next { @open = at }
+    at = next
+  }
+}
+
+fn Lineup.position_of(self, id: Int) -> Int? { @drawings.find_where(drawing => drawing.id == id) }

@@ -1,0 +1,70 @@
+fn dot(x: pond.X) -> Stroke { [pond.Point { x, y: 0 }] }
+
+// Drawings with the ids 0, 1 and so on, each of which is a dot at its id. The last is open.
+fn lineup_of(count: Int) -> Lineup {
+  var lineup = Lineup()
+  for x in 0..count {
+    lineup.add()
+    lineup.add_stroke(dot(x))
+  }
+
+  lineup
+}
+
+fn ids(lineup: Lineup) -> List<Int> { lineup.drawings.map(drawing => drawing.id) }
+
+test "adding twice makes one blank, which is dropped if it stays blank" {
+  var lineup = lineup_of(2)
+  lineup.add()
+  lineup.add()
+  expect ids(lineup) == [0, 1, 2] and lineup.sketches() == [[dot(0)], [dot(1)]]
+  lineup.reopen(0)
+  expect ids(lineup) == [0, 1] and lineup.open_sketch() == [dot(0)]
+}
+
+test "there's no seventh drawing" {
+  var lineup = lineup_of(6)
+  lineup.close()
+  lineup.add()
+  expect lineup.drawings.size == 6 and lineup.open is none
+}
+
+test "the open drawing stays open when others are moved or removed" {
+  var lineup = lineup_of(4)
+  lineup.reopen(2)
+  lineup.move(0, 3)
+  expect ids(lineup) == [1, 2, 3, 0] and lineup.open_sketch() == [dot(2)]
+  lineup.remove(1)
+  lineup.move(2, 1)
+  expect ids(lineup) == [3, 2, 0] and lineup.open_sketch() == [dot(2)]
+  lineup.remove(2)
+  expect ids(lineup) == [3, 0] and lineup.open is none
+}
+
+test "removing the last drawing leaves still water to sketch on" {
+  var lineup = lineup_of(1)
+  lineup.close()
+  lineup.remove(0)
+  lineup.close()
+  expect lineup == Lineup()
+}
+
+type Id = Int where 0 <= it <= 3
+type Step = add | draw | clear | close | reopen(Id) | remove(Id) | move(Id, Int)
+
+test "no two drawings ever have the same id" (steps: List<Step>) {
+  var lineup = lineup_of(2)
+  for step in steps {
+    match step {
+      :add => lineup.add()
+      :draw => lineup.add_stroke(dot(9))
+      :clear => lineup.replace_sketch([])
+      :close => lineup.close()
+      :reopen(id) => lineup.reopen(id)
+      :remove(id) => lineup.remove(id)
+      :move(id, to) => lineup.move(id, to)
+    }
+
+    expect Set.of(ids(lineup)).size == lineup.drawings.size
+  }
+}

@@ -35,6 +35,7 @@ html, body { background: var(--night) }
 
   h1 { font-size: 1.9rem; font-style: italic; font-weight: 400; color: #f5ead6 }
   p { color: var(--mist) }
+  .actions { display: flex; gap: 0.25rem; align-self: center; margin-inline-start: auto }
 }
 
 input[type="range"] { width: 100%; margin: 0; accent-color: var(--lamp) }
@@ -48,8 +49,25 @@ input[type="range"] { width: 100%; margin: 0; accent-color: var(--lamp) }
   border-radius: 1.5rem;
   background: #123044;
   box-shadow: 0 0 0 1px var(--edge), 0 1.5rem 4rem -1.5rem #1b4d6b80;
+  cursor: crosshair;
+  touch-action: none;
+  user-select: none;
+  -webkit-user-select: none;
 
-  canvas { position: absolute; inset: 0; width: 100%; height: 100% }
+  > * { position: absolute; inset: 0; width: 100%; height: 100%; pointer-events: none }
+}
+
+.ink { fill: none; stroke: #d9eefb; stroke-width: 60; stroke-linecap: round; stroke-linejoin: round }
+
+.invitation {
+  display: grid;
+  place-content: center;
+  gap: 0.4rem;
+  color: #cfe3ef;
+  font: italic clamp(1.15rem, 3vw, 2rem) var(--font-heading);
+  text-align: center;
+
+  small { color: var(--mist); font: 0.95rem var(--font-sans) }
 }
 
 /* The bar under the water */

@@ -1,6 +1,8 @@
 // Rain That Draws: sketch on a puddle, and watch a shower's rings line up into the picture.
 import site
 import ./puddle { Puddle }
+import ./studio
+import ./tools { Tools, UndoButtons }
 import ./transport { Transport }
 import ./weather { Weather }
 
@@ -11,11 +13,16 @@ view Page() {
     <header>
       <h1>"Rain That Draws"</h1>
       <p>"Every ring spreads at the same speed. The picture is all in the timing."</p>
+      <div class="actions">
+        if studio.guest is none { <UndoButtons/> }
+      </div>
     </header>
     <main>
       <Puddle/>
-      <Transport/>
+      if studio.is_sketching { <Tools/> } else { <Transport/> }
     </main>
-    <aside><Weather/></aside>
+    <aside>
+      if not studio.is_sketching { <Weather/> }
+    </aside>
   </div>
 }

@@ -40,3 +40,39 @@ pub fn shines(tab: BrowserTab, from: (Int, Int), to: (Int, Int)) -> Bool {
 
   red / 10 > 120
 }
+
+pub fn point_to(tab: BrowserTab, place: (Int, Int)) {
+  (x, y) = on_screen(tab, place.0, place.1)
+  tab.point_at(css(".puddle"), x, y)
+}
+
+pub fn draw(tab: BrowserTab, from: (Int, Int), to: (Int, Int)) {
+  point_to(tab, from)
+  tab.pointer_down()
+  point_to(tab, to)
+  tab.pointer_up()
+}
+
+// The strokes of an SVG path, to the nearest thousand units.
+pub fn strokes_in(tab: BrowserTab, selector: Str) -> List<List<(Int, Int)>> {
+  path = tab.attribute(css("{selector} path"), "d") else ""
+  path.replace("h0", "").split('M').list()[1..].map(stroke => {
+    stroke.split('L').list().map(point => {
+      (x, y) = point.cut(' ')
+      (thousands(x), thousands(y else ""))
+    })
+  })
+}
+
+fn thousands(number: Str) -> Int {
+  ((number.to_int() else panic("that's no number")) + 500) / 1000
+}
+
+pub fn ink(tab: BrowserTab) -> List<List<(Int, Int)>> { strokes_in(tab, ".ink") }
+
+pub fn rain_and_hold(tab: BrowserTab, picture: Int) {
+  tab.click("Make it rain")
+  settle()
+  tab.click("Hold picture {picture}")
+  settle()
+}

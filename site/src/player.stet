@@ -30,6 +30,7 @@ task plan_shower {
   @is_planning = true
   @is_playing = false
   sketches = studio.sketches
+  if sketches.is_empty() { return }
   planned = await worker.run(() => planner.plan(sketches))
   @plan = planned else planner.plan(sketches)
   @is_planning = false

@@ -1,13 +1,37 @@
-// The water.
+// The water, and the sheet that's laid over it while someone sketches.
 import browser
+import ./lines { Lines }
 import ./painter
+import ./pond { Point }
+import ./studio
 
 pub view Puddle() {
-  <div class="puddle">
+  <div
+    class="puddle"
+    on.pointerdown={if event.button == 0 { studio.pen_down(event.id, place_of(event)) }}
+    on.pointermove={studio.pen_move(event.id, place_of(event))}
+    on.pointerup={studio.pen_up(event.id)}
+    on.pointercancel={studio.pen_up(event.id)}
+  >
     <canvas
       role="img"
       aria-label="The puddle"
       on.mount={await painter.keep_painted(element)}
     ></canvas>
+    if studio.is_sketching {
+      <Lines class="ink" sketch={studio.ink}/>
+      if studio.ink.is_empty() {
+        <p class="invitation">
+          "Sketch a word or a small figure" <small>"Big, simple lines come out best."</small>
+        </p>
+      }
+    }
   </div>
+}
+
+fn place_of(event: PointerEvent) -> Point {
+  pond.nearest_point(
+    event.x / event.width * F64(pond.width),
+    event.y / event.height * F64(pond.height),
+  )
 }

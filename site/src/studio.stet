@@ -1,10 +1,83 @@
-// The drawings that the rain is to make.
+// The drawings that the rain is to make, and the sketching of them.
+import extra/undo
 import ./figures { Figure }
 import ./lettering
-import ./pond { Sketch }
+import ./lineup { Lineup }
+import ./pond { Point, Sketch, Stroke }
 
 const sample: List<Sketch> = [
   Figure.umbrella.sketch(), lettering.write("rain"), Figure.fish.sketch(),
 ]
 
-pub var sketches = sample
+// The pen's points are kept at least this far apart, which evens out the steps between pixels.
+const pen_step = 110.0
+
+// A stroke that's still being drawn, and the pointer that's drawing it.
+data Pen { pointer: Int, stroke: Stroke }
+
+pub var own = Lineup()
+pub var history = undo.History<Lineup>.new(max_steps: 200)
+var pen: Pen? = none
+
+// Drawings that are shown in place of the person's own, until they start to draw.
+pub var guest: List<Sketch>? = sample
+
+pub live is_sketching = @guest is none and @own.open is not none
+
+pub live ink: Sketch = if @pen is some(pen) {
+  @own.open_sketch() + [pen.stroke]
+} else {
+  @own.open_sketch()
+}
+
+// What the rain has to draw. The water is still while someone sketches.
+pub live sketches: List<Sketch> = if @is_sketching { [] } else { @guest else @own.sketches() }
+
+// Pressing on the rain starts a new drawing. Only one pointer draws at a time.
+pub fn pen_down(pointer: Int, place: Point) {
+  if @pen is some(pen) and pen.pointer != pointer { return }
+  if not @is_sketching { add() }
+  if @is_sketching { @pen = Pen { pointer, stroke: [place] } }
+}
+
+pub fn pen_move(pointer: Int, place: Point) {
+  if edit @pen is some(pen) and pen.pointer == pointer {
+    if pen.stroke[pen.stroke.size - 1].distance_to(place) >= pen_step { pen.stroke.push(place) }
+  }
+}
+
+pub fn pen_up(pointer: Int) {
+  if @pen?.pointer == pointer { finish_input() }
+}
+
+// Every command starts with this, so that a stroke that it interrupts stays in its own drawing.
+fn finish_input() {
+  stroke = @pen.take()?.stroke else return
+  @history.change(edit @own, it => it.add_stroke(stroke))
+}
+
+pub fn add() {
+  finish_input()
+  @guest = none
+  @own.add()
+}
+
+pub fn make_it_rain() {
+  finish_input()
+  @own.close()
+}
+
+pub fn replace_sketch(sketch: Sketch) {
+  finish_input()
+  @history.change(edit @own, it => it.replace_sketch(sketch))
+}
+
+pub fn step_back() {
+  finish_input()
+  @history.undo(edit @own)
+}
+
+pub fn step_forward() {
+  finish_input()
+  @history.redo(edit @own)
+}

@@ -1,0 +1,68 @@
+// Sketching on the water.
+import test_tabs { css }
+import ./helpers {
+  draw, figures, ink, on_screen, open_page, point_to, rain_and_hold, settle, shines,
+}
+
+with test_tabs
+
+test "a sketch gives way to rain, whose rings draw it in the same place" {
+  tab = open_page()
+  draw(tab, (3000, 2000), (12_000, 7000))
+  expect ink(tab) == [[(3, 2), (12, 7)]]
+  settle()
+  expect not tab.is_visible("Pause") and not shines(tab, (3000, 2000), (12_000, 7000))
+  rain_and_hold(tab, 1)
+  expect tab.count(css(".puddle > *")) == 1 and not tab.is_visible("Hold picture 2")
+  expect shines(tab, (3000, 2000), (12_000, 7000)) and not shines(tab, (3000, 7000), (12_000, 2000))
+  expect figures(tab)[1] == "100%"
+}
+
+test "a single tap is a dot, and gets a drop for each coat" {
+  tab = open_page()
+  draw(tab, (8000, 5000), (8000, 5000))
+  rain_and_hold(tab, 1)
+  expect figures(tab) == ["8", "100%", "8.0"]
+}
+
+test "strokes and clearing can be undone and redone, and a blank can't be rained" {
+  tab = open_page()
+  draw(tab, (2000, 2000), (5000, 2000))
+  draw(tab, (2000, 6000), (5000, 8000))
+  tab.click("Clear")
+  expect ink(tab).is_empty() and tab.is_disabled("Make it rain")
+  tab.click("Undo")
+  tab.click("Undo")
+  expect ink(tab) == [[(2, 2), (5, 2)]]
+  tab.click("Redo")
+  expect ink(tab) == [[(2, 2), (5, 2)], [(2, 6), (5, 8)]]
+}
+
+test "hovering and the right button draw nothing" {
+  tab = open_page()
+  tab.right_click(css(".puddle"))
+  expect tab.is_visible("Pause")
+  draw(tab, (2000, 2000), (5000, 2000))
+  point_to(tab, (9000, 9000))
+  expect ink(tab) == [[(2, 2), (5, 2)]]
+}
+
+test "a stroke that runs off the water stops at its edge" {
+  tab = open_page()
+  draw(tab, (12_000, 5000), (18_000, 5000))
+  expect ink(tab) == [[(12, 5), (16, 5)]]
+}
+
+test "a second finger is ignored, and an interrupted stroke is kept" {
+  tab = open_page()
+  (x, y) = on_screen(tab, 4000, 4000)
+  tab.finger_down(css(".puddle"), x, y)
+  tab.finger_down(css(".puddle"), 2.0 * x, 2.0 * y, finger: 2)
+  tab.finger_move(css(".puddle"), 3.0 * x, 2.0 * y, finger: 2)
+  tab.finger_up(finger: 2)
+  tab.finger_move(css(".puddle"), 2.0 * x, y)
+  tab.cancel_touch()
+  draw(tab, (1000, 1000), (1000, 3000))
+  expect ink(tab).map(stroke => (stroke[0], stroke[stroke.size - 1]))
+    == [((4, 4), (8, 4)), ((1, 1), (1, 3))]
+}

@@ -74,6 +74,28 @@ input[type="range"] { width: 100%; margin: 0; accent-color: var(--lamp) }
 
 .bar { display: flex; align-items: center; gap: 0.5rem; min-height: 4.5rem; padding-top: 0.75rem }
 
+.tools {
+  flex-wrap: wrap;
+  gap: 0.4rem;
+
+  .word { position: relative; flex: 0 1 10rem; margin: 0 0.25rem 0 0 }
+  .word input { width: 100% }
+  .figure { padding: 0 }
+  .figure svg { width: 3rem; height: auto; fill: none; stroke: #d9eefb; stroke-width: 480; stroke-linecap: round; stroke-linejoin: round }
+  .primary { min-height: 2.75rem; padding-inline: 1.1rem; font-size: 1rem }
+
+  [role="alert"] {
+    position: absolute;
+    bottom: calc(100% + 0.5rem);
+    width: max-content;
+    max-width: 85vw;
+    padding: 0.4rem 0.75rem;
+    border-radius: var(--radius);
+    background: #4a2320;
+    color: #ffd9d2;
+  }
+}
+
 .transport {
   gap: 1rem;
 

@@ -1,5 +1,6 @@
 // Rain That Draws: sketch on a puddle, and watch a shower's rings line up into the picture.
 import site
+import widgets/tooltips { Tooltips }
 import ./puddle { Puddle }
 import ./studio
 import ./tools { Tools, UndoButtons }
@@ -24,5 +25,6 @@ view Page() {
     <aside>
       if not studio.is_sketching { <Weather/> }
     </aside>
+    <Tooltips/>
   </div>
 }

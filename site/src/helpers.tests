@@ -31,15 +31,16 @@ pub fn shines(tab: BrowserTab, from: (Int, Int), to: (Int, Int)) -> Bool {
   var red = 0
   for i in 1..=10 {
     share = F64(i) / 11.0
-    red += tab.color_at(
-      css("canvas"),
-      left + (right - left) * share,
-      top + (bottom - top) * share,
-    ).r
+    (x, y) = (left + (right - left) * share, top + (bottom - top) * share)
+
+    // A ridge is barely two pixels wide, and a line can fall between them.
+    red += max(red_at(tab, x - 0.5, y - 0.5), red_at(tab, x + 0.5, y + 0.5))
   }
 
   red / 10 > 120
 }
+
+fn red_at(tab: BrowserTab, x: F64, y: F64) -> Int { tab.color_at(css("canvas"), x, y).r }
 
 pub fn point_to(tab: BrowserTab, place: (Int, Int)) {
   (x, y) = on_screen(tab, place.0, place.1)

@@ -1,7 +1,7 @@
 // The drawings that the rain is to make, and the sketching of them.
 import extra/undo
 import ./figures { Figure }
-import ./lettering
+import ./lettering { Refusal }
 import ./lineup { Lineup }
 import ./pond { Point, Sketch, Stroke }
 
@@ -18,6 +18,10 @@ data Pen { pointer: Int, stroke: Stroke }
 pub var own = Lineup()
 pub var history = undo.History<Lineup>.new(max_steps: 200)
 var pen: Pen? = none
+
+// The word that's being typed, and why it can't be written, if it can't.
+pub var word = ""
+pub var word_refusal: Refusal? = none
 
 // Drawings that are shown in place of the person's own, until they start to draw.
 pub var guest: List<Sketch>? = sample
@@ -50,8 +54,28 @@ pub fn pen_up(pointer: Int) {
   if @pen?.pointer == pointer { finish_input() }
 }
 
-// Every command starts with this, so that a stroke that it interrupts stays in its own drawing.
+// The word takes the place of the sketch as it's typed, and is undone all at once.
+pub fn type_word(text: Str) {
+  if @word.is_empty() {
+    finish_input()
+    @history.record(@own)
+  }
+
+  @word = text
+  @word_refusal = none
+  sketch = lettering.write(text) catch refusal {
+    @word_refusal = refusal
+    return
+  }
+
+  @own.replace_sketch(sketch)
+}
+
+// Every command starts with this, so that a stroke or a word that it interrupts stays in its own
+// drawing.
 fn finish_input() {
+  @word = ""
+  @word_refusal = none
   stroke = @pen.take()?.stroke else return
   @history.change(edit @own, it => it.add_stroke(stroke))
 }

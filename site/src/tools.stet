@@ -1,9 +1,23 @@
 // The controls for sketching.
 import icons { Icon }
+import ./figures { Figure }
+import ./lettering { Refusal }
+import ./lines { Lines }
 import ./studio
 
 pub view Tools() {
   <div class="bar tools">
+    <WordField/>
+    for figure in Figure.all {
+      <button
+        class="ghost figure"
+        aria-label={figure.label}
+        data-tip={figure.label}
+        on.click={studio.replace_sketch(figure.sketch())}
+      >
+        <Lines sketch={figure.sketch()}/>
+      </button>
+    }
     <button class="ghost" disabled={studio.ink.is_empty()} on.click={studio.replace_sketch([])}>
       <Icon name={icons.eraser}/>"Clear"
     </button>
@@ -15,6 +29,28 @@ pub view Tools() {
       <Icon name={icons.cloud_rain}/>"Make it rain"
     </button>
   </div>
+}
+
+view WordField() {
+  <form class="word" on.submit={if studio.word_refusal is none { studio.make_it_rain() }}>
+    <input
+      aria-label="Word"
+      placeholder="Or type a word"
+      autocomplete="off"
+      spellcheck="false"
+      aria-invalid={studio.word_refusal is not none}
+      value={studio.word}
+      on.input={studio.type_word(value)}
+    />
+    if studio.word_refusal is some(refusal) { <p role="alert">{explain(refusal)}</p> }
+  </form>
+}
+
+fn explain(refusal: Refusal) -> Text {
+  match refusal {
+    :too_long => "Only {lettering.max_letters} letters fit. Give the rest a drawing of their own."
+    :unknown(letter) => "There's no “{letter}” to type, but you can draw it by hand."
+  }
 }
 
 pub view UndoButtons() {

@@ -1,0 +1,53 @@
+// Typing a word or choosing a figure, in place of sketching.
+import test_tabs { BrowserTab, role }
+import ./helpers { draw, ink, open_page, rain_and_hold, settle, shines }
+
+with test_tabs
+
+fn open_with_a_stroke() -> BrowserTab {
+  tab = open_page()
+  draw(tab, (1000, 1000), (2000, 1000))
+  tab
+}
+
+test "a typed word replaces the sketch, and Enter makes it rain" {
+  tab = open_with_a_stroke()
+  tab.type("Word", "li")
+  expect ink(tab) == [[(6, 3), (6, 7), (9, 7)], [(10, 3), (10, 7)]]
+  tab.press_in("Word", "enter")
+  settle()
+  tab.click("Hold picture 1")
+  settle()
+  expect shines(tab, (9638, 2900), (9638, 7100))
+}
+
+test "one Undo takes back a whole word" {
+  tab = open_with_a_stroke()
+  tab.type("Word", "l")
+  tab.type("Word", "li")
+  tab.click("Undo")
+  expect ink(tab) == [[(1, 1), (2, 1)]] and tab.value("Word") == ""
+}
+
+test "a word that can't be written says why, and doesn't start the rain" {
+  tab = open_with_a_stroke()
+  tab.type("Word", "i")
+  tab.type("Word", "iß")
+  tab.press_in("Word", "enter")
+  expect tab.texts(role(:alert)) == ["There's no “ß” to type, but you can draw it by hand."]
+  expect ink(tab) == [[(8, 3), (8, 7)]]
+  tab.type("Word", "raindrops")
+  expect tab.texts(role(:alert)) == ["Only 8 letters fit. Give the rest a drawing of their own."]
+  tab.type("Word", "raindrop")
+  expect tab.count(role(:alert)) == 0
+}
+
+test "a figure replaces the word, and can be drawn on" {
+  tab = open_with_a_stroke()
+  tab.type("Word", "hi")
+  tab.click("Star")
+  draw(tab, (1000, 9000), (15_000, 9000))
+  expect ink(tab).map(stroke => Int(stroke.size)) == [11, 2] and tab.value("Word") == ""
+  rain_and_hold(tab, 1)
+  expect shines(tab, (8000, 1250), (8950, 3950)) and shines(tab, (1000, 9000), (15_000, 9000))
+}

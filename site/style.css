@@ -13,6 +13,16 @@
   --font-heading: "Iowan Old Style", "Palatino Linotype", Palatino, Georgia, serif;
 }
 
+.page {
+  --card: var(--panel);
+  --popover: var(--panel);
+  --secondary: #1a3040;
+  --muted: #1a3040;
+  --accent: #22394a;
+  --border: var(--edge);
+  --muted-foreground: var(--mist);
+}
+
 html, body { background: var(--night) }
 
 /* The puddle is as wide as it can be while it and its controls still fit in the window. */
@@ -57,7 +67,8 @@ input[type="range"] { width: 100%; margin: 0; accent-color: var(--lamp) }
   > * { position: absolute; inset: 0; width: 100%; height: 100%; pointer-events: none }
 }
 
-.ink { fill: none; stroke: #d9eefb; stroke-width: 60; stroke-linecap: round; stroke-linejoin: round }
+.lines { fill: none; stroke: #d9eefb; stroke-linecap: round; stroke-linejoin: round }
+.ink { stroke-width: 60 }
 
 .invitation {
   display: grid;
@@ -79,9 +90,9 @@ input[type="range"] { width: 100%; margin: 0; accent-color: var(--lamp) }
   gap: 0.4rem;
 
   .word { position: relative; flex: 0 1 10rem; margin: 0 0.25rem 0 0 }
-  .word input { width: 100% }
+  .word input { width: 100%; background: var(--panel) }
   .figure { padding: 0 }
-  .figure svg { width: 3rem; height: auto; fill: none; stroke: #d9eefb; stroke-width: 480; stroke-linecap: round; stroke-linejoin: round }
+  .figure .lines { width: 3rem; height: auto; stroke-width: 480 }
   .primary { min-height: 2.75rem; padding-inline: 1.1rem; font-size: 1rem }
 
   [role="alert"] {
@@ -136,6 +147,25 @@ aside {
   section { display: grid; gap: 0.7rem }
   h2 { font: 600 0.75rem var(--font-sans); letter-spacing: 0.08em; text-transform: uppercase; color: var(--mist) }
   .heading { display: flex; align-items: baseline; justify-content: space-between }
+}
+
+.gallery {
+  ul { display: grid; gap: 0.3rem; margin: 0; padding: 0; list-style: none }
+  li { gap: 0.1rem; padding: 0.25rem; border: 1px solid var(--edge); border-radius: var(--radius); background: var(--panel) }
+  li:has(.current) { border-color: #f7c77880 }
+  > button { min-height: 2.5rem }
+}
+
+.drawing {
+  display: flex;
+  flex: 1;
+  align-items: center;
+  min-width: 0;
+
+  .preview { display: flex; flex: 1; align-items: center; justify-content: start; gap: 0.6rem }
+  .lines { width: 4rem; border-radius: 7px; background: #14354b; stroke-width: 320 }
+  .share { color: var(--mist); font-size: 0.8rem; white-space: nowrap }
+  &.current .lines { stroke: var(--lamp) }
 }
 
 .weather {

@@ -1,6 +1,8 @@
 // Rain That Draws: sketch on a puddle, and watch a shower's rings line up into the picture.
 import site
+import widgets/toasts { ToastList }
 import widgets/tooltips { Tooltips }
+import ./gallery { Gallery }
 import ./puddle { Puddle }
 import ./studio
 import ./tools { Tools, UndoButtons }
@@ -23,8 +25,10 @@ view Page() {
       if studio.is_sketching { <Tools/> } else { <Transport/> }
     </main>
     <aside>
+      <Gallery/>
       if not studio.is_sketching { <Weather/> }
     </aside>
+    <ToastList/>
     <Tooltips/>
   </div>
 }

@@ -2,7 +2,7 @@
 import ./pond { Sketch }
 
 pub view Lines(sketch: Sketch, ...svg) {
-  <svg viewBox="0 0 {pond.width} {pond.height}" aria-hidden="true" ...>
+  <svg class="lines" viewBox="0 0 {pond.width} {pond.height}" aria-hidden="true" ...>
     <path d={path_of(sketch)}/>
   </svg>
 }

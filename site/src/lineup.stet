@@ -89,4 +89,6 @@ pub fn Lineup.move(edit self, id: Int, to: Int) {
   }
 }
 
-fn Lineup.position_of(self, id: Int) -> Int? { @drawings.find_where(drawing => drawing.id == id) }
+pub fn Lineup.position_of(self, id: Int) -> Int? {
+  @drawings.find_where(drawing => drawing.id == id)
+}

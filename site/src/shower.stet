@@ -4,7 +4,7 @@ import ./planner { Plan }
 import ./rings { Drop }
 
 // How well one picture comes out. `layers` adds up the rings on all of its marks.
-pub data Coverage { marks: Size, touched: Size, layers: Int }
+pub data Coverage { drops: Size, marks: Size, touched: Size, layers: Int }
 
 pub type Shower {
   pub readonly allowed: Size,
@@ -32,13 +32,16 @@ fn coverages(picks: [Candidate], mark_counts: [Size]) -> List<Coverage> {
   }
 
   List.filled_by(mark_counts.size, picture => {
-    own = depths[mark_counts[..picture].sum()..mark_counts[..picture + 1].sum()]
-    Coverage { marks: own.size, touched: own.count(depth => depth > 0), layers: own.sum() }
+    (from, to) = (mark_counts[..picture].sum(), mark_counts[..picture + 1].sum())
+    own = depths[from..to]
+    drops = picks.count(pick => pick.marks.any(mark => from <= mark < to))
+    Coverage { drops, marks: own.size, touched: own.count(depth => depth > 0), layers: own.sum() }
   })
 }
 
 pub fn Shower.overall(self) -> Coverage {
   Coverage {
+    drops: @drops.size,
     marks: @pictures.sum(picture => Int(picture.marks)),
     touched: @pictures.sum(picture => Int(picture.touched)),
     layers: @pictures.sum(picture => picture.layers),

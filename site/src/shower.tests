@@ -12,7 +12,8 @@ test "coverage counts only the drops that are allowed, picture by picture" {
   shower = Shower(Plan { picks, mark_counts: [3, 2] }, 3)
   expect shower.pictures.map(picture => (picture.percent(), picture.depth()))
     == [(66, 1.0), (100, 1.0)]
-  expect shower.overall() == Coverage { marks: 5, touched: 4, layers: 5 }
+  expect shower.pictures.map(picture => Int(picture.drops)) == [2, 1]
+  expect shower.overall() == Coverage { drops: 3, marks: 5, touched: 4, layers: 5 }
 }
 
 test "with nothing drawn, nothing falls" {

@@ -1,5 +1,6 @@
 // The drawings that the rain is to make, and the sketching of them.
 import extra/undo
+import widgets/toasts
 import ./figures { Figure }
 import ./lettering { Refusal }
 import ./lineup { Lineup }
@@ -84,6 +85,24 @@ pub fn add() {
   finish_input()
   @guest = none
   @own.add()
+  if not @is_sketching {
+    toasts.show("The shower is full. Edit a drawing, or remove one to make room.")
+  }
+}
+
+pub fn reopen(id: Int) {
+  finish_input()
+  @own.reopen(id)
+}
+
+pub fn remove(id: Int) {
+  finish_input()
+  @history.change(edit @own, it => it.remove(id))
+}
+
+pub fn move(id: Int, to: Int) {
+  finish_input()
+  @history.change(edit @own, it => it.move(id, to))
 }
 
 pub fn make_it_rain() {

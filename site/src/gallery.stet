@@ -1,0 +1,91 @@
+// The list of the drawings in the shower.
+import icons { Icon }
+import extra/sortable { Sortable }
+import ./lines { Lines }
+import ./lineup { Drawing }
+import ./player
+import ./pond { Sketch }
+import ./schedule { max_pictures }
+import ./studio
+
+pub view Gallery() {
+  <section class="gallery">
+    if studio.guest is some(sketches) { <Guest sketches={sketches}/> } else { <Own/> }
+  </section>
+}
+
+view Guest(sketches: List<Sketch>) {
+  <h2>"In this shower"</h2>
+  <ul>
+    for position, sketch in sketches key position {
+      <li>
+        <div class="drawing" class.current={player.picture == position}>
+          <Preview position={position} sketch={sketch} on.choose={player.hold(position)}/>
+        </div>
+      </li>
+    }
+  </ul>
+  <button class="primary" on.click={studio.add()}>
+    <Icon name={icons.pencil}/>"Draw your own"
+  </button>
+}
+
+view Own() {
+  <div class="heading">
+    <h2>"Your drawings"</h2>
+    <span class="muted">"{studio.own.drawings.size} of {max_pictures}"</span>
+  </div>
+  <Sortable
+    items={studio.own.drawings}
+    id={drawing => drawing.id}
+    name={drawing => "drawing {(studio.own.position_of(drawing.id) else 0) + 1}"}
+    label="Your drawings"
+    on.move={studio.move(value.id, value.to.index)}
+  >
+    view row(drawing) { <OwnDrawing drawing={drawing}/> }
+  </Sortable>
+  <button disabled={studio.own.is_full() or studio.own.has_blank()} on.click={studio.add()}>
+    <Icon name={icons.plus}/>"Add a drawing"
+  </button>
+}
+
+view OwnDrawing(drawing: Drawing) {
+  position = studio.own.position_of(drawing.id) else return
+
+  <div class="drawing" class.current={(studio.own.open else player.picture) == position}>
+    <Preview
+      position={position}
+      sketch={drawing.sketch}
+      on.choose={
+        if studio.is_sketching { studio.reopen(drawing.id) } else { player.hold(position) }
+      }
+    />
+    <button
+      class="icon ghost small"
+      aria-label="Edit drawing {position + 1}"
+      data-tip="Edit"
+      on.click={studio.reopen(drawing.id)}
+    >
+      <Icon name={icons.pencil}/>
+    </button>
+    <button
+      class="icon ghost small"
+      aria-label="Remove drawing {position + 1}"
+      data-tip="Remove"
+      on.click={studio.remove(drawing.id)}
+    >
+      <Icon name={icons.x}/>
+    </button>
+  </div>
+}
+
+view Preview(position: Int, sketch: Sketch, on.choose) {
+  <button class="plain preview" aria-label="Show drawing {position + 1}" on.click={on.choose()}>
+    <Lines sketch={sketch}/>
+    <span class="share">
+      if player.rain.pictures.get(position) is some(coverage) {
+        {coverage.drops.with_noun("drop", "drops")}
+      }
+    </span>
+  </button>
+}

@@ -1,0 +1,107 @@
+// Lining up several drawings in one shower.
+import test_tabs { BrowserTab, css }
+import ./helpers { draw, figures, ink, open_page, rain_and_hold, settle, shines, strokes_in }
+
+with test_tabs
+
+// A long upright line at 3, and then a short one at 12.
+fn open_with_two() -> BrowserTab {
+  tab = open_page()
+  draw(tab, (3000, 1000), (3000, 9000))
+  tab.click("Add a drawing")
+  draw(tab, (12_000, 4000), (12_000, 6000))
+  tab
+}
+
+fn shows_long(tab: BrowserTab) -> Bool { shines(tab, (3000, 1000), (3000, 9000)) }
+fn shows_short(tab: BrowserTab) -> Bool { shines(tab, (12_000, 4000), (12_000, 6000)) }
+
+// Where the first stroke of each preview starts.
+fn order(tab: BrowserTab) -> List<Int> {
+  List.filled_by(
+    tab.count(css(".preview")),
+    i => strokes_in(tab, "[aria-label='Show drawing {i + 1}']")[0][0].0,
+  )
+}
+
+fn show(tab: BrowserTab, number: Int) {
+  tab.click("Show drawing {number}")
+  settle()
+}
+
+test "each drawing forms in its turn" {
+  tab = open_with_two()
+  rain_and_hold(tab, 1)
+  expect order(tab) == [3, 12] and shows_long(tab) and not shows_short(tab)
+  show(tab, 2)
+  expect shows_short(tab) and not shows_long(tab)
+  expect strokes_in(tab, ".current .lines") == [[(12, 4), (12, 6)]]
+}
+
+test "the drawings share one allowance of drops, which outlasts a change to them" {
+  tab = open_with_two()
+  rain_and_hold(tab, 1)
+  tab.type("Drops allowed", "40")
+  shares = tab.texts(css(".share")).map(text => text.cut(' ').0.to_int() else 0)
+  expect shares.sum() == 40 and shares[0] > 2 * shares[1] > 0
+  tab.click("Add a drawing")
+  tab.click("Heart")
+  rain_and_hold(tab, 3)
+  expect figures(tab)[0] == "40" and tab.texts(css(".allowed")) == ["40"]
+}
+
+test "moving a drawing changes the order of the rain" {
+  tab = open_with_two()
+  rain_and_hold(tab, 1)
+  tab.press_in("Move drawing 2", "space")
+  tab.press("up")
+  tab.press("space")
+  settle()
+  show(tab, 1)
+  expect order(tab) == [12, 3] and shows_short(tab)
+}
+
+test "editing adds to that drawing alone" {
+  tab = open_with_two()
+  rain_and_hold(tab, 2)
+  tab.click("Edit drawing 1")
+  draw(tab, (5000, 5000), (7000, 5000))
+  expect ink(tab) == [[(3, 1), (3, 9)], [(5, 5), (7, 5)]]
+  show(tab, 2)
+  expect ink(tab) == [[(12, 4), (12, 6)]]
+}
+
+test "removing can be undone, and removing everything leaves still water" {
+  tab = open_with_two()
+  rain_and_hold(tab, 1)
+  tab.click("Remove drawing 1")
+  settle()
+  show(tab, 1)
+  expect order(tab) == [12] and shows_short(tab)
+  tab.click("Remove drawing 1")
+  settle()
+  expect tab.is_disabled("Make it rain") and not shows_short(tab)
+  tab.click("Undo")
+  tab.click("Undo")
+  expect order(tab) == [3, 12]
+}
+
+test "a drawing that's left blank isn't part of the shower" {
+  tab = open_with_two()
+  tab.click("Add a drawing")
+  expect tab.is_visible("3 of 6") and tab.is_disabled("Add a drawing")
+  rain_and_hold(tab, 2)
+  expect tab.is_visible("2 of 6") and tab.count(css(".moments button")) == 2
+}
+
+test "pressing on the rain starts a new drawing, until the shower is full" {
+  tab = open_page()
+  for x in 1..=6 {
+    draw(tab, (1000 * x, 5000), (1000 * x, 5000))
+    tab.click("Make it rain")
+  }
+
+  draw(tab, (9000, 5000), (9000, 8000))
+  expect order(tab) == [1, 2, 3, 4, 5, 6] and tab.is_disabled("Add a drawing")
+  expect tab.is_visible("The shower is full. Edit a drawing, or remove one to make room.")
+}

@@ -32,6 +32,9 @@ test "each picture shows at its own moment, and only then" {
 
 test "scrubbing gathers the picture and scatters it, in either direction" {
   tab = open_page()
+
+  // With a steady lamp, only the rings can account for the difference.
+  if each(true, false) { tab.click("Slow and light each picture") }
   for (position, expected) in [
     (6060, "0.54 s after"), (4560, "Lined up"), (3060, "0.54 s before"),
   ] {
@@ -56,7 +59,7 @@ test "the clock slows down for a picture, unless that's turned off" {
   tab.click("Play")
   wait(1s)
   expect reading(tab).starts_with("0.1")
-  tab.click("Slow down for each picture")
+  tab.click("Slow and light each picture")
   wait(1s)
   expect reading(tab).starts_with("1.1")
 }

@@ -1,6 +1,7 @@
 // Keeps a canvas showing the rings that are on the water.
 import browser
 import ./player
+import ./rings { Ring }
 import ./water
 import ./waves { Columns }
 
@@ -14,23 +15,32 @@ const frame_budget = 22ms
 // When the water has been still for this many frames, it's painted again at its sharpest.
 const frames_to_settle = 8
 
+// All that a picture of the water depends on.
+data Scene { on_water: List<Ring>, depth: F64, lamp: F64 }
+
+live scene = Scene {
+  on_water: player.on_water,
+  depth: player.rain.overall().depth(),
+  lamp: player.lamp,
+}
+
 pub fn keep_painted(canvas: HTMLCanvasElement) {
   pen = canvas.get_context("2d") else return
-  var size = 2
-  var painted = (player.on_water, -1.0, 0)
-  var still_frames = 0
+  var painted: Scene? = none
+  var size = 2, still_frames = 0
   loop {
-    scene = (player.on_water, player.rain.overall().depth(), sharpest_for(canvas))
-    if scene != painted {
-      size = min(size, scene.2)
+    sharpest = sharpest_for(canvas)
+    if painted != @scene {
+      size = min(size, sharpest)
       started = Clock.monotonic()
       paint(pen, sizes[size])
       size = adjusted(size, Clock.monotonic() - started)
-      painted = scene
+      painted = @scene
       still_frames = 0
-    } else {
+    } else if still_frames < frames_to_settle {
       still_frames += 1
-      if still_frames == frames_to_settle { paint(pen, sizes[scene.2]) }
+    } else if canvas.width != sizes[sharpest] {
+      paint(pen, sizes[sharpest])
     }
 
     _ = await Window.next_frame()
@@ -49,7 +59,7 @@ fn adjusted(size: Int, took: Duration) -> Int {
 }
 
 fn paint(pen: CanvasRenderingContext2D, columns: Columns) {
-  image = ImageData(water.picture(player.on_water, columns, player.rain.overall().depth()), columns)
+  image = ImageData(water.picture(@scene.on_water, columns, @scene.depth, @scene.lamp), columns)
   if pen.canvas.width != columns {
     pen.canvas.width = image.width
     pen.canvas.height = image.height

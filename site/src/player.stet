@@ -21,6 +21,7 @@ pub live most_drops = @plan.picks.size
 pub live rain = Shower(@plan, @limit else @most_drops)
 pub live time = timeline.time_at(@position, @pictures).round().to_int_clamped()
 pub live picture = timeline.picture_near(@position, @pictures)
+pub live lamp = if @lingers { timeline.lamp_at(@position, @pictures) } else { 1.0 }
 pub live on_water = rings.rings_at(@rain.drops, @time)
 
 task plan_shower {

@@ -46,6 +46,13 @@ pub fn position_at(time: F64, pictures: Int) -> F64 {
   high
 }
 
+// The lamp comes up as the clock slows down, from 0 to 1. Rings that are going to line up make
+// broken echoes of the picture on their way, which would give it away if they shone.
+pub fn lamp_at(position: F64, pictures: Int) -> F64 {
+  offset = position - F64(position_of(picture_near(position, pictures)))
+  max(1.0 - (offset / easing).powi(2), 0.0)
+}
+
 // Where playing gets to after some milliseconds. At the end, the shower starts again.
 pub fn advance(position: F64, elapsed: F64, pictures: Int, lingers: Bool) -> F64 {
   next = if lingers {

@@ -23,3 +23,8 @@ test "a picture lasts 0.8 seconds while lingering, and passes at full speed othe
 test "playing starts again after the end" {
   expect advance(F64(length_of(2)) - 5.0, 16.0, 2, each(true, false)) == 0.0
 }
+
+test "the lamp is full at each moment, and low between them" {
+  expect [0.0, 4560.0, 5310.0, 7500.0, 10_380.0].map(at => lamp_at(at, 2))
+    == [0.0, 1.0, 0.75, 0.0, 1.0]
+}

@@ -12,7 +12,7 @@ const reach = 122.0
 
 // A young ring is followed by smaller ripples, this far apart, until it's `calm_radius` wide.
 const wavelength = 140.0
-const calm_radius = 1300.0
+const calm_radius = 900.0
 
 // Pixels are worked out four at a time, which a processor can do in one step.
 const block = 4

@@ -8,7 +8,7 @@ fn surface_with(on_water: [Ring], columns: Columns) -> Surface {
 fn plain_height(ring: Ring, x: F64, y: F64) -> F64 {
   distance = (x - F64(ring.center.x)).hypot(y - F64(ring.center.y))
   radius = F64(ring.radius)
-  youth = max(1.0 - radius / 1300.0, 0.0)
+  youth = max(1.0 - radius / 900.0, 0.0)
   strength(radius) * plain_crest(distance - radius)
     + youth * (radius / 140.0 - 1.0).clamp(0.0, 1.0) * plain_crest(distance - radius + 140.0)
     + youth / 2.0 * (radius / 140.0 - 2.0).clamp(0.0, 1.0) * plain_crest(distance - radius + 280.0)

@@ -30,7 +30,7 @@ pub view Weather() {
         checked={player.lingers}
         on.change={player.set_lingers(checked)}
       />
-      "Slow down for each picture"
+      "Slow and light each picture"
     </label>
   </section>
 }

@@ -15,6 +15,18 @@ pub fn Lineup.new() -> Lineup {
   Lineup { drawings: [Drawing { id: 0, sketch: [] }], open: 0 }
 }
 
+// Takes as many of the sketches as fit, ready to rain.
+pub fn Lineup.of(sketches: [Sketch]) -> Lineup {
+  var lineup = Lineup()
+  for sketch in sketches[..min(sketches.size, max_pictures)] {
+    lineup.add()
+    lineup.replace_sketch(sketch)
+  }
+
+  lineup.close()
+  lineup
+}
+
 pub fn Lineup.sketches(self) -> List<Sketch> {
   @drawings.map(drawing => drawing.sketch).filter(sketch => not sketch.is_empty())
 }

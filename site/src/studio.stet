@@ -1,9 +1,11 @@
 // The drawings that the rain is to make, and the sketching of them.
+import storage
 import extra/undo
 import widgets/toasts
 import ./figures { Figure }
 import ./lettering { Refusal }
 import ./lineup { Lineup }
+import ./packing
 import ./pond { Point, Sketch, Stroke }
 
 const sample: List<Sketch> = [
@@ -16,7 +18,9 @@ const pen_step = 110.0
 // A stroke that's still being drawn, and the pointer that's drawing it.
 data Pen { pointer: Int, stroke: Stroke }
 
-pub var own = Lineup()
+live saved = storage.slot("rain-that-draws", "", on.outside_change: follow_other_tab())
+
+pub var own = Lineup.of(saved_sketches())
 pub var history = undo.History<Lineup>.new(max_steps: 200)
 var pen: Pen? = none
 
@@ -25,7 +29,7 @@ pub var word = ""
 pub var word_refusal: Refusal? = none
 
 // Drawings that are shown in place of the person's own, until they start to draw.
-pub var guest: List<Sketch>? = sample
+pub var guest: List<Sketch>? = if saved_sketches().is_empty() { sample } else { none }
 
 pub live is_sketching = @guest is none and @own.open is not none
 
@@ -37,6 +41,24 @@ pub live ink: Sketch = if @pen is some(pen) {
 
 // What the rain has to draw. The water is still while someone sketches.
 pub live sketches: List<Sketch> = if @is_sketching { [] } else { @guest else @own.sketches() }
+
+live finished = @own.sketches()
+
+fn saved_sketches() -> List<Sketch> { packing.unpack(@saved.value) else [] }
+
+task save {
+  restart on @finished
+
+  if @finished != saved_sketches() { @saved.set(packing.pack(@finished)) }
+}
+
+// The history is forgotten, or Undo would erase what the other tab did.
+fn follow_other_tab() {
+  @pen = none
+  finish_input()
+  @own = Lineup.of(saved_sketches())
+  @history.clear()
+}
 
 // Pressing on the rain starts a new drawing. Only one pointer draws at a time.
 pub fn pen_down(pointer: Int, place: Point) {

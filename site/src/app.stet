@@ -4,6 +4,7 @@ import widgets/toasts { ToastList }
 import widgets/tooltips { Tooltips }
 import ./gallery { Gallery }
 import ./puddle { Puddle }
+import ./sharing { ShareButton }
 import ./studio
 import ./tools { Tools, UndoButtons }
 import ./transport { Transport }
@@ -18,6 +19,7 @@ view Page() {
       <p>"Every ring spreads at the same speed. The picture is all in the timing."</p>
       <div class="actions">
         if studio.guest is none { <UndoButtons/> }
+        <ShareButton/>
       </div>
     </header>
     <main>

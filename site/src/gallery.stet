@@ -14,19 +14,25 @@ pub view Gallery() {
   </section>
 }
 
+// A preview stays empty until the rain has drawn it, so as not to spoil the surprise.
 view Guest(sketches: List<Sketch>) {
-  <h2>"In this shower"</h2>
+  <h2>"Hidden in this shower"</h2>
   <ul>
     for position, sketch in sketches key position {
       <li>
         <div class="drawing" class.current={player.picture == position}>
-          <Preview position={position} sketch={sketch} on.choose={player.hold(position)}/>
+          <Preview
+            position={position}
+            sketch={if player.has_shown(position) { sketch } else { [] }}
+            on.choose={player.hold(position)}
+          />
         </div>
       </li>
     }
   </ul>
-  <button class="primary" on.click={studio.add()}>
-    <Icon name={icons.pencil}/>"Draw your own"
+  <button class="primary" on.click={studio.dismiss_guest()}>
+    <Icon name={icons.pencil}/>
+    if studio.own.sketches().is_empty() { "Draw your own" } else { "Back to your drawings" }
   </button>
 }
 

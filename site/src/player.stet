@@ -13,6 +13,10 @@ pub var is_planning = true
 var limit: Size? = none
 
 pub var position = 0.0
+
+// The furthest that the shower has been watched.
+var furthest = 0.0
+
 pub var is_playing = false
 pub var lingers = true
 
@@ -30,19 +34,16 @@ task plan_shower {
   @plan = Plan {}
   @is_planning = true
   @is_playing = false
+  @position = 0.0
+  @furthest = 0.0
   sketches = studio.sketches
   if sketches.is_empty() { return }
   planned = await worker.run(() => planner.plan(sketches))
   @plan = planned else planner.plan(sketches)
   @is_planning = false
-  begin()
-}
-
-fn begin() {
   if Window.matches_media("(prefers-reduced-motion: reduce)") {
     hold(0)
   } else {
-    @position = 0.0
     @is_playing = true
   }
 }
@@ -55,10 +56,17 @@ task play {
     now = await Window.next_frame()
 
     // A hidden tab gets no frames, so a long gap counts as a short one.
-    @position = timeline.advance(@position, min(now - last_frame, 250.0), @pictures, @lingers)
+    go_to(timeline.advance(@position, min(now - last_frame, 250.0), @pictures, @lingers))
     last_frame = now
   }
 }
+
+fn go_to(to: F64) {
+  @position = to
+  @furthest = max(@furthest, to)
+}
+
+pub fn has_shown(number: Int) -> Bool { @furthest >= F64(timeline.position_of(number)) }
 
 pub fn toggle() { @is_playing = not @is_playing }
 pub fn pause() { @is_playing = false }
@@ -66,7 +74,7 @@ pub fn set_lingers(is_on: Bool) { @lingers = is_on }
 
 pub fn scrub_to(to: Int) {
   @is_playing = false
-  @position = F64(to.clamp(0, timeline.length_of(@pictures)))
+  go_to(F64(to.clamp(0, timeline.length_of(@pictures))))
 }
 
 // Stops the rain at the moment when a picture has formed.

@@ -112,6 +112,14 @@ pub fn add() {
   }
 }
 
+pub fn welcome(sketches: List<Sketch>) {
+  finish_input()
+  @guest = sketches
+}
+
+// Goes back to the person's own drawings.
+pub fn dismiss_guest() { @guest = none }
+
 pub fn reopen(id: Int) {
   finish_input()
   @own.reopen(id)

@@ -1,0 +1,55 @@
+// Sending a shower to someone, and opening one that was sent. The drawings go in the part of the
+// link after "#", which never reaches a server.
+import browser
+import icons { Icon }
+import router
+import widgets/dialog { Dialog }
+import widgets/toasts
+import ./packing
+import ./studio
+
+live packed = router.fragment()
+
+task open_link {
+  restart on @packed
+
+  if @packed.is_empty() { return }
+  if packing.unpack(@packed) is some(sketches) {
+    studio.welcome(sketches)
+
+    // Once someone turns to their own drawings, a reload should bring back those.
+    await until studio.guest is none
+    router.replace("#")
+  } else {
+    toasts.show("That link is damaged. It may have been cut short.", kind: :error)
+  }
+}
+
+pub view ShareButton() {
+  var uncopied: Text? = none
+
+  fn copy_link() {
+    (address, _) = window.location.href.cut('#')
+    link = "{address}#{packing.pack(studio.sketches)}"
+    if await Clipboard.write(link) {
+      toasts.show(
+        "Link copied. Whoever opens it will see these drawings in the rain.",
+        kind: :success,
+      )
+    } else {
+      @uncopied = link
+    }
+  }
+
+  <button class="ghost" disabled={studio.is_sketching} on.click={await copy_link()}>
+    <Icon name={icons.link}/>"Copy link"
+  </button>
+  if @uncopied is some(link) {
+    <Dialog aria-label="Link" on.close={@uncopied = none}>
+      <label>
+        "This browser wouldn't copy the link, so here it is." <input readonly value={link}/>
+      </label>
+      <footer><button on.click={@uncopied = none}>"Done"</button></footer>
+    </Dialog>
+  }
+}

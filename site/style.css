@@ -179,8 +179,25 @@ aside {
 }
 
 @media (max-width: 56rem) {
-  .page { grid-template-columns: minmax(0, 1fr); align-content: start; padding: 0.75rem }
-  .page > header h1 { font-size: 1.6rem }
+  .page { grid-template-columns: minmax(0, 1fr); align-content: start; gap: 0.75rem; padding: 0.75rem }
+
+  /* A phone on its side still shows all of the water at once. */
+  main { width: min(100%, max(20rem, (100dvh - 6rem) * 1.6)); margin-inline: auto }
   .puddle { border-radius: 1rem }
   .transport { gap: 0.6rem }
+
+  /* The drops are next to the water, so that it's in view while they're changed. */
+  aside .weather { order: -1 }
+
+  .page > header {
+    h1 { font-size: 1.4rem }
+    p { order: 1; width: 100% }
+    column-gap: 0;
+  }
+}
+
+@media (max-width: 34rem) {
+  .tools .word { flex: 1 1 calc(100% - 14rem) }
+  .tools .primary { flex: 1 1 60% }
+  .transport .reading { width: 5.4rem; font-size: 0.8rem }
 }

@@ -3,6 +3,7 @@ import site
 import widgets/toasts { ToastList }
 import widgets/tooltips { Tooltips }
 import ./gallery { Gallery }
+import ./keys
 import ./puddle { Puddle }
 import ./sharing { ShareButton }
 import ./studio
@@ -13,10 +14,10 @@ import ./weather { Weather }
 const config = site.Config { base: "./", wasm: ["site/src/water"] }
 
 view Page() {
-  <div class="page dark">
+  <div class="page dark" on.keydown={keys.press(event)}>
     <header>
       <h1>"Rain That Draws"</h1>
-      <p>"Every ring spreads at the same speed. The picture is all in the timing."</p>
+      <p>"Draw on the puddle, and the rings of a shower will line up into your picture."</p>
       <div class="actions">
         if studio.guest is none { <UndoButtons/> }
         <ShareButton/>
@@ -28,7 +29,13 @@ view Page() {
     </main>
     <aside>
       <Gallery/>
-      if not studio.is_sketching { <Weather/> }
+      if studio.is_sketching {
+        <p class="muted">
+          "Every ring spreads at the same speed, so the picture is all in the timing. Your lines will vanish, and drops will land wherever and whenever their rings can retrace them."
+        </p>
+      } else {
+        <Weather/>
+      }
     </aside>
     <ToastList/>
     <Tooltips/>

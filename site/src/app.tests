@@ -86,3 +86,16 @@ test "with reduced motion, the page opens on a still picture" {
   settle()
   expect tab.is_visible("Play") and reading(tab) == "Lined up" and shows_umbrella(tab)
 }
+
+test "the page fits a phone, both watching and sketching" {
+  tab = open_page()
+  tab.resize(340, 700)
+  expect not tab.overflows_horizontally(css("html"))
+  tab.click("Draw your own")
+  expect not tab.overflows_horizontally(css("html"))
+}
+
+test "random clicking and typing never breaks the page" {
+  set_time_limit(120s)
+  open_page().run_random_steps(60)
+}

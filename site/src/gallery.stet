@@ -50,7 +50,12 @@ view Own() {
   >
     view row(drawing) { <OwnDrawing drawing={drawing}/> }
   </Sortable>
-  <button disabled={studio.own.is_full() or studio.own.has_blank()} on.click={studio.add()}>
+  <button
+    data-tip="Or just draw on the rain"
+    data-tip-keys="N"
+    disabled={studio.own.is_full() or studio.own.has_blank()}
+    on.click={studio.add()}
+  >
     <Icon name={icons.plus}/>"Add a drawing"
   </button>
 }

@@ -23,6 +23,8 @@ pub view Tools() {
     </button>
     <button
       class="primary end"
+      data-tip="Time the drops and watch"
+      data-tip-keys="R"
       disabled={studio.own.sketches().is_empty()}
       on.click={studio.make_it_rain()}
     >
@@ -57,6 +59,7 @@ pub view UndoButtons() {
   <button
     class="icon ghost"
     aria-label="Undo"
+    data-tip="Undo"
     disabled={not studio.history.can_undo()}
     on.click={studio.step_back()}
   >
@@ -65,6 +68,7 @@ pub view UndoButtons() {
   <button
     class="icon ghost"
     aria-label="Redo"
+    data-tip="Redo"
     disabled={not studio.history.can_redo()}
     on.click={studio.step_forward()}
   >

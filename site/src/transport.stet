@@ -12,6 +12,8 @@ pub view Transport() {
     <button
       class="icon play"
       aria-label={if player.is_playing { "Pause" } else { "Play" }}
+      data-tip="Play or pause"
+      data-tip-keys="P"
       on.click={player.toggle()}
     >
       <Icon name={if player.is_playing { icons.pause } else { icons.play }}/>

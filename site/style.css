@@ -142,7 +142,7 @@ input[type="range"] { width: 100%; margin: 0; accent-color: var(--lamp) }
 aside {
   display: flex;
   flex-direction: column;
-  gap: 1.5rem;
+  gap: 1.25rem;
 
   section { display: grid; gap: 0.7rem }
   h2 { font: 600 0.75rem var(--font-sans); letter-spacing: 0.08em; text-transform: uppercase; color: var(--mist) }
@@ -178,7 +178,12 @@ aside {
   dt { color: var(--mist); font-size: 0.8rem; font-weight: 400 }
 }
 
-@media (max-width: 56rem) {
+/* The panel scrolls by itself. If it could stretch the page, the water would shift under the pen. */
+@media (width > 56rem) {
+  aside { contain: size; overflow-y: auto; margin: -0.25rem; padding: 0.25rem }
+}
+
+@media (width <= 56rem) {
   .page { grid-template-columns: minmax(0, 1fr); align-content: start; gap: 0.75rem; padding: 0.75rem }
 
   /* A phone on its side still shows all of the water at once. */
@@ -187,7 +192,8 @@ aside {
   .transport { gap: 0.6rem }
 
   /* The drops are next to the water, so that it's in view while they're changed. */
-  aside .weather { order: -1 }
+  aside:not(:has(.gallery > .primary)) .weather { order: -1 }
+  .gallery > .primary { order: -1 }
 
   .page > header {
     h1 { font-size: 1.4rem }
@@ -196,7 +202,7 @@ aside {
   }
 }
 
-@media (max-width: 34rem) {
+@media (width <= 34rem) {
   .tools .word { flex: 1 1 calc(100% - 14rem) }
   .tools .primary { flex: 1 1 60% }
   .transport .reading { width: 5.4rem; font-size: 0.8rem }

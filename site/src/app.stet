@@ -19,7 +19,7 @@ view Page() {
       <h1>"Rain That Draws"</h1>
       <p>"Draw on the puddle, and the rings of a shower will line up into your picture."</p>
       <div class="actions">
-        if studio.guest is none { <UndoButtons/> }
+        <UndoButtons/>
         <ShareButton/>
       </div>
     </header>

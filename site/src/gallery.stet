@@ -1,6 +1,7 @@
 // The list of the drawings in the shower.
 import icons { Icon }
 import extra/sortable { Sortable }
+import ./lettering
 import ./lines { Lines }
 import ./lineup { Drawing }
 import ./player
@@ -14,7 +15,9 @@ pub view Gallery() {
   </section>
 }
 
-// A preview stays empty until the rain has drawn it, so as not to spoil the surprise.
+// This stands in for a preview until the rain has drawn it, so as not to spoil the surprise.
+const question_mark: Sketch = lettering.write("?")
+
 view Guest(sketches: List<Sketch>) {
   <h2>"Hidden in this shower"</h2>
   <ul>
@@ -23,7 +26,7 @@ view Guest(sketches: List<Sketch>) {
         <div class="drawing" class.current={player.picture == position}>
           <Preview
             position={position}
-            sketch={if player.has_shown(position) { sketch } else { [] }}
+            sketch={if player.has_shown(position) { sketch } else { question_mark }}
             on.choose={player.hold(position)}
           />
         </div>

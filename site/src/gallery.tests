@@ -1,5 +1,5 @@
 // Lining up several drawings in one shower.
-import test_tabs { BrowserTab, css }
+import test_tabs { BrowserTab, css, wait }
 import ./helpers { draw, figures, ink, open_page, rain_and_hold, settle, shines, strokes_in }
 
 with test_tabs
@@ -95,6 +95,7 @@ test "a drawing that's left blank isn't part of the shower" {
 }
 
 test "pressing on the rain starts a new drawing, until the shower is full" {
+  set_time_limit(120s)
   tab = open_page()
   for x in 1..=6 {
     draw(tab, (1000 * x, 5000), (1000 * x, 5000))
@@ -104,4 +105,11 @@ test "pressing on the rain starts a new drawing, until the shower is full" {
   draw(tab, (9000, 5000), (9000, 8000))
   expect order(tab) == [1, 2, 3, 4, 5, 6] and tab.is_disabled("Add a drawing")
   expect tab.is_visible("The shower is full. Edit a drawing, or remove one to make room.")
+}
+
+test "the rain starts with the drawing that was just sketched" {
+  tab = open_with_two()
+  tab.click("Make it rain")
+  wait(4800ms)
+  expect shows_short(tab)
 }

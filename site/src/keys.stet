@@ -20,7 +20,8 @@ fn applies(id: Action) -> Bool {
     :play => not studio.is_sketching
     :rain => studio.is_sketching
     :add => true
-    :undo | :redo => studio.guest is none
+    :undo => studio.can_undo
+    :redo => studio.can_redo
   }
 }
 

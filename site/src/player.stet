@@ -42,8 +42,9 @@ task plan_shower {
   @plan = planned else planner.plan(sketches)
   @is_planning = false
   if Window.matches_media("(prefers-reduced-motion: reduce)") {
-    hold(0)
+    hold(studio.cue)
   } else {
+    go_to(F64(timeline.lead_in_to(studio.cue)))
     @is_playing = true
   }
 }

@@ -19,7 +19,10 @@ test "a copied link holds the drawings that are in the shower" {
 
 test "a link's drawing is a surprise until the rain makes it" {
   tab = open_page(link_to_a_line())
-  expect tab.count(css(".preview")) == 1 and strokes_in(tab, ".preview").is_empty()
+  expect tab.count(css(".preview")) == 1
+
+  // This is where a question mark's dot is.
+  expect strokes_in(tab, ".preview").last() == some([(8, 7), (8, 7)])
   wait(4600ms)
   expect shines(tab, (4000, 2000), (4000, 8000))
   expect strokes_in(tab, ".preview") == [[(4, 2), (4, 8)]]

@@ -21,7 +21,7 @@ data Pen { pointer: Int, stroke: Stroke }
 live saved = storage.slot("rain-that-draws", "", on.outside_change: follow_other_tab())
 
 pub var own = Lineup.of(saved_sketches())
-pub var history = undo.History<Lineup>.new(max_steps: 200)
+var history = undo.History<Lineup>.new(max_steps: 200)
 var pen: Pen? = none
 
 // The word that's being typed, and why it can't be written, if it can't.
@@ -31,6 +31,11 @@ pub var word_refusal: Refusal? = none
 // Drawings that are shown in place of the person's own, until they start to draw.
 pub var guest: List<Sketch>? = if saved_sketches().is_empty() { sample } else { none }
 
+// The picture that the shower should start with, which is the one that was just sketched.
+pub var cue = 0
+
+pub live can_undo = @guest is none and (@history.can_undo() or @pen is not none)
+pub live can_redo = @guest is none and @history.can_redo()
 pub live is_sketching = @guest is none and @own.open is not none
 
 pub live ink: Sketch = if @pen is some(pen) {
@@ -97,6 +102,7 @@ pub fn type_word(text: Str) {
 // Every command starts with this, so that a stroke or a word that it interrupts stays in its own
 // drawing.
 fn finish_input() {
+  @cue = 0
   @word = ""
   @word_refusal = none
   stroke = @pen.take()?.stroke else return
@@ -137,6 +143,7 @@ pub fn move(id: Int, to: Int) {
 
 pub fn make_it_rain() {
   finish_input()
+  if not @own.has_blank() { @cue = @own.open else 0 }
   @own.close()
 }
 

@@ -14,6 +14,9 @@ const stretch = 960
 
 pub fn position_of(picture: Int) -> Int { moment_of(picture) + (2 * picture + 1) * stretch }
 
+// Where the first drops of a picture are about to land.
+pub fn lead_in_to(picture: Int) -> Int { position_of(picture) - position_of(0) }
+
 pub fn length_of(pictures: Int) -> Int { schedule.duration_of(pictures) + 2 * pictures * stretch }
 
 // The picture whose moment is closest.

@@ -60,7 +60,7 @@ pub view UndoButtons() {
     class="icon ghost"
     aria-label="Undo"
     data-tip="Undo"
-    disabled={not studio.history.can_undo()}
+    disabled={not studio.can_undo}
     on.click={studio.step_back()}
   >
     <Icon name={icons.undo_2}/>
@@ -69,7 +69,7 @@ pub view UndoButtons() {
     class="icon ghost"
     aria-label="Redo"
     data-tip="Redo"
-    disabled={not studio.history.can_redo()}
+    disabled={not studio.can_redo}
     on.click={studio.step_forward()}
   >
     <Icon name={icons.redo_2}/>

@@ -11,6 +11,9 @@ pub const direction_length = 100
 
 pub type Component = Int where -direction_length <= it <= direction_length
 
+// Marks that share a square of this size, and run the same way, count as one.
+const cell_size = 32
+
 // A mark is on a corner if cutting straight past it takes no more than this share of the distance.
 const corner_shortcut = 0.95
 
@@ -46,7 +49,25 @@ pub fn marks_of(sketch: [Stroke], spacing: F64) -> List<Mark> {
     }
   }
 
-  marks
+  without_repeats(marks)
+}
+
+// A line that's drawn over itself is still one line. Lines that cross both keep their marks.
+fn without_repeats(marks: [Mark]) -> List<Mark> {
+  var seen = Set<(Int, Int, Int)>(), kept = List<Mark>()
+  for mark in marks {
+    cell = (Int(mark.place.x) / cell_size, Int(mark.place.y) / cell_size, mark.slant())
+    if not seen.has(cell) { kept.push(mark) }
+    seen.add(cell)
+  }
+
+  kept
+}
+
+// Which of four ways the line runs, whichever end it was drawn from. A point has a fifth.
+fn Mark.slant(self) -> Int {
+  if @is_point() { return 4 }
+  (@angle().to_degrees() / 45.0).round().to_int_clamped().floor_mod(4)
 }
 
 fn spaced_along(stroke: [Point], spacing: F64) -> List<Point> {

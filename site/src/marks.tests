@@ -38,3 +38,9 @@ test "a sharp corner has no direction, so it needs no tiny ring of its own" {
   expect marks.filter(mark => mark.is_point()).map(mark => mark.place)
     == [at(250, 0), at(300, 0), at(300, 50)]
 }
+
+test "going back over a line adds no marks, but crossing it does" {
+  across = [at(0, 100), at(200, 100)]
+  expect marks_of([across, across.reversed(), across], 50.0) == marks_of([across], 50.0)
+  expect marks_of([across, [at(100, 0), at(100, 200)]], 50.0).size == 10
+}

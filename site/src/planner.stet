@@ -43,6 +43,9 @@ pub fn plan(sketches: [Sketch]) -> Plan {
     mark_counts.push(line.size)
   }
 
+  // The earlier of two equal candidates is picked, which mustn't always favor the first picture.
+  var rng = random.new(2)
+  rng.shuffle(edit candidates)
   Plan { picks: cover.pick_drops(candidates, mark_counts.sum(), max_drops, coats), mark_counts }
 }
 

@@ -25,6 +25,14 @@ test "a single tap is a dot, and gets a drop for each coat" {
   expect figures(tab) == ["8", "100%", "8.0"]
 }
 
+test "two drops can draw only two of three dots, and the figures say so" {
+  tab = open_page()
+  for x in [1000, 8000, 15_000] { draw(tab, (x, 5000), (x, 5000)) }
+  rain_and_hold(tab, 1)
+  tab.type("Drops allowed", "2")
+  expect figures(tab) == ["2", "66%", "0.7"] and tab.texts(css(".share")) == ["2 drops"]
+}
+
 test "strokes and clearing can be undone and redone, and a blank can't be rained" {
   tab = open_page()
   draw(tab, (2000, 2000), (5000, 2000))

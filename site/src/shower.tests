@@ -44,7 +44,10 @@ test "the rings gather on each sketch at its own moment, and not just before or 
 
 test "a few drops are shared between the pictures, and more never cover less" {
   plan = planner.plan([corner, slash])
-  expect Shower(plan, 8).pictures.all(picture => 20 < picture.percent() < 70)
+  expect Shower(plan, 8).pictures.all(picture => 20 < picture.percent() < 100)
+
+  // While there's plenty of bare line, no ring is wasted on any that's covered.
+  expect Shower(plan, 8).overall().layers == Shower(plan, 8).overall().touched
   percents = [0, 1, 5, 10, 20, 60].map(allowed => Shower(plan, allowed).overall().percent())
   expect percents == percents.sorted() and percents[0] == 0 and percents[5] == 100
 }
@@ -60,4 +63,17 @@ test "any strokes get a plan whose drops fall within the shower" (
   expect shower.drops.size <= allowed
   expect rings.rings_at(shower.drops, 0).is_empty()
   expect rings.rings_at(shower.drops, schedule.duration_of(2)).is_empty()
+}
+
+test "scribbling on one spot needs only a few drops" {
+  scribble = List.filled_by(1500, i => at(8000, 5000 + 200 * (i % 2)))
+  plan = planner.plan([[scribble]])
+  expect plan.mark_counts.sum() < 10 and Shower(plan, 3000).overall().percent() == 100
+}
+
+test "six huge scribbles get 3,000 drops and no more, and each gets its share" {
+  set_time_limit(120s)
+  scribble = List.filled_by(40, i => at(1000 + 14_000 * (i % 2), 500 + 230 * i))
+  shower = Shower(planner.plan(List.filled(6, [scribble])), 9999)
+  expect shower.drops.size == 3000 and shower.pictures.all(picture => 400 < picture.drops < 600)
 }

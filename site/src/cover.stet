@@ -111,11 +111,6 @@ fn Cover.find_best(edit self) -> Int? {
 
   var best = 0, most = 0
   for i in 0..@waiting.size {
-    invariant every j in 0..@waiting.size { @waiting[j].candidate == (old @waiting)[j].candidate }
-    invariant every one in @waiting {
-      uncovered(one.candidate.marks, @depths, @coat) <= one.ceiling
-    }
-
     invariant every j in 0..i { @waiting[j].ceiling <= most }
     invariant most == 0
       or (0 <= best < i

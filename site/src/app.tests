@@ -1,6 +1,6 @@
 // Watching a shower, by way of the sample that the page opens with.
 import test_tabs { BrowserTab, css, open_blank_tab, wait }
-import ./helpers { figures, open_page, reading, settle, shines }
+import ./helpers { brightness, figures, open_page, reading, settle, shines }
 
 with test_tabs
 
@@ -43,6 +43,36 @@ test "scrubbing gathers the picture and scatters it, in either direction" {
     expect reading(tab) == expected
     expect shows_umbrella(tab) == (expected == "Lined up")
   }
+}
+
+test "a picture is at its brightest just when the page says that it's lined up" {
+  tab = open_page()
+  tab.click("Slow and light each picture")
+  var levels = List<Int>()
+  for position in [4000, 4560, 5120] {
+    tab.type("Time", "{position}")
+    settle()
+    levels.push(brightness(tab, (8000, 5200), (8000, 7600)))
+  }
+
+  expect levels[1] > levels[0] and levels[1] > levels[2]
+}
+
+test "pressing the track under a picture's number stops the rain at that picture" {
+  tab = open_page()
+  (marker, track) = (tab.bounding_box("Hold picture 3"), tab.bounding_box("Time"))
+  tab.point_at("Time", marker.x + marker.width / 2.0 - track.x, track.height / 2.0)
+  tab.pointer_down()
+  tab.pointer_up()
+  settle()
+  expect reading(tab) == "Lined up" and shows_fish(tab)
+}
+
+test "taking hold of the thumb stops the rain, even before it's moved" {
+  tab = open_page()
+  tab.point_at("Time", 10.0, tab.bounding_box("Time").height / 2.0)
+  tab.pointer_down()
+  expect tab.is_visible("Play")
 }
 
 test "the water is still at both ends of the shower" {

@@ -50,6 +50,18 @@ test "the drawings share one allowance of drops, which outlasts a change to them
   expect figures(tab)[0] == "40" and tab.texts(css(".allowed")) == ["40"]
 }
 
+test "allowing all the drops again lifts the limit for drawings that come later" {
+  tab = open_with_two()
+  rain_and_hold(tab, 1)
+  before = tab.value("Drops allowed").to_int() else panic("the slider has no number")
+  tab.type("Drops allowed", "40")
+  tab.press_in("Drops allowed", "end")
+  tab.click("Add a drawing")
+  tab.click("Heart")
+  rain_and_hold(tab, 3)
+  expect (figures(tab)[0].to_int() else 0) > before + 100
+}
+
 test "moving a drawing changes the order of the rain" {
   tab = open_with_two()
   rain_and_hold(tab, 1)

@@ -23,9 +23,13 @@ pub fn on_screen(tab: BrowserTab, x: Int, y: Int) -> (F64, F64) {
   (F64(x) * scale, F64(y) * scale)
 }
 
-// Whether the water shines along a straight line. A ridge glitters, so this takes an average of the
-// red in it, of which unlit water has little.
 pub fn shines(tab: BrowserTab, from: (Int, Int), to: (Int, Int)) -> Bool {
+  brightness(tab, from, to) > 120
+}
+
+// How brightly the water shines along a straight line. A ridge glitters, so this takes an average of
+// the red in it, of which unlit water has little.
+pub fn brightness(tab: BrowserTab, from: (Int, Int), to: (Int, Int)) -> Int {
   (left, top) = on_screen(tab, from.0, from.1)
   (right, bottom) = on_screen(tab, to.0, to.1)
   var red = 0
@@ -37,7 +41,7 @@ pub fn shines(tab: BrowserTab, from: (Int, Int), to: (Int, Int)) -> Bool {
     red += max(red_at(tab, x - 0.5, y - 0.5), red_at(tab, x + 0.5, y + 0.5))
   }
 
-  red / 10 > 120
+  red / 10
 }
 
 fn red_at(tab: BrowserTab, x: F64, y: F64) -> Int { tab.color_at(css("canvas"), x, y).r }

@@ -13,12 +13,13 @@
   --font-heading: "Iowan Old Style", "Palatino Linotype", Palatino, Georgia, serif;
 }
 
+/* The look's grays become the blues of the night. */
 .page {
   --card: var(--panel);
   --popover: var(--panel);
   --secondary: #1a3040;
   --muted: #1a3040;
-  --accent: #22394a;
+  --accent: var(--edge);
   --border: var(--edge);
   --muted-foreground: var(--mist);
 }
@@ -44,7 +45,7 @@ html, body { background: var(--night) }
   gap: 0.1rem 1.25rem;
 
   h1 { font-size: 1.9rem; font-style: italic; font-weight: 400; color: #f5ead6 }
-  p { color: var(--mist) }
+  p { flex: 1; color: var(--mist) }
   .actions { display: flex; gap: 0.25rem; align-self: center; margin-inline-start: auto }
 }
 
@@ -89,7 +90,7 @@ input[type="range"] { width: 100%; margin: 0; accent-color: var(--lamp) }
   flex-wrap: wrap;
   gap: 0.4rem;
 
-  .word { position: relative; flex: 0 1 10rem; margin: 0 0.25rem 0 0 }
+  .word { position: relative; flex: 1 1 6rem; max-width: 10rem; margin: 0 0.25rem 0 0 }
   .word input { width: 100%; background: var(--panel) }
   .figure { padding: 0 }
   .figure .lines { width: 3rem; height: auto; stroke-width: 480 }
@@ -178,9 +179,11 @@ aside {
   dt { color: var(--mist); font-size: 0.8rem; font-weight: 400 }
 }
 
-/* The panel scrolls by itself. If it could stretch the page, the water would shift under the pen. */
+/* The list scrolls by itself. If it could stretch the page, the water would shift under the pen. */
 @media (width > 56rem) {
-  aside { contain: size; overflow-y: auto; margin: -0.25rem; padding: 0.25rem }
+  aside { contain: size }
+  aside .gallery { display: flex; flex-direction: column; min-height: 0 }
+  .gallery ul { overflow-y: auto; margin: -0.2rem; padding: 0.2rem }
 }
 
 @media (width <= 56rem) {
@@ -197,13 +200,13 @@ aside {
 
   .page > header {
     h1 { font-size: 1.4rem }
-    p { order: 1; width: 100% }
+    p { order: 1; flex-basis: 100% }
     column-gap: 0;
   }
 }
 
 @media (width <= 34rem) {
-  .tools .word { flex: 1 1 calc(100% - 14rem) }
+  .tools .word { flex-basis: calc(100% - 14rem); max-width: none }
   .tools .primary { flex: 1 1 60% }
   .transport .reading { width: 5.4rem; font-size: 0.8rem }
 }

@@ -27,8 +27,8 @@ pub fn shines(tab: BrowserTab, from: (Int, Int), to: (Int, Int)) -> Bool {
   brightness(tab, from, to) > 120
 }
 
-// How brightly the water shines along a straight line. A ridge glitters, so this takes an average of
-// the red in it, of which unlit water has little.
+// How brightly the water shines along a straight line. A ridge glitters, so this takes an average
+// of the red in it, of which unlit water has little.
 pub fn brightness(tab: BrowserTab, from: (Int, Int), to: (Int, Int)) -> Int {
   (left, top) = on_screen(tab, from.0, from.1)
   (right, bottom) = on_screen(tab, to.0, to.1)

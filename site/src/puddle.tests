@@ -46,6 +46,14 @@ test "strokes and clearing can be undone and redone, and a blank can't be rained
   expect ink(tab) == [[(2, 2), (5, 2)], [(2, 6), (5, 8)]]
 }
 
+test "the water doesn't shift under the pen when sketching starts" {
+  tab = open_page()
+  tab.resize(each(340, 900, 1280), 700)
+  before = tab.bounding_box(css(".puddle"))
+  draw(tab, (2000, 2000), (5000, 2000))
+  expect tab.bounding_box(css(".puddle")) == before
+}
+
 test "hovering and the right button draw nothing" {
   tab = open_page()
   tab.right_click(css(".puddle"))

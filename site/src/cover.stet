@@ -5,8 +5,57 @@
 // begun only when no drop can add to this one.
 import ./rings { Drop }
 
+part proofs/cover
+
 // A drop that could be picked, and the numbers of the marks that its ring would cover.
 pub data Candidate { drop: Drop, marks: List<u32> }
+
+// How many of a candidate's marks are still uncovered in a coat, after the `earlier` drops.
+pub spec fn Candidate.supply_after(self, earlier: [Candidate], coat: Int) -> Int {
+  @marks.count(mark => rings_on(mark, earlier) < coat)
+}
+
+pub spec fn rings_on(mark: Int, picks: [Candidate]) -> Int {
+  picks.sum(pick => pick.marks.count(other => other == mark))
+}
+
+// Two candidates can be alike, and then each of them can be picked once.
+pub spec fn Candidate.is_left(self, candidates: [Candidate], earlier: [Candidate]) -> Bool {
+  earlier.count_of(self) < candidates.count_of(self)
+}
+
+// No candidate that's left supplies more than `most`.
+pub spec fn none_beats(
+  most: Int,
+  candidates: [Candidate],
+  earlier: [Candidate],
+  coat: Int,
+) -> Bool {
+  every other in candidates {
+    if other.is_left(candidates, earlier) { other.supply_after(earlier, coat) <= most }
+  }
+}
+
+// The pick supplies some uncovered line, none that's left supplies more, and none could have added
+// to the coat before.
+pub spec fn Candidate.is_best(
+  self,
+  candidates: [Candidate],
+  earlier: [Candidate],
+  coat: Int,
+) -> Bool {
+  @is_left(candidates, earlier)
+    and @supply_after(earlier, coat) > 0
+    and none_beats(@supply_after(earlier, coat), candidates, earlier, coat)
+    and none_beats(0, candidates, earlier, coat - 1)
+}
+
+// Each pick is the best, given just the ones that come before it in the list.
+pub spec fn is_best_first(picks: [Candidate], candidates: [Candidate], coats: Int) -> Bool {
+  every i, pick in picks {
+    any coat in 1..=coats { pick.is_best(candidates, picks[..i], coat) }
+  }
+}
 
 // Returns the drops in the order that they were picked, so the first few are what a smaller
 // `limit` would give.
@@ -21,9 +70,22 @@ pub fn pick_drops(
   }
 
   claim result.size <= limit
+  claim is_best_first(result, candidates, coats)
+
+  // It stops short of the limit only when no drop could add to the last coat.
+  claim result.size == limit or none_beats(0, candidates, result, coats)
 
   var cover = Cover(candidates, mark_count)
-  while cover.picked.size < limit and cover.coat <= coats { cover.step() }
+  while cover.picked.size < limit and cover.coat <= coats {
+    invariant cover.candidates == old candidates and cover.coat <= coats + 1
+    invariant is_best_first(cover.picked, old candidates, coats)
+
+    spec before = cover
+    cover.step()
+    proof if cover.coat == before.coat { adds_the_best(before, cover.picked, coats) }
+  }
+
+  proof if cover.coat > coats { speaks_for_all(cover, 0, coats) }
   cover.picked
 }
 
@@ -43,7 +105,18 @@ fn Candidate.supply(self, depths: [Int], coat: Int) -> Int {
 // there's no need to count again unless that would beat the best so far.
 type Waiting { candidate: Candidate, ceiling: Int }
 
-type Cover { waiting: List<Waiting>, picked: List<Candidate>, depths: List<Int>, coat: Int }
+type Cover {
+  candidates: ProofOnly<List<Candidate>>,
+  waiting: List<Waiting>,
+  picked: List<Candidate>,
+  depths: List<Int>,
+  coat: Int,
+}
+  // Every candidate is waiting until it's picked, and not after.
+  claim is_permutation(@picked + @waiting.map(one => one.candidate), @candidates)
+  // The coats before this one are finished.
+  claim @coat >= 1
+  claim every one in @waiting { uncovered(one.candidate.marks, @depths, @coat - 1) == 0 }
   claim every one in @waiting {
     every mark in one.candidate.marks { mark < @depths.size }
   }
@@ -51,9 +124,7 @@ type Cover { waiting: List<Waiting>, picked: List<Candidate>, depths: List<Int>,
     uncovered(one.candidate.marks, @depths, @coat) <= one.ceiling
   }
   // The depths count the rings of the drops that have been picked, and nothing else.
-  claim every mark in 0..@depths.size {
-    @depths[mark] == @picked.sum(pick => pick.marks.count(other => other == mark))
-  }
+  claim every mark in 0..@depths.size { @depths[mark] == rings_on(mark, @picked) }
 
 fn Cover.new(take candidates: List<Candidate>, mark_count: Size) -> Cover {
   require every candidate in candidates {
@@ -61,7 +132,13 @@ fn Cover.new(take candidates: List<Candidate>, mark_count: Size) -> Cover {
   }
 
   waiting = candidates.map(candidate => Waiting { candidate, ceiling: candidate.marks.size })
-  Cover { waiting, picked: [], depths: List.filled(mark_count, 0), coat: 1 }
+  Cover {
+    candidates: proof_only(candidates),
+    waiting,
+    picked: [],
+    depths: List.filled(mark_count, 0),
+    coat: 1,
+  }
 }
 
 // Picks one more drop, or else begins the next coat.
@@ -88,13 +165,15 @@ fn Cover.step(edit self) {
       and every one in old @waiting { uncovered(one.candidate.marks, depths, coat) == 0 }
   }
 
+  claim @candidates == old @candidates
+
   if @find_best() is some(best) { @pick(best) } else { @begin_coat() }
 }
 
 // The position of the waiting candidate that supplies the most, unless none supplies anything.
 fn Cover.find_best(edit self) -> Int? {
   claim @depths == old @depths and @coat == old @coat and @picked == old @picked
-  claim @waiting.size == old @waiting.size
+  claim @candidates == old @candidates and @waiting.size == old @waiting.size
   claim every i in 0..@waiting.size { @waiting[i].candidate == (old @waiting)[i].candidate }
   claim if result is some(best) {
     0 <= best < @waiting.size and uncovered(@waiting[best].candidate.marks, @depths, @coat) > 0
@@ -151,15 +230,8 @@ fn deepen(edit depths: [Int], marks: [u32]) {
 }
 
 fn Cover.begin_coat(edit self) {
+  proved require every one in @waiting { uncovered(one.candidate.marks, @depths, @coat) == 0 }
+
   for edit one in @waiting { one.ceiling = one.candidate.marks.size }
   @coat += 1
-}
-
-proof fn supply_only_falls(marks: [u32], before: [Int], after: [Int], coat: Int) {
-  require before.size == after.size, every mark in 0..before.size { before[mark] <= after[mark] }
-  claim uncovered(marks, after, coat) <= uncovered(marks, before, coat)
-
-  if marks.size > 0 {
-    supply_only_falls(marks[..marks.size - 1], before, after, coat)
-  }
 }

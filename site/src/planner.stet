@@ -5,7 +5,7 @@ import ./cover { Candidate }
 import ./marks { Mark, covers }
 import ./pond { Sketch }
 import ./rings { Ring }
-import ./schedule { narrowest, widest }
+import ./schedule { keeps_to_one_picture, narrowest, widest }
 
 pub const max_drops = 3000
 
@@ -30,23 +30,119 @@ pub data Plan { picks: List<Candidate> = [], mark_counts: List<Size> = [] }
 
 // The pictures compete for the same drops, so a longer line gets more of them.
 pub fn plan(sketches: [Sketch]) -> Plan {
+  spec all_lines = lines_of(sketches)
+  spec candidates = candidates_for(all_lines)
+
+  claim result.mark_counts == all_lines.map(line => line.size)
+  claim cover.is_best_first(result.picks, candidates, coats)
+  claim result.picks.size <= max_drops
+  claim result.picks.size == max_drops or cover.none_beats(0, candidates, result.picks, coats)
+  claim every pick in result.picks {
+    any picture in 0..sketches.size { draws(pick, picture, all_lines) }
+  }
+
+  // No drop spoils another's picture, and the shower begins and ends with still water.
+  claim every pick in result.picks { keeps_to_one_picture(pick.drop, sketches.size) }
+
+  lines = lines_of(sketches)
+  mark_counts: List<Size> = lines.map(line => line.size)
+  picks = cover.pick_drops(candidates_for(lines), mark_counts.sum(), max_drops, coats)
+  Plan { picks, mark_counts }
+}
+
+// At this picture's moment, the drop has a ring of a fitting size. It's credited with just the
+// marks of that picture that the ring then covers.
+spec fn draws(candidate: Candidate, picture: Int, lines: [List<Mark>]) -> Bool {
+  require 0 <= picture < lines.size
+
+  radius = (schedule.exact_moment_of(picture) - candidate.drop.lands_at) * rings.speed
+  narrowest <= radius <= widest
+    and lists_covered(
+      candidate.marks,
+      Ring { center: candidate.drop.place, radius },
+      lines[picture],
+      lines[..picture].sum(line => line.size),
+    )
+}
+
+// The numbers are those of the marks that the ring covers, and none is there twice.
+spec fn lists_covered(numbers: [u32], ring: Ring, line: [Mark], first_mark: Int) -> Bool {
+  (every number in numbers {
+    first_mark <= number < first_mark + line.size and covers(ring, line[number - first_mark])
+  })
+    and (every i, mark in line {
+      if covers(ring, mark) {
+        any number in numbers { number == first_mark + i }
+      }
+    })
+    and every i in 1..numbers.size { numbers[i - 1] < numbers[i] }
+}
+
+// The marks of each sketch.
+fn lines_of(sketches: [Sketch]) -> List<List<Mark>> {
+  claim result.size == sketches.size
+  claim every i, sketch in sketches { result[i] == marks.marks_of(sketch, spacing_for(sketches)) }
+
   spacing = spacing_for(sketches)
-  var candidates = List<Candidate>(), mark_counts = List<Size>()
-  for picture, sketch in sketches {
-    line = marks.marks_of(sketch, spacing)
-    first_mark = u32(mark_counts.sum())
-    for ring in rings_to_try(line) {
-      candidate = candidate_for(ring, schedule.moment_of(picture), line, first_mark)
-      if longest_run(candidate.marks) <= longest_hug { candidates.push(candidate) }
+  sketches.map(sketch => marks.marks_of(sketch, spacing))
+}
+
+fn candidates_for(lines: [List<Mark>]) -> List<Candidate> {
+  claim every candidate in result {
+    any picture in 0..lines.size { draws(candidate, picture, lines) }
+  }
+
+  claim every picture in 0..lines.size {
+    every candidate in candidates_to_draw(picture, lines) { result.has(candidate) }
+  }
+
+  var candidates = List<Candidate>()
+  for picture in 0..lines.size {
+    invariant every candidate in candidates {
+      any own in 0..lines.size { draws(candidate, own, lines) }
     }
 
-    mark_counts.push(line.size)
+    invariant every done in 0..picture {
+      every candidate in candidates_to_draw(done, lines) { candidates.has(candidate) }
+    }
+
+    candidates.append(candidates_to_draw(picture, lines))
   }
 
   // The earlier of two equal candidates is picked, which mustn't always favor the first picture.
   var rng = random.new(2)
   rng.shuffle(edit candidates)
-  Plan { picks: cover.pick_drops(candidates, mark_counts.sum(), max_drops, coats), mark_counts }
+  candidates
+}
+
+fn candidates_to_draw(picture: Int, lines: [List<Mark>]) -> List<Candidate> {
+  proved require 0 <= picture < lines.size
+  claim every candidate in result { draws(candidate, picture, lines) }
+
+  // A ring that's tried is left out only if it hugs the line.
+  claim every ring in rings_to_try(lines[picture]) {
+    first_mark = u32(lines[..picture].sum(earlier => earlier.size))
+    if candidate_for(ring, schedule.moment_of(picture), lines[picture], first_mark) returns tried {
+      result.has(tried) or longest_run(tried.marks) > longest_hug
+    }
+  }
+
+  line = lines[picture]
+  first_mark = u32(lines[..picture].sum(earlier => earlier.size))
+  var candidates = List<Candidate>()
+  for at, ring in rings_to_try(line) {
+    invariant every candidate in candidates { draws(candidate, picture, lines) }
+    invariant every done in rings_to_try(line)[..at] {
+      if candidate_for(done, schedule.moment_of(picture), line, first_mark) returns tried {
+        candidates.has(tried) or longest_run(tried.marks) > longest_hug
+      }
+    }
+
+    candidate = candidate_for(ring, schedule.moment_of(picture), line, first_mark)
+    if longest_run(candidate.marks) <= longest_hug { candidates.push(candidate) }
+  }
+
+  candidates
 }
 
 fn spacing_for(sketches: [Sketch]) -> F64 {
@@ -85,15 +181,7 @@ fn random_radius(edit rng: random.Rng) -> Int {
 fn candidate_for(ring: Ring, moment: Int, line: [Mark], first_mark: u32) -> Candidate {
   // A drop is credited with just the marks that its ring covers when the moment comes.
   claim result.drop.ring_at(moment) == ring
-  claim every number in result.marks {
-    first_mark <= number < first_mark + line.size and covers(ring, line[number - first_mark])
-  }
-
-  claim every i, mark in line {
-    if covers(ring, mark) {
-      any number in result.marks { number == first_mark + i }
-    }
-  }
+  claim lists_covered(result.marks, ring, line, first_mark)
 
   var covered = List<u32>()
   for i, mark in line {

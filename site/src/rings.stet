@@ -13,9 +13,11 @@ pub type Radius = Int where 0 <= it < last_radius
 pub data Drop { place: Point, lands_at: Int }
 pub data Ring { center: Point, radius: Radius }
 
+pub spec fn Drop.shows_at(self, time: Int) -> Bool { 0 <= (time - @lands_at) * speed < last_radius }
+
 // This is none before the drop lands, and after its ring has faded.
 pub fn Drop.ring_at(self, time: Int) -> Ring? {
-  claim (result is not none) == (0 <= (time - @lands_at) * speed < last_radius)
+  claim (result is not none) == @shows_at(time)
   claim if result is some(ring) {
     ring.center == @place and ring.radius == (time - @lands_at) * speed
   }

@@ -1,0 +1,61 @@
+import ./figures { Figure }
+import ./lettering
+
+// These need well over a thousand drops, and every coat.
+const real_sketches: List<Sketch> = [
+  Figure.umbrella.sketch(), lettering.write("rain"), Figure.fish.sketch(),
+]
+
+// Counts every candidate again, with no ceilings.
+fn most_supplied(left: [Candidate], depths: [Int], coat: Int) -> Int {
+  var most = 0
+  for candidate in left {
+    most = max(most, candidate.marks.count(mark => depths[mark] < coat))
+  }
+
+  most
+}
+
+test "every drop of a real plan is the best that's left, by a plain recount" {
+  planned = plan(real_sketches)
+  var left = candidates_for(lines_of(real_sketches))
+  var depths = List.filled(planned.mark_counts.sum(), 0), coat = 1
+  for pick in planned.picks {
+    while coat < 8 and most_supplied(left, depths, coat) == 0 { coat += 1 }
+    supply = pick.marks.count(mark => depths[mark] < coat)
+    expect supply > 0 and supply == most_supplied(left, depths, coat)
+    _ = left.swap_remove(left.find(pick) else panic("that drop wasn't a candidate"))
+    for mark in pick.marks { depths[mark] += 1 }
+  }
+
+  expect planned.picks.size > 1000 and most_supplied(left, depths, 8) == 0
+}
+
+// How far the mark is from the drop's ring, and at how many degrees they cross, by plain geometry
+// that the planner doesn't share.
+fn miss_and_angle(drop: rings.Drop, time: Int, mark: Mark) -> (F64, F64) {
+  (x, y) = (F64(mark.place.x - drop.place.x), F64(mark.place.y - drop.place.y))
+  miss = (x.hypot(y) - F64(time - drop.lands_at)).abs()
+  if mark.dx == 0 and mark.dy == 0 { return (miss, 0.0) }
+  (miss, ((y.atan2(x) - F64(mark.dy).atan2(F64(mark.dx))).cos().abs()).asin().to_degrees())
+}
+
+test "each drop of a real plan is credited with the line that its ring lies along, and no other" {
+  var timed_marks = List<(Int, Mark)>()
+  for picture, sketch in real_sketches {
+    moment = [3600, 7500, 11_400][picture]
+    for mark in marks.marks_of(sketch, 50.0) { timed_marks.push((moment, mark)) }
+  }
+
+  for pick in plan(real_sketches).picks {
+    for number, (moment, mark) in timed_marks {
+      (miss, angle) = miss_and_angle(pick.drop, moment, mark)
+      is_on_water = 0 <= moment - pick.drop.lands_at < 4200
+      if pick.marks.has(u32(number)) {
+        expect is_on_water and miss <= 20.0 and angle < 19.0
+      } else {
+        expect not is_on_water or miss > 20.0 or angle > 16.0
+      }
+    }
+  }
+}

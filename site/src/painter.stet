@@ -2,6 +2,7 @@
 import browser
 import ./player
 import ./rings { Ring }
+import ./shower
 import ./water
 import ./waves { Columns }
 
@@ -25,6 +26,16 @@ live scene = Scene {
 }
 
 pub fn keep_painted(canvas: HTMLCanvasElement) {
+  // Every frame has the rings of the drops that are allowed, and no others.
+  claim before paint(_, shown, _) {
+    shower.are_due(shown.on_water, player.plan, player.limit, player.time)
+  }
+
+  // The water never has more rings than the number that's shown beside the slider.
+  claim before paint(_, shown, _) {
+    if player.rain returns rain { shown.on_water.size <= rain.allowed }
+  }
+
   pen = canvas.get_context("2d") else return
   var painted: Scene? = none
   var size = 2, still_frames = 0
@@ -33,14 +44,14 @@ pub fn keep_painted(canvas: HTMLCanvasElement) {
     if painted != @scene {
       size = min(size, sharpest)
       started = Clock.monotonic()
-      paint(pen, sizes[size])
+      paint(pen, @scene, sizes[size])
       size = adjusted(size, Clock.monotonic() - started)
       painted = @scene
       still_frames = 0
     } else if still_frames < frames_to_settle {
       still_frames += 1
     } else if canvas.width != sizes[sharpest] {
-      paint(pen, sizes[sharpest])
+      paint(pen, @scene, sizes[sharpest])
     }
 
     _ = await Window.next_frame()
@@ -58,8 +69,10 @@ fn adjusted(size: Int, took: Duration) -> Int {
   if took < frame_budget / 2 { size + 1 } else { size }
 }
 
-fn paint(pen: CanvasRenderingContext2D, columns: Columns) {
-  image = ImageData(water.picture(@scene.on_water, columns, @scene.depth, @scene.lamp), columns)
+fn paint(pen: CanvasRenderingContext2D, shown: Scene, columns: Columns) {
+  claim before water.picture(on_water, _, _, _) { on_water == shown.on_water }
+
+  image = ImageData(water.picture(shown.on_water, columns, shown.depth, shown.lamp), columns)
   if pen.canvas.width != columns {
     pen.canvas.width = image.width
     pen.canvas.height = image.height

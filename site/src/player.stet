@@ -6,11 +6,11 @@ import ./shower { Shower }
 import ./studio
 import ./timeline
 
-var plan = Plan {}
+pub var plan = Plan {}
 pub var is_planning = true
 
 // This is none until the person limits the drops.
-var limit: Size? = none
+pub var limit: Size? = none
 
 pub var position = 0.0
 
@@ -84,6 +84,8 @@ pub fn hold(number: Int) { scrub_to(timeline.position_of(number)) }
 // The nearest picture is held, so that the difference can be seen. Allowing all that the plan can
 // use lifts the limit, and drawings that are added later then get their drops too.
 pub fn allow(drops: Size) {
+  claim min(@limit else @most_drops, @most_drops) == min(drops, @most_drops)
+
   @limit = if drops < @most_drops { drops } else { none }
   hold(@picture)
 }

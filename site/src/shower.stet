@@ -1,7 +1,7 @@
 // The drops that really fall, which are the best of a plan's, up to the number that's allowed.
 import ./cover { Candidate }
 import ./planner { Plan }
-import ./rings { Drop }
+import ./rings { Drop, Ring }
 
 // How well one picture comes out. `layers` adds up the rings on all of its marks.
 pub data Coverage { drops: Size, marks: Size, touched: Size, layers: Int }
@@ -23,6 +23,16 @@ pub fn Shower.new(plan: Plan, allowed: Size) -> Shower {
     drops: picks.map(pick => pick.drop),
     pictures: coverages(picks, plan.mark_counts),
   }
+}
+
+// These are the rings that the plan's first drops make at this time, and there are no more of them
+// than the limit.
+pub spec fn are_due(shown: [Ring], plan: Plan, limit: Size?, time: Int) -> Bool {
+  count = min(limit else plan.picks.size, plan.picks.size)
+  shown.size <= count
+    and if rings.rings_at(plan.picks[..count].map(pick => pick.drop), time) returns due {
+      shown == due
+    }
 }
 
 fn coverages(picks: [Candidate], mark_counts: [Size]) -> List<Coverage> {

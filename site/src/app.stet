@@ -4,6 +4,7 @@ import widgets/toasts { ToastList }
 import widgets/tooltips { Tooltips }
 import ./gallery { Gallery }
 import ./keys
+import ./painter { BrowserStopwatch, Stopwatch }
 import ./puddle { Puddle }
 import ./sharing { ShareButton }
 import ./studio
@@ -12,6 +13,8 @@ import ./transport { Transport }
 import ./weather { Weather }
 
 const config = site.Config { base: "./", wasm: ["site/src/water"] }
+
+with Stopwatch = BrowserStopwatch {}
 
 view Page() {
   <div class="page dark" on.keydown={keys.press(event)}>

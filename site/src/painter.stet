@@ -16,6 +16,17 @@ const frame_budget = 22ms
 // When the water has been still for this many frames, it's painted again at its sharpest.
 const frames_to_settle = 8
 
+// Times the painting. A test's clock stands still during a frame, so a test provides its own.
+pub port Stopwatch {
+  micros() -> Int
+}
+
+pub data BrowserStopwatch {}
+
+pub BrowserStopwatch is Stopwatch {
+  fn micros(self) -> Int { Clock.monotonic_micros() }
+}
+
 // All that a picture of the water depends on.
 data Scene { on_water: List<Ring>, depth: F64, lamp: F64 }
 
@@ -43,9 +54,9 @@ pub fn keep_painted(canvas: HTMLCanvasElement) {
     sharpest = sharpest_for(canvas)
     if painted != @scene {
       size = min(size, sharpest)
-      started = Clock.monotonic()
+      started = Stopwatch.micros()
       paint(pen, @scene, sizes[size])
-      size = adjusted(size, Clock.monotonic() - started)
+      size = adjusted(size, Duration.from_ms((Stopwatch.micros() - started) / 1000))
       painted = @scene
       still_frames = 0
     } else if still_frames < frames_to_settle {

@@ -6,7 +6,7 @@ import ./gallery { Gallery }
 import ./keys
 import ./painter { BrowserStopwatch, Stopwatch }
 import ./puddle { Puddle }
-import ./sharing { ShareButton }
+import ./sharing { BrowserCopier, Copier, ShareButton }
 import ./studio
 import ./tools { Tools, UndoButtons }
 import ./transport { Transport }
@@ -14,7 +14,7 @@ import ./weather { Weather }
 
 const config = site.Config { base: "./", wasm: ["site/src/water"] }
 
-with Stopwatch = BrowserStopwatch {}
+with Copier = BrowserCopier {}, Stopwatch = BrowserStopwatch {}
 
 view Page() {
   <div class="page dark" on.keydown={keys.press(event)}>

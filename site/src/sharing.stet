@@ -8,6 +8,19 @@ import widgets/toasts
 import ./packing
 import ./studio
 
+// A test's browser never refuses to copy, so a test of that provides its own.
+pub port Copier {
+  write(text: Str) within forever -> copied | refused
+}
+
+pub data BrowserCopier {}
+
+pub BrowserCopier is Copier {
+  fn write(self, text: Str) -> Copier.write {
+    if await Clipboard.write(text) { :copied } else { :refused }
+  }
+}
+
 live packed = router.fragment()
 
 task open_link {
@@ -31,7 +44,7 @@ pub view ShareButton() {
   fn copy_link() {
     (address, _) = window.location.href.cut('#')
     link = "{address}#{packing.pack(studio.sketches)}"
-    if await Clipboard.write(link) {
+    if await Copier.write(link) is :copied {
       toasts.show(
         "Link copied. Whoever opens it will see these drawings in the rain.",
         kind: :success,

@@ -1,8 +1,10 @@
-import test_tabs { css, wait }
+import test_tabs { css, role, wait }
 import ./helpers { draw, ink, open_page, settle, shines, strokes_in }
 import ./pond { Point }
 
 with test_tabs
+
+const copied_notice = "Link copied. Whoever opens it will see these drawings in the rain."
 
 fn link_to_a_line() -> Text {
   "/#{packing.pack([[[Point { x: 4000, y: 2000 }, Point { x: 4000, y: 8000 }]]])}"
@@ -15,6 +17,28 @@ test "a copied link holds the drawings that are in the shower" {
   tab.click("Make it rain")
   tab.click("Copy link")
   expect (tab.copied() else "").ends_with(link_to_a_line())
+  expect tab.is_visible(copied_notice) and not tab.is_visible(role(:dialog))
+}
+
+type RefusingCopier {}
+
+RefusingCopier is Copier {
+  fn write(self, _text: Str) -> Copier.write { :refused }
+}
+
+test "a link that can't be copied is shown instead" with Copier = RefusingCopier {} {
+  tab = open_page()
+  draw(tab, (4000, 2000), (4000, 8000))
+  tab.click("Make it rain")
+  tab.click("Copy link")
+  expect tab.is_visible(role(:dialog)) and not tab.is_visible(copied_notice)
+  link = tab.value("This browser wouldn't copy the link, so here it is.")
+  expect link.starts_with("http") and link.ends_with(link_to_a_line())
+  if each(true, false) { tab.click("Done") } else { tab.press("escape") }
+  settle()
+  expect not tab.is_visible(role(:dialog))
+  tab.click("Copy link")
+  expect tab.is_visible(role(:dialog))
 }
 
 test "a link's drawing is a surprise until the rain makes it" {

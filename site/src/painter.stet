@@ -7,7 +7,7 @@ import ./water
 import ./waves { Columns }
 
 // The widths that the water can be worked out at. The browser scales it to fit.
-const sizes: List<Columns> = [512, 640, 768, 896, 1024, 1280, 1600]
+pub const sizes: List<Columns> = [512, 640, 768, 896, 1024, 1280, 1600]
 
 // While the water moves, a frame that takes longer than this makes the next one coarser, and a
 // frame that takes under half of it makes the next one finer.

@@ -1,4 +1,14 @@
-fn surface_with(on_water: [Ring], columns: Columns) -> Surface {
+import ./painter
+
+// Rings of all sizes, from all over the water and its edges.
+pub fn scattered(count: Size) -> List<Ring> {
+  List.filled_by(count, i => {
+    center = Point { x: 6113 * i % 16_001, y: 3821 * i % 10_001 }
+    Ring { center, radius: (600 + 1733 * i) % 4200 }
+  })
+}
+
+pub fn surface_with(on_water: [Ring], columns: Columns) -> Surface {
   var surface = Surface(columns)
   surface.show(on_water)
   surface
@@ -34,6 +44,16 @@ test "every pixel is the sum of the rings, by their distance alone" (a: Ring, b:
 test "that holds on a fine surface too, for rings that are new, old or over the edge" {
   places = [(8000, 5000, 0), (8100, 5000, 333), (0, 0, 900), (15_900, 9000, 3000), (7000, 40, 4199)]
   expect_plain_sum(places.map(((x, y, radius)) => Ring { center: Point { x, y }, radius }), 800)
+}
+
+test "that holds at each size that's painted" {
+  set_time_limit(120s)
+  expect_plain_sum(scattered(6), each(painter.sizes))
+}
+
+test "that holds for the heaviest shower, with no ring left out" {
+  set_time_limit(120s)
+  expect_plain_sum(scattered(3000), 64)
 }
 
 test "a ring leaves nothing behind" {

@@ -221,7 +221,7 @@ fn Cover.pick(edit self, position: Int) {
   @picked.push(candidate)
 }
 
-fn deepen(edit depths: [Int], marks: [u32]) {
+pub fn deepen(edit depths: [Int], marks: [u32]) {
   claim every mark in 0..depths.size {
     depths[mark] == (old depths)[mark] + marks.count(other => other == mark)
   }

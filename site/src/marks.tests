@@ -44,3 +44,49 @@ test "going back over a line adds no marks, but crossing it does" {
   expect marks_of([across, across.reversed(), across], 50.0) == marks_of([across], 50.0)
   expect marks_of([across, [at(100, 0), at(100, 200)]], 50.0).size == 10
 }
+
+// The distance from a place to the nearest point of a stroke.
+fn distance_from(place: Point, stroke: [Point]) -> F64 {
+  var nearest = place.distance_to(stroke[0])
+  for i in 1..stroke.size {
+    (x, y) = (F64(place.x - stroke[i - 1].x), F64(place.y - stroke[i - 1].y))
+    (dx, dy) = (F64(stroke[i].x - stroke[i - 1].x), F64(stroke[i].y - stroke[i - 1].y))
+    share = ((x * dx + y * dy) / max(dx * dx + dy * dy, 1.0)).clamp(0.0, 1.0)
+    nearest = min(nearest, (x - share * dx).hypot(y - share * dy))
+  }
+
+  nearest
+}
+
+type ShortStroke = List<Point> where 1 <= it.size <= 4
+type SmallSketch = List<ShortStroke> where it.size <= 3
+
+test "every mark is on the sketch, and no part of the sketch is far from a mark" (
+  strokes: SmallSketch,
+) {
+  marks = marks_of(strokes.map(stroke => stroke), 50.0)
+  for mark in marks {
+    expect strokes.any(stroke => distance_from(mark.place, stroke) < 0.71)
+  }
+
+  for stroke in strokes {
+    for i, to in stroke {
+      from = stroke[max(i - 1, 0)]
+      for part in 0..=16 {
+        place = at(from.x + (to.x - from.x) * part / 16, from.y + (to.y - from.y) * part / 16)
+
+        // It's within a spacing of a mark, which may have given way to another in its square.
+        expect marks.any(mark => mark.place.distance_to(place) < 50.0 + 46.0)
+      }
+    }
+  }
+}
+
+test "the marks of a straight line run along it" (from: Point, to: Point) {
+  (x, y) = (F64(to.x - from.x), F64(to.y - from.y))
+  for mark in marks_of([[from, to]], 50.0) {
+    if x.hypot(y) >= 50.0 {
+      expect (F64(mark.dx) * x + F64(mark.dy) * y) / x.hypot(y) > 99.0
+    }
+  }
+}

@@ -44,6 +44,12 @@ pub fn rings_at(drops: [Drop], time: Int) -> List<Ring> {
     if drop.ring_at(time) is some(ring) { result.has(ring) }
   }
 
+  // A drop makes just one ring, since two would pile up and shine.
+  claim result.map(ring => (ring.center, Int(ring.radius)))
+    == drops
+      .filter(drop => drop.shows_at(time))
+      .map(drop => (drop.place, (time - drop.lands_at) * speed))
+
   drops.filter_map(drop => drop.ring_at(time))
 }
 

@@ -17,6 +17,12 @@ pub fn Shower.new(plan: Plan, allowed: Size) -> Shower {
   claim result.allowed == allowed and result.drops.size == min(allowed, plan.picks.size)
   claim every i, drop in result.drops { drop == plan.picks[i].drop }
 
+  // The figures are about the drops that fall, and not the ones that were left out.
+  claim result.pictures.size == plan.mark_counts.size
+  claim every picture, coverage in result.pictures {
+    measures(coverage, picture, plan.picks[..result.drops.size], plan.mark_counts)
+  }
+
   picks = plan.picks[..min(allowed, plan.picks.size)]
   Shower {
     allowed,
@@ -35,15 +41,37 @@ pub spec fn are_due(shown: [Ring], plan: Plan, limit: Size?, time: Int) -> Bool 
     }
 }
 
+spec fn measures(
+  coverage: Coverage,
+  picture: Int,
+  picks: [Candidate],
+  mark_counts: [Size],
+) -> Bool {
+  require 0 <= picture < mark_counts.size
+
+  (from, to) = (mark_counts[..picture].sum(), mark_counts[..picture + 1].sum())
+  depths = range_list(from, to).map(mark => cover.rings_on(mark, picks))
+  coverage.marks == mark_counts[picture]
+    and coverage.touched == depths.count(depth => depth > 0)
+    and coverage.layers == depths.sum()
+    and coverage.drops == picks.count(pick => pick.marks.any(mark => from <= mark < to))
+}
+
 fn coverages(picks: [Candidate], mark_counts: [Size]) -> List<Coverage> {
+  claim result.size == mark_counts.size
+  claim every picture, coverage in result { measures(coverage, picture, picks, mark_counts) }
+
   var depths = List.filled(mark_counts.sum(), 0)
-  for pick in picks {
-    for mark in pick.marks { depths[mark] += 1 }
+  for at, pick in picks {
+    invariant every mark in 0..depths.size { depths[mark] == cover.rings_on(mark, picks[..at]) }
+
+    cover.deepen(edit depths, pick.marks)
   }
 
   List.filled_by(mark_counts.size, picture => {
     (from, to) = (mark_counts[..picture].sum(), mark_counts[..picture + 1].sum())
     own = depths[from..to]
+    prove own == range_list(from, to).map(mark => cover.rings_on(mark, picks))
     drops = picks.count(pick => pick.marks.any(mark => from <= mark < to))
     Coverage { drops, marks: own.size, touched: own.count(depth => depth > 0), layers: own.sum() }
   })

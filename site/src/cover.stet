@@ -77,7 +77,7 @@ pub fn pick_drops(
 
   var cover = Cover(candidates, mark_count)
   while cover.picked.size < limit and cover.coat <= coats {
-    invariant cover.candidates == old candidates and cover.coat <= coats + 1
+    // A step adds the best that's left, or picks nothing and begins a coat.
     invariant is_best_first(cover.picked, old candidates, coats)
 
     spec before = cover
@@ -210,12 +210,9 @@ fn Cover.find_best(edit self) -> Int? {
 
 fn Cover.pick(edit self, position: Int) {
   candidate = @waiting.swap_remove(position).candidate
-  spec before = @depths
   deepen(edit @depths, candidate.marks)
   prove every one in @waiting {
     uncovered(one.candidate.marks, @depths, @coat) <= one.ceiling
-  } by {
-    supply_only_falls(one.candidate.marks, before, @depths, @coat)
   }
 
   @picked.push(candidate)

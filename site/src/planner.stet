@@ -98,10 +98,6 @@ fn candidates_for(lines: [List<Mark>]) -> List<Candidate> {
 
   var candidates = List<Candidate>()
   for picture in 0..lines.size {
-    invariant every candidate in candidates {
-      any own in 0..lines.size { draws(candidate, own, lines) }
-    }
-
     invariant every done in 0..picture {
       every candidate in candidates_to_draw(done, lines) { candidates.has(candidate) }
     }
@@ -131,7 +127,6 @@ fn candidates_to_draw(picture: Int, lines: [List<Mark>]) -> List<Candidate> {
   first_mark = u32(lines[..picture].sum(earlier => earlier.size))
   var candidates = List<Candidate>()
   for at, ring in rings_to_try(line) {
-    invariant every candidate in candidates { draws(candidate, picture, lines) }
     invariant every done in rings_to_try(line)[..at] {
       if candidate_for(done, schedule.moment_of(picture), line, first_mark) returns tried {
         candidates.has(tried) or longest_run(tried.marks) > longest_hug

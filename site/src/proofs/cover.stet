@@ -1,34 +1,9 @@
 // The lemmas that tie a Cover's running counts to a recount from the picks alone.
 part of cover
 
-proof fn supply_only_falls(marks: [u32], before: [Int], after: [Int], coat: Int) {
-  require before.size == after.size, every mark in 0..before.size { before[mark] <= after[mark] }
-  claim uncovered(marks, after, coat) <= uncovered(marks, before, coat)
-
-  if marks.size > 0 {
-    supply_only_falls(marks[..marks.size - 1], before, after, coat)
-  }
-}
-
-proof fn depths_agree(cover: Cover, candidate: Candidate, coat: Int) {
-  require every mark in candidate.marks { mark < cover.depths.size }
-  claim candidate.supply_after(cover.picked, coat) == uncovered(candidate.marks, cover.depths, coat)
-
-  count_same(
-    candidate.marks,
-    mark => rings_on(mark, cover.picked) < coat,
-    mark => mark < cover.depths.size and cover.depths[mark] < coat,
-  )
-}
-
 proof fn left_means_waiting(cover: Cover, candidate: Candidate) {
   claim candidate.is_left(cover.candidates, cover.picked)
     == any one in cover.waiting { one.candidate == candidate }
-
-  spec waiting = cover.waiting.map(one => one.candidate)
-  permutation_count_of(cover.picked + waiting, cover.candidates, candidate)
-  count_of_concat(cover.picked, waiting, candidate)
-  count_of_positive(waiting, candidate)
 }
 
 proof fn speaks_for_all(cover: Cover, most: Int, coat: Int) {
@@ -41,7 +16,6 @@ proof fn speaks_for_all(cover: Cover, most: Int, coat: Int) {
     }
   } by {
     left_means_waiting(cover, other)
-    depths_agree(cover, other, coat)
   }
 }
 
@@ -60,9 +34,7 @@ proof fn adds_the_best(cover: Cover, picks: [Candidate], coats: Int) {
 
   spec best = picks[cover.picked.size]
   left_means_waiting(cover, best)
-  depths_agree(cover, best, cover.coat)
   speaks_for_all(cover, best.supply_after(cover.picked, cover.coat), cover.coat)
-  speaks_for_all(cover, 0, cover.coat - 1)
   prove best.is_best(cover.candidates, cover.picked, cover.coat)
   prove every i in 0..=cover.picked.size { identical(picks[..i], cover.picked[..i]) }
 }

@@ -90,6 +90,19 @@ test "the rings on the canvas spread at the one speed, before and after their pi
   }
 }
 
+test "nothing else is drawn anywhere on the canvas" {
+  set_time_limit(120s)
+  drops = planner.plan([dots]).picks[..3].map(pick => pick.drop)
+  tab = open_with([dots])
+  tab.type("Drops allowed", "3")
+  settle()
+
+  // That's every tenth pixel, across and down.
+  grid = List.filled_by(64 * 40, i => at(100 + 250 * (i % 64), 100 + 250 * (i / 64)))
+  expect_water(tab, plain_rings(drops, 3600), 1.0, 1.0, grid)
+  expect columns_of(tab) == 640 and tab.count(css(".puddle > *")) == 1
+}
+
 test "the limit holds for all the drawings together, and outlasts a change to them" {
   tab = open_page()
   draw(tab, (2000, 2000), (9000, 2000))

@@ -29,25 +29,30 @@ The water's height is the sum of all the rings, each a crest between two troughs
 
 **Everything visible on the water comes from rings spreading at one shared speed.**
 
-- Proved: a ring's radius is the shared speed times its age, and its center stays where its drop landed. The list of rings at any time has the ring of every drop that has landed and not yet faded, and no other.
-- Only tested: the painting. Each pixel's height is compared with a plain sum over the rings, and page tests read the canvas at, before and after a picture's moment. The painting code is given the rings and two numbers for the light, and never the sketch.
+- Proved: a ring's radius is the shared speed times its age, and its center stays where its drop landed. Whenever a frame is painted, it's given one ring for each of the shower's drops that has landed and not yet faded, and no other. The compiler lets only the painter use a canvas.
+- Only tested: turning those rings into pixels, and keeping the canvas up to date. At each size that's painted, every pixel's height, glow and color are compared with plain versions. Still water is one smooth fade from top to bottom, and a ring shows only near itself and looks the same anywhere. Page tests compare a sample of the canvas's pixels with the rings that should be there.
+- Not checked: anything that a style sheet might lay over the canvas.
 
 **The shower uses no more than the allowed number of drops.**
 
-- Proved: a shower never holds more drops than it was allowed. They're the plan's first picks, and as many of those as are allowed. The allowance is for all the drawings together.
-- Only tested: that the slider sets that allowance, that the water shows that shower, and the figures beside it.
+- Proved: a shower never holds more drops than it was allowed, and no frame is given more rings than that. The drops are the plan's first picks, and as many of those as are allowed. Asking for a number of drops gives that many, or the whole plan if it has fewer. The allowance is for all the drawings together. Each picture's counts of drops and of covered line are about just the drops that fall.
+- Only tested: that the slider asks for its number, that the limit outlasts a change to the drawings, and adding up and showing the figures.
 
 **Each drop is picked for how much still uncovered line it supplies.**
 
-- Proved: each pick supplies some uncovered line, and no candidate that's waiting supplies more. What counts as covered comes from the drops that were picked before, and nothing else. A new coat (see below) begins only when no waiting candidate could add to this one. A candidate is credited with just the marks that its ring covers at its picture's moment.
-- Only tested: placing the marks, the geometry of "covers", making the candidates, and a whole run of picks, which is compared with a plain recount. A drop is the best of the candidates that were tried, and not of every possible drop.
+- Proved, for a whole plan in the order that it's returned: each drop supplies some line that the drops before it left uncovered, and no candidate that's left supplies more. A new coat (see below) begins only when none could add to this one, and the plan ends only when none could add to the last, or at 3,000 drops. Every ring that's tried is a candidate until it's picked, unless it hugs the line.
+- Proved: each of a plan's drops is timed for one picture, and credited once with each of that picture's marks that its ring covers at that moment, and with no others. Its ring isn't on the water at any other picture's moment, or when the shower begins or ends.
+- Only tested: placing the marks, the geometry of "covers" and "hugs", which rings are tried and that they're enough to draw the line, and that the page plays the plan for its drawings. A real plan of about 1,500 drops is also recounted from scratch. A drop is the best of the candidates that were tried, and not of every possible drop.
 
-It's also proved that a ring of a size that the planner tries is on the water at its own picture's moment and at no other's, and that a lineup holds one to six drawings, of which only the one being sketched can be blank. Sketching, lettering, playback, saving and links are only tested. The proofs are about calls that return, and don't rule out a panic.
+It's also proved that a lineup holds one to six drawings, of which only the one being sketched can be blank. Sketching, lettering, playback, saving, links and the painter's changes of resolution are only tested. The tests of slow frames and of a clipboard that refuses use fakes.
+
+The proofs are about calls that return, and don't rule out a panic. Those about frames and about asking for drops also rely on Stet's model of a page, which is experimental.
 
 ## Where the brief was silent
 
 - **Line is covered in coats.** With one ring on each bit of line, the picture can't be told from the rain. So once no drop can supply any bare line, the line counts as uncovered again wherever it has fewer than two rings, and so on up to eight. The shower stops there or at 3,000 drops, which sets the top of the slider.
 - **Rings that hug a curve aren't tried.** They'd be the cheapest way to draw it, but their drops would land in a huddle that doesn't look like rain.
+- **Drops land only on the water.** So no ring can lie along the very end of a line that runs straight into a corner, and the figures count that bit as not drawn.
 - **The clock slows and the lamp comes up for each picture,** which would otherwise last a twentieth of a second. Both apply to all the water alike. Turn off **Slow and light each picture** to see it at full speed under a steady lamp.
 - **Your own lines show only while you sketch,** on a layer above still water, and are gone before the first drop lands.
 
@@ -57,7 +62,7 @@ It's all in site/src.
 
 | Part | Files |
 |-|-|
-| Planning | pond, rings, marks, cover, planner, schedule, shower |
+| Planning | pond, rings, marks, cover, planner, schedule, shower, and the lemmas in proofs/cover |
 | Painting | waves, light, blur and water, which run as Wasm, and painter, which lowers the resolution if frames are slow |
 | Other rules | lineup, timeline, packing, outline, lettering, figures |
 | State | studio, player, keys |

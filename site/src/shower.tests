@@ -77,3 +77,8 @@ test "six huge scribbles get 3,000 drops and no more, and each gets its share" {
   shower = Shower(planner.plan(List.filled(6, [scribble])), 9999)
   expect shower.drops.size == 3000 and shower.pictures.all(picture => 400 < picture.drops < 600)
 }
+
+test "a dot by the edge gets all of its rings" {
+  shower = Shower(planner.plan([[[at(150, 300)]]]), 3000)
+  expect rings_through(shower, at(150, 300), 3600) == 8
+}

@@ -59,3 +59,25 @@ test "each drop of a real plan is credited with the line that its ring lies alon
     }
   }
 }
+
+type Inset = Int where 0 <= it <= 1000
+type ShortStroke = List<(Inset, Inset)> where 1 <= it.size <= 3
+
+// A small ring along the mark could have its drop on the water. That's so for a dot anywhere, and
+// for all line but the last bit that runs into a corner of the pond.
+fn has_room(mark: Mark) -> Bool {
+  [4, -4].any(side => {
+    0 <= mark.place.x + side * mark.dy <= 16_000 and 0 <= mark.place.y - side * mark.dx <= 10_000
+  })
+}
+
+test "every mark that has room for a ring gets eight, even by an edge or in a corner" (
+  insets: ShortStroke,
+) {
+  (left, top) = (each(0, 7500, 15_000), each(0, 4500, 9000))
+  sketch: Sketch = [insets.map(((x, y)) => pond.Point { x: left + x, y: top + y })]
+  picks = plan([sketch]).picks
+  for number, mark in marks.marks_of(sketch, 50.0) {
+    if has_room(mark) { expect picks.count(pick => pick.marks.has(u32(number))) >= 8 }
+  }
+}

@@ -15,6 +15,9 @@ const coats = 8
 // With any fewer, a dot couldn't get all of its coats.
 const tries_per_mark = coats
 
+// Even for a dot in a corner, a quarter of the drops land on the water, so this is plenty.
+const most_misses = 100
+
 // A ring that hugs a curve for more marks than this isn't tried. Such drops would all land in a
 // huddle inside the curve, and trace a small copy of it long before the moment.
 const longest_hug = 16
@@ -153,17 +156,37 @@ fn rings_to_try(line: [Mark]) -> List<Ring> {
   var rng = random.new(1)
   var found = List<Ring>()
   for mark in line {
-    for attempt in 0..tries_per_mark {
-      radius = random_radius(edit rng)
-      side = if attempt % 2 == 0 { 0.25 * tau } else { -0.25 * tau }
-      angle = if mark.is_point() { rng.float() * tau } else { mark.angle() + side }
-      if mark.place.moved(F64(radius), angle) is some(center) {
-        found.push(Ring { center, radius })
-      }
+    for side in 0..tries_per_mark {
+      if ring_touching(mark, side, edit rng) is some(ring) { found.push(ring) }
     }
   }
 
   found
+}
+
+// If a ring's drop would miss the water, another is tried, from the other side. That isn't done
+// where only the very narrowest rings would fit, since eight of those would pile up and shine.
+fn ring_touching(mark: Mark, first_side: Int, edit rng: random.Rng) -> Ring? {
+  claim if result is some(ring) { narrowest <= ring.radius <= widest }
+
+  for side in first_side..first_side + most_misses {
+    radius = random_radius(edit rng)
+    angle = if mark.is_point() { rng.float() * tau } else { across(mark, side) }
+    if mark.place.moved(F64(radius), angle) is some(center) { return Ring { center, radius } }
+    if is_cramped(mark) { break }
+  }
+
+  none
+}
+
+// The way that's square to the line, on its even or its odd side.
+fn across(mark: Mark, side: Int) -> F64 {
+  mark.angle() + (if side % 2 == 0 { 0.25 * tau } else { -0.25 * tau })
+}
+
+// This is so only where a line runs into a corner of the pond.
+fn is_cramped(mark: Mark) -> Bool {
+  [0, 1].all(side => mark.place.moved(F64(narrowest + 90), across(mark, side)) is none)
 }
 
 // A wide ring lies along more of a straight line, and so tends to be picked. If they weren't

@@ -81,3 +81,9 @@ test "every mark that has room for a ring gets eight, even by an edge or in a co
     if has_room(mark) { expect picks.count(pick => pick.marks.has(u32(number))) >= 8 }
   }
 }
+
+test "going over one line again and again doesn't make another drawing coarser" {
+  word = lettering.write("raindrop")
+  retraced = List.filled_by(100, i => pond.Point { x: 2000 + 12_000 * (i % 2), y: 5000 })
+  expect plan([word, [retraced]]).mark_counts[0] == plan([word]).mark_counts[0]
+}

@@ -87,3 +87,22 @@ test "going over one line again and again doesn't make another drawing coarser" 
   retraced = List.filled_by(100, i => pond.Point { x: 2000 + 12_000 * (i % 2), y: 5000 })
   expect plan([word, [retraced]]).mark_counts[0] == plan([word]).mark_counts[0]
 }
+
+type FewPoints = List<pond.Point> where 2 <= it.size <= 3
+type Passes = Int where 1 <= it <= 60
+
+test "a little line is marked closely, however often it's gone over" (
+  stroke: FewPoints,
+  passes: Passes,
+) {
+  there_and_back = List.filled(passes, stroke + stroke.reversed()).flat_map(pass => pass)
+  expect spacing_for([[there_and_back]]) == 50.0
+  expect spacing_for(List.filled(2, List.filled(passes, stroke))) == 50.0
+}
+
+test "a great deal of line gets nearly as many marks as there's time for, and no more" {
+  rows = each(25, 40, 300)
+  scribble = List.filled_by(rows, i => pond.Point { x: 16_000 * (i % 2), y: 10_000 * i / rows })
+  count = lines_of([List.filled(each(1, 4), scribble)]).sum(line => line.size)
+  expect 4500 < count <= 6001
+}

@@ -24,8 +24,11 @@ const longest_hug = 16
 
 // Marks are spread out further if there would be more than this, so that a long scribble doesn't
 // take long to plan.
-const most_marks = 6000.0
+const most_marks = 6000
 const closest_spacing = 50.0
+
+// Placing the marks takes a step for each spacing that the pen traveled, even over old line.
+const most_steps = 200_000.0
 
 // `picks` is in the order that they were picked. The marks are numbered through all the pictures,
 // and `mark_counts` says how many each has.
@@ -143,9 +146,17 @@ fn candidates_to_draw(picture: Int, lines: [List<Mark>]) -> List<Candidate> {
   candidates
 }
 
+// Line that's gone over again adds length but no marks, so the marks have to be counted.
 fn spacing_for(sketches: [Sketch]) -> F64 {
   length = sketches.sum(sketch => sketch.sum(stroke => marks.length_of(stroke)))
-  max(closest_spacing, length / most_marks)
+  wide_enough = max(closest_spacing, length / F64(most_marks))
+  var spacing = max(closest_spacing, length / most_steps)
+  while spacing < wide_enough {
+    if sketches.sum(sketch => marks.marks_of(sketch, spacing).size) <= most_marks { return spacing }
+    spacing *= 1.2
+  }
+
+  wide_enough
 }
 
 // Rings of many sizes that touch the line, from either side. The seed is fixed, so a sketch always

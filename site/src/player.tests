@@ -1,6 +1,7 @@
 // What's on the canvas, against the drops that are allowed.
+import random
 import test_tabs { BrowserTab, css }
-import ./helpers { draw, figures, open_page, rain_and_hold, settle }
+import ./helpers { brightness, draw, figures, open_page, rain_and_hold, settle }
 import ./packing
 import ./pond { Point, Sketch }
 import ./rings { Drop, Ring }
@@ -121,4 +122,22 @@ test "the rings are gone from the canvas while someone sketches" {
   draw(tab, (200, 1000), (15_800, 1000))
   settle()
   expect_water(tab, [], 0.0, 0.0, places_on([]) + List.filled_by(20, i => at(400 + 800 * i, 1000)))
+}
+
+const upright: Sketch = [[at(12_000, 3000), at(12_000, 7000)]]
+
+// A square that's been colored in, as the pupil of an eye might be.
+fn blot(strokes: Size, side: Int) -> Sketch {
+  var rng = random.new(5)
+  [List.filled_by(strokes, _ => at(3000 + rng.below(side), 4000 + rng.below(side)))]
+}
+
+fn brightness_of_upright(tab: BrowserTab) -> Int {
+  tab.click("Hold picture 1")
+  settle()
+  brightness(tab, (12_000, 3000), (12_000, 7000))
+}
+
+test "a blot in one drawing doesn't put out the line in another" {
+  expect brightness_of_upright(open_with([upright, blot(300, 600)])) > 200
 }

@@ -141,3 +141,27 @@ fn brightness_of_upright(tab: BrowserTab) -> Int {
 test "a blot in one drawing doesn't put out the line in another" {
   expect brightness_of_upright(open_with([upright, blot(300, 600)])) > 200
 }
+
+// The fewest drops that put this many rings on every one of the plan's first marks.
+fn drops_for_coats(planned: Plan, mark_count: Size, coats: Int) -> Int {
+  var depths = List.filled(planned.mark_counts.sum(), 0)
+  for at, pick in planned.picks {
+    for mark in pick.marks { depths[mark] += 1 }
+    if depths[..mark_count].all(depth => depth >= coats) { return at + 1 }
+  }
+
+  panic("the plan should have that many coats")
+}
+
+test "a covered line shines, whatever else is drawn and however few drops are allowed" {
+  set_time_limit(120s)
+  other = each(dots, blot(300, 300), blot(300, 1000))
+  sketches: List<Sketch> = if each(true, false) { [upright, other] } else { [upright + other] }
+  planned = planner.plan(sketches)
+  tab = open_with(sketches)
+  for coats in [2, 5, 8] {
+    // The upright has the first 81 marks.
+    tab.type("Drops allowed", "{drops_for_coats(planned, 81, coats)}")
+    expect brightness_of_upright(tab) > 120
+  }
+}

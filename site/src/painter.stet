@@ -32,7 +32,7 @@ data Scene { on_water: List<Ring>, depth: F64, lamp: F64 }
 
 live scene = Scene {
   on_water: player.on_water,
-  depth: player.rain.overall().depth(),
+  depth: player.rain.line_depth(),
   lamp: player.lamp,
 }
 

@@ -3,13 +3,18 @@ import ./cover { Candidate }
 import ./planner { Plan }
 import ./rings { Drop, Ring }
 
+// Rings overlap, so a plain line ends up to this many times as deep as its coats.
+const most_overlap = 1.125
+
 // How well one picture comes out. `layers` adds up the rings on all of its marks.
 pub data Coverage { drops: Size, marks: Size, touched: Size, layers: Int }
 
+// `coat` is the one that the last drop was picked for.
 pub type Shower {
   pub readonly allowed: Size,
   pub readonly drops: List<Drop>,
   pub readonly pictures: List<Coverage>,
+  coat: Int,
 }
   claim @drops.size <= @allowed
 
@@ -28,8 +33,19 @@ pub fn Shower.new(plan: Plan, allowed: Size) -> Shower {
     allowed,
     drops: picks.map(pick => pick.drop),
     pictures: coverages(picks, plan.mark_counts),
+    coat: last_coat(picks),
   }
 }
+
+// The last drop brought the barest of its marks up to its coat.
+fn last_coat(picks: [Candidate]) -> Int {
+  last = picks.last() else return 0
+  last.marks.map(mark => Int(picks.count(pick => pick.marks.has(mark)))).min() else 0
+}
+
+// How many rings can be expected along a line. They pile up far deeper on a blot, and light that
+// was set for those would leave the lines dark.
+pub fn Shower.line_depth(self) -> F64 { min(@overall().depth(), F64(@coat) * most_overlap) }
 
 // These are the rings that the plan's first drops make at this time, and there are no more of them
 // than the limit.

@@ -1,4 +1,4 @@
-import test_tabs { css, role, wait }
+import test_tabs { BrowserTab, css, role, wait }
 import ./helpers { draw, ink, open_page, settle, shines, strokes_in }
 import ./pond { Point }
 
@@ -69,4 +69,17 @@ test "a damaged link says so, and the sample plays" {
   tab = open_page(link.first_bytes(link.size - 3))
   expect tab.is_visible("That link is damaged. It may have been cut short.")
   expect tab.count(css(".preview")) == 3 and tab.is_visible("Pause")
+}
+
+// Which of the sample's previews show their drawing, in place of a question mark.
+fn revealed(tab: BrowserTab) -> List<Int> {
+  [1, 2, 3].filter(number => {
+    strokes_in(tab, "[aria-label='Show drawing {number}']").last() != some([(8, 7), (8, 7)])
+  })
+}
+
+test "skipping to the last picture doesn't give away the others" {
+  tab = open_page()
+  tab.click("Hold picture 3")
+  expect revealed(tab) == [3]
 }

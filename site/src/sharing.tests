@@ -83,3 +83,30 @@ test "skipping to the last picture doesn't give away the others" {
   tab.click("Hold picture 3")
   expect revealed(tab) == [3]
 }
+
+test "a drawing is revealed just when the rain has been seen to make it" {
+  set_time_limit(120s)
+  moments = [4560, 10_380, 16_200]
+  tab = open_page()
+  if each(true, false) { tab.click("Slow and light each picture") }
+  var seen = Set<Int>()
+  for picture in each([1, 2, 3], [3, 1, 2], [2, 3, 1]) {
+    for offset in [1000, -1000] {
+      tab.type("Time", "{moments[picture - 1] + offset}")
+      expect revealed(tab) == [1, 2, 3].filter(number => seen.has(number))
+    }
+
+    // Each is reached in a different way.
+    match picture {
+      1 => tab.type("Time", "{moments[0] - 100}")
+      2 => {
+        tab.click("Play")
+        wait(1600ms)
+      }
+      else => tab.click("Show drawing 3")
+    }
+
+    seen.add(picture)
+    expect revealed(tab) == [1, 2, 3].filter(number => seen.has(number))
+  }
+}

@@ -14,8 +14,8 @@ pub var limit: Size? = none
 
 pub var position = 0.0
 
-// The furthest that the shower has been watched.
-var furthest = 0.0
+// The pictures that have been seen in the rain.
+var seen = Set<Int>()
 
 pub var is_playing = false
 pub var lingers = true
@@ -35,7 +35,7 @@ task plan_shower {
   @is_planning = true
   @is_playing = false
   @position = 0.0
-  @furthest = 0.0
+  @seen = Set()
   sketches = studio.sketches
   if sketches.is_empty() { return }
   planned = await worker.run(() => planner.plan(sketches))
@@ -44,7 +44,7 @@ task plan_shower {
   if Window.matches_media("(prefers-reduced-motion: reduce)") {
     hold(studio.cue)
   } else {
-    go_to(F64(timeline.lead_in_to(studio.cue)))
+    @position = F64(timeline.lead_in_to(studio.cue))
     @is_playing = true
   }
 }
@@ -57,17 +57,20 @@ task play {
     now = await Window.next_frame()
 
     // A hidden tab gets no frames, so a long gap counts as a short one.
-    go_to(timeline.advance(@position, min(now - last_frame, 250.0), @pictures, @lingers))
+    from = @position
+    @position = timeline.advance(from, min(now - last_frame, 250.0), @pictures, @lingers)
+    see_between(from, @position)
     last_frame = now
   }
 }
 
-fn go_to(to: F64) {
-  @position = to
-  @furthest = max(@furthest, to)
+fn see_between(from: F64, to: F64) {
+  for number in 0..@pictures {
+    if from <= F64(timeline.position_of(number)) <= to { @seen.add(number) }
+  }
 }
 
-pub fn has_shown(number: Int) -> Bool { @furthest >= F64(timeline.position_of(number)) }
+pub fn has_shown(number: Int) -> Bool { @seen.has(number) }
 
 pub fn toggle() { @is_playing = not @is_playing }
 pub fn pause() { @is_playing = false }
@@ -75,7 +78,8 @@ pub fn set_lingers(is_on: Bool) { @lingers = is_on }
 
 pub fn scrub_to(to: Int) {
   @is_playing = false
-  go_to(F64(to.clamp(0, timeline.length_of(@pictures))))
+  @position = F64(to.clamp(0, timeline.length_of(@pictures)))
+  see_between(@position - timeline.plain_within, @position + timeline.plain_within)
 }
 
 // Stops the rain at the moment when a picture has formed.

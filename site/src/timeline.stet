@@ -12,6 +12,9 @@ const slowest_rate = 0.04
 // How much longer the track is on each side of a moment, for being stretched.
 const stretch = 960
 
+// A picture is plain to see for this much of the track on each side of its moment.
+pub const plain_within = 400.0
+
 pub fn position_of(picture: Int) -> Int { moment_of(picture) + (2 * picture + 1) * stretch }
 
 // Where the first drops of a picture are about to land.

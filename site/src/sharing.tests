@@ -110,3 +110,14 @@ test "a drawing is revealed just when the rain has been seen to make it" {
     expect revealed(tab) == [1, 2, 3].filter(number => seen.has(number))
   }
 }
+
+test "going back from a link goes back to one's own drawings" {
+  tab = open_page()
+  draw(tab, (9000, 9000), (12_000, 9000))
+  tab.visit(link_to_a_line())
+  settle()
+  expect tab.is_visible("Hidden in this shower")
+  tab.back()
+  settle()
+  expect tab.is_visible("Your drawings") and ink(tab) == [[(9, 9), (12, 9)]]
+}

@@ -121,3 +121,25 @@ test "going back from a link goes back to one's own drawings" {
   settle()
   expect tab.is_visible("Your drawings") and ink(tab) == [[(9, 9), (12, 9)]]
 }
+
+test "the shower is the one that the address names, however it was reached" {
+  set_time_limit(120s)
+  tab = open_page()
+  if each(true, false) {
+    draw(tab, (9000, 9000), (12_000, 9000))
+    tab.click("Make it rain")
+  }
+
+  two_dots = "/#{packing.pack(List.filled(2, [[Point { x: 4000, y: 2000 }]]))}"
+  tab.visit(link_to_a_line())
+  settle()
+  for step in each("back", "/#cut", two_dots, "{two_dots} back", "/#cut back").split(' ') {
+    if step == "back" { tab.back() } else { tab.visit(step) }
+    settle()
+  }
+
+  shown = tab.texts(css(".gallery"))
+  tab.reload()
+  settle()
+  expect shown == tab.texts(css(".gallery"))
+}

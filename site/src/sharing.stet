@@ -26,6 +26,7 @@ live packed = router.fragment()
 task open_link {
   restart on @packed
 
+  studio.leave_link()
   if @packed.is_empty() { return }
   if packing.unpack(@packed) is some(sketches) {
     studio.welcome(sketches)

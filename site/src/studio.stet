@@ -29,7 +29,7 @@ pub var word = ""
 pub var word_refusal: Refusal? = none
 
 // Drawings that are shown in place of the person's own, until they start to draw.
-pub var guest: List<Sketch>? = if saved_sketches().is_empty() { sample } else { none }
+pub var guest = sample_for(saved_sketches())
 
 // The picture that the shower should start with, which is the one that was just sketched.
 pub var cue = 0
@@ -50,6 +50,9 @@ pub live sketches: List<Sketch> = if @is_sketching { [] } else { @guest else @ow
 live finished = @own.sketches()
 
 fn saved_sketches() -> List<Sketch> { packing.unpack(@saved.value) else [] }
+
+// The sample plays only for someone who has no drawings.
+fn sample_for(own: [Sketch]) -> List<Sketch>? { if own.is_empty() { sample } else { none } }
 
 task save {
   restart on @finished
@@ -121,6 +124,11 @@ pub fn add() {
 pub fn welcome(sketches: List<Sketch>) {
   finish_input()
   @guest = sketches
+}
+
+// Puts back what the page opens with when there's no link.
+pub fn leave_link() {
+  if @guest is not none { @guest = sample_for(@finished) }
 }
 
 // Goes back to the person's own drawings.

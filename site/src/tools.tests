@@ -51,3 +51,17 @@ test "a figure replaces the word, and can be drawn on" {
   rain_and_hold(tab, 1)
   expect shines(tab, (8000, 1250), (8950, 3950)) and shines(tab, (1000, 9000), (15_000, 9000))
 }
+
+test "a space in the word field doesn't wipe the sketch" {
+  tab = open_with_a_stroke()
+  tab.type("Word", " ")
+  expect ink(tab) == [[(1, 1), (2, 1)]]
+}
+
+test "a letter that's refused doesn't forget what could be redone" {
+  tab = open_with_a_stroke()
+  tab.click("Undo")
+  tab.type("Word", "é")
+  tab.click("Redo")
+  expect ink(tab) == [[(1, 1), (2, 1)]]
+}

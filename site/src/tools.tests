@@ -65,3 +65,21 @@ test "a letter that's refused doesn't forget what could be redone" {
   tab.click("Redo")
   expect ink(tab) == [[(1, 1), (2, 1)]]
 }
+
+test "typing that leaves no word leaves the sketch, its saved copy and its history as they were" {
+  set_time_limit(120s)
+  tab = open_with_a_stroke()
+  draw(tab, (1000, 3000), (2000, 3000))
+  tab.click("Undo")
+  saved = tab.stored(:local, "rain-that-draws")
+  for text in each("  ", "é", " é", "hi|", "hi| ", "h|hé|", "é|h||ß").split('|') {
+    tab.type("Word", text)
+  }
+
+  expect ink(tab) == [[(1, 1), (2, 1)]] and tab.stored(:local, "rain-that-draws") == saved
+  tab.click("Redo")
+  expect ink(tab) == [[(1, 1), (2, 1)], [(1, 3), (2, 3)]]
+  tab.click("Undo")
+  tab.click("Undo")
+  expect ink(tab).is_empty() and tab.is_disabled("Undo")
+}

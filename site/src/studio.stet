@@ -28,14 +28,18 @@ var pen: Pen? = none
 pub var word = ""
 pub var word_refusal: Refusal? = none
 
+// The drawings as they were when the typing began.
+var before_word: Lineup? = none
+
 // Drawings that are shown in place of the person's own, until they start to draw.
 pub var guest = sample_for(saved_sketches())
 
 // The picture that the shower should start with, which is the one that was just sketched.
 pub var cue = 0
 
-pub live can_undo = @guest is none and (@history.can_undo() or @pen is not none)
-pub live can_redo = @guest is none and @history.can_redo()
+live shows_word = @before_word is some(before) and before != @own
+pub live can_undo = @guest is none and (@history.can_undo() or @pen is not none or @shows_word)
+pub live can_redo = @guest is none and @history.can_redo() and not @shows_word
 pub live is_sketching = @guest is none and @own.open is not none
 
 pub live ink: Sketch = if @pen is some(pen) {
@@ -85,13 +89,12 @@ pub fn pen_up(pointer: Int) {
   if @pen?.pointer == pointer { finish_input() }
 }
 
-// The word takes the place of the sketch as it's typed, and is undone all at once.
+// The word takes the place of the sketch as it's typed, and is undone all at once. While there's no
+// word, the sketch is as it was.
 pub fn type_word(text: Str) {
-  if @word.is_empty() {
-    finish_input()
-    @history.record(@own)
-  }
-
+  if @before_word is none { finish_input() }
+  before = @before_word else @own
+  @before_word = before
   @word = text
   @word_refusal = none
   sketch = lettering.write(text) catch refusal {
@@ -99,7 +102,7 @@ pub fn type_word(text: Str) {
     return
   }
 
-  @own.replace_sketch(sketch)
+  @own.replace_sketch(if sketch.is_empty() { before.open_sketch() } else { sketch })
 }
 
 // Every command starts with this, so that a stroke or a word that it interrupts stays in its own
@@ -108,6 +111,7 @@ fn finish_input() {
   @cue = 0
   @word = ""
   @word_refusal = none
+  if @before_word.take() is some(before) and before != @own { @history.record(before) }
   stroke = @pen.take()?.stroke else return
   @history.change(edit @own, it => it.add_stroke(stroke))
 }

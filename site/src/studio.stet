@@ -56,7 +56,9 @@ live finished = @own.sketches()
 fn saved_sketches() -> List<Sketch> { packing.unpack(@saved.value) else [] }
 
 // The sample plays only for someone who has no drawings.
-fn sample_for(own: [Sketch]) -> List<Sketch>? { if own.is_empty() { sample } else { none } }
+fn sample_for(own: [Sketch]) -> List<Sketch>? {
+  if own.is_empty() { sample } else { none }
+}
 
 task save {
   restart on @finished

@@ -1,5 +1,5 @@
 // Keeping drawings from one visit to the next.
-import test_tabs { css }
+import test_tabs { BrowserTab, css }
 import ./helpers { draw, ink, open_page, settle, strokes_in }
 
 with test_tabs
@@ -41,4 +41,38 @@ test "sketching goes on when nothing can be saved" {
   draw(tab, (2000, 2000), (5000, 2000))
   settle()
   expect ink(tab) == [[(2, 2), (5, 2)]]
+}
+
+// For each drawing, where each of its strokes starts.
+fn drawings_in(tab: BrowserTab) -> List<List<Int>> {
+  List.filled_by(tab.count(css(".preview")), i => {
+    strokes_in(tab, "[aria-label='Show drawing {i + 1}']").map(stroke => stroke[0].0)
+  })
+}
+
+// Saves drawings that are each one dot, as another tab would.
+fn save_elsewhere(tab: BrowserTab, dots: [Int], is_heard: Bool = true) {
+  theirs: List<Sketch> = dots.map(x => [[Point { x: 1000 * x, y: 5000 }]])
+  tab.store(:local, "rain-that-draws", "\"{packing.pack(theirs)}\"", is_heard: is_heard)
+}
+
+test "a tab whose save failed doesn't write over what another has saved since" {
+  tab = open_page()
+  tab.set_storage_full(true)
+  draw(tab, (2000, 2000), (5000, 2000))
+  tab.set_storage_full(false)
+  save_elsewhere(tab, [9])
+  draw(tab, (3000, 3000), (5000, 3000))
+  expect drawings_in(tab) == [[2, 3]]
+  expect tab.is_visible("Your changes couldn't be saved on this device.")
+  tab.reload()
+  expect drawings_in(tab) == [[9]]
+}
+
+test "a tab that missed another's save doesn't write over it" {
+  tab = open_page()
+  save_elsewhere(tab, [9], is_heard: false)
+  draw(tab, (2000, 2000), (5000, 2000))
+  tab.reload()
+  expect drawings_in(tab) == [[9], [2]]
 }

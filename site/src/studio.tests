@@ -1,6 +1,6 @@
 // Keeping drawings from one visit to the next.
-import test_tabs { BrowserTab, css }
-import ./helpers { draw, ink, open_page, settle, strokes_in }
+import test_tabs { BrowserTab, css, open_blank_tab }
+import ./helpers { draw, ink, open_page, point_to, settle, strokes_in }
 
 with test_tabs
 
@@ -75,4 +75,67 @@ test "a tab that missed another's save doesn't write over it" {
   draw(tab, (2000, 2000), (5000, 2000))
   tab.reload()
   expect drawings_in(tab) == [[9], [2]]
+}
+
+fn open_with_dots(dots: [Int]) -> BrowserTab {
+  tab = open_blank_tab()
+  tab.resize(900, 700)
+  tab.set_frame_rate(5)
+  save_elsewhere(tab, dots)
+  tab.visit("/")
+  settle()
+  tab
+}
+
+test "when two tabs' changes cross, what each of them drew is kept and saved" {
+  set_time_limit(120s)
+  tab = open_with_dots([1, 2])
+  is_edit = each(true, false)
+  if is_edit { tab.click("Edit drawing 1") }
+  theirs = each("1 2 9", "2", "").words().list().filter_map(x => x.to_int())
+  point_to(tab, (5000, 2000))
+  tab.pointer_down()
+  save_elsewhere(tab, theirs, is_heard: each(true, false))
+  tab.pointer_up()
+  settle()
+
+  var expected: List<List<Int>> = theirs.map(x => [x])
+  expected.push(if is_edit { [1, 5] } else { [5] })
+  expect drawings_in(tab) == expected
+  tab.reload()
+  expect drawings_in(tab) == expected
+}
+
+test "if there's no room for both tabs' drawings, Undo brings back this tab's" {
+  tab = open_with_dots([1])
+  save_elsewhere(tab, [1, 2, 3, 4, 5, 6], is_heard: false)
+  draw(tab, (9000, 2000), (9000, 3000))
+  settle()
+  expect drawings_in(tab) == [[1], [2], [3], [4], [5], [6]]
+  expect tab.is_visible("Another tab has filled the shower. Undo brings back what you drew here.")
+  tab.click("Undo")
+  expect drawings_in(tab) == [[1], [9]]
+  tab.click("Redo")
+  expect drawings_in(tab) == [[1], [2], [3], [4], [5], [6]]
+}
+
+test "a drawing that another tab removes is gone here too" {
+  tab = open_with_dots([1])
+  draw(tab, (9000, 2000), (9000, 3000))
+  save_elsewhere(tab, [1])
+  settle()
+  expect drawings_in(tab) == [[1]]
+}
+
+test "a save that failed doesn't undo or double the changes that follow it" {
+  tab = open_with_dots([1])
+  tab.click("Edit drawing 1")
+  tab.set_storage_full(true)
+  draw(tab, (3000, 2000), (3000, 3000))
+  draw(tab, (4000, 2000), (4000, 3000))
+  tab.set_storage_full(false)
+  draw(tab, (5000, 2000), (5000, 3000))
+  expect ink(tab).size == 4 and tab.is_enabled("Undo")
+  tab.reload()
+  expect drawings_in(tab) == [[1, 3, 4, 5]]
 }

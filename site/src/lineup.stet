@@ -104,3 +104,23 @@ pub fn Lineup.move(edit self, id: Int, to: Int) {
 pub fn Lineup.position_of(self, id: Int) -> Int? {
   @drawings.find_where(drawing => drawing.id == id)
 }
+
+// Joins what two tabs have each made of the `known` sketches. If both have changed them, this tab's
+// new and edited ones go after the other's, and there may be more than a lineup can hold.
+pub fn merged(known: [Sketch], mine: [Sketch], theirs: [Sketch]) -> List<Sketch> {
+  // Nothing that either tab drew is lost.
+  claim every sketch in mine { known.has(sketch) or result.has(sketch) }
+  claim every sketch in theirs { known.has(sketch) or result.has(sketch) }
+
+  // Nor is a drawing that neither of them removed.
+  claim every sketch in known {
+    if mine.has(sketch) and theirs.has(sketch) { result.has(sketch) }
+  }
+
+  // If only one tab has changed them, that's all that happens.
+  claim if theirs == known { result == mine }
+  claim if mine == known { result == theirs }
+
+  if theirs == known { return mine }
+  theirs + mine.filter(sketch => not known.has(sketch) and not theirs.has(sketch))
+}

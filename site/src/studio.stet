@@ -7,6 +7,7 @@ import ./lettering { Refusal }
 import ./lineup { Lineup }
 import ./packing
 import ./pond { Point, Sketch, Stroke }
+import ./schedule { max_pictures }
 
 const sample: List<Sketch> = [
   Figure.umbrella.sketch(), lettering.write("rain"), Figure.fish.sketch(),
@@ -63,15 +64,34 @@ fn sample_for(own: [Sketch]) -> List<Sketch>? {
 task save {
   restart on @finished
 
-  if @finished != saved_sketches() { @saved.set(packing.pack(@finished)) }
+  (known, mine, before) = (saved_sketches(), @finished, @own)
+  if mine == known { return }
+
+  // Another tab may have saved something that this one hasn't heard of.
+  all = @saved.change(text => {
+    both = lineup.merged(known, mine, packing.unpack(text) else [])
+    text = packing.pack(both[..min(both.size, max_pictures)])
+    both
+  })
+
+  if all != @own.sketches() { take_up(all, before) }
 }
 
-// The history is forgotten, or Undo would erase what the other tab did.
 fn follow_other_tab() {
-  @pen = none
+  known = @own.sketches()
   finish_input()
-  @own = Lineup.of(saved_sketches())
+  take_up(lineup.merged(known, @own.sketches(), saved_sketches()), @own)
+}
+
+// Shows both tabs' sketches in place of what this one had. The history is forgotten, or Undo would
+// erase what the other tab did.
+fn take_up(both: [Sketch], take before: Lineup) {
+  @own = Lineup.of(both)
   @history.clear()
+  if both.size > max_pictures {
+    @history.record(before)
+    toasts.show("Another tab has filled the shower. Undo brings back what you drew here.")
+  }
 }
 
 // Pressing on the rain starts a new drawing. Only one pointer draws at a time.

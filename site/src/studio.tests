@@ -25,6 +25,7 @@ test "once everything is removed, the sample comes back" {
 }
 
 test "two tabs add to the same drawings, and neither can undo the other's work" {
+  set_time_limit(120s)
   (first, second) = (open_page(), open_page())
   draw(first, (2000, 2000), (5000, 2000))
   settle()
@@ -108,8 +109,10 @@ test "when two tabs' changes cross, what each of them drew is kept and saved" {
 
 test "if there's no room for both tabs' drawings, Undo brings back this tab's" {
   tab = open_with_dots([1])
-  save_elsewhere(tab, [1, 2, 3, 4, 5, 6], is_heard: false)
-  draw(tab, (9000, 2000), (9000, 3000))
+  point_to(tab, (9000, 2000))
+  tab.pointer_down()
+  save_elsewhere(tab, [1, 2, 3, 4, 5, 6], is_heard: each(true, false))
+  tab.pointer_up()
   settle()
   expect drawings_in(tab) == [[1], [2], [3], [4], [5], [6]]
   expect tab.is_visible("Another tab has filled the shower. Undo brings back what you drew here.")

@@ -142,3 +142,13 @@ test "a save that failed doesn't undo or double the changes that follow it" {
   tab.reload()
   expect drawings_in(tab) == [[1, 3, 4, 5]]
 }
+
+test "saved drawings that can't be read are set aside, and not erased" {
+  tab = open_with_dots([1, 2])
+  whole = tab.stored(:local, "rain-that-draws") else panic("nothing is saved")
+  damaged = whole.replace("AAI", "AAM")
+  tab.store(:local, "rain-that-draws", damaged)
+  tab.reload()
+  draw(tab, (3000, 2000), (3000, 3000))
+  expect tab.stored(:local, "rain-that-draws.unread") == damaged
+}

@@ -1,4 +1,5 @@
 // The drawings that the rain is to make, and the sketching of them.
+import json
 import storage
 import extra/undo
 import widgets/toasts
@@ -19,7 +20,8 @@ const pen_step = 110.0
 // A stroke that's still being drawn, and the pointer that's drawing it.
 data Pen { pointer: Int, stroke: Stroke }
 
-live saved = storage.slot("rain-that-draws", "", on.outside_change: follow_other_tab())
+live saved =
+  storage.slot("rain-that-draws", "", from_text: read_saved, on.outside_change: follow_other_tab())
 
 pub var own = Lineup.of(saved_sketches())
 var history = undo.History<Lineup>.new(max_steps: 200)
@@ -53,6 +55,12 @@ pub live ink: Sketch = if @pen is some(pen) {
 pub live sketches: List<Sketch> = if @is_sketching { [] } else { @guest else @own.sketches() }
 
 live finished = @own.sketches()
+
+// The slot keeps a copy of any text that this refuses.
+fn read_saved(text: Str) -> Text? {
+  packed = try json.try_decode<Text>(text)
+  if packed == packing.pack([]) or packing.unpack(packed) is not none { packed } else { none }
+}
 
 fn saved_sketches() -> List<Sketch> { packing.unpack(@saved.value) else [] }
 

@@ -15,7 +15,7 @@ pub var limit: Size? = none
 pub var position = 0.0
 
 // The pictures that have been seen in the rain.
-var seen = Set<Int>()
+var seen = List<Int>()
 
 pub var is_playing = false
 pub var lingers = true
@@ -35,7 +35,7 @@ task plan_shower {
   @is_planning = true
   @is_playing = false
   @position = 0.0
-  @seen = Set()
+  @seen = []
   sketches = studio.sketches
   if sketches.is_empty() { return }
   planned = await worker.run(() => planner.plan(sketches))
@@ -65,9 +65,8 @@ task play {
 }
 
 fn see_between(from: F64, to: F64) {
-  for number in 0..@pictures {
-    if from <= F64(timeline.position_of(number)) <= to { @seen.add(number) }
-  }
+  passed = timeline.pictures_between(from, to, @pictures)
+  @seen.extend(passed.filter(number => not @seen.has(number)))
 }
 
 pub fn has_shown(number: Int) -> Bool { @seen.has(number) }

@@ -30,6 +30,13 @@ pub fn picture_near(position: F64, pictures: Int) -> Int {
   count.round().to_int_clamped(0, max(pictures - 1, 0))
 }
 
+// The pictures whose moments are on this part of the track.
+pub fn pictures_between(from: F64, to: F64, pictures: Size) -> List<Int> {
+  List
+    .filled_by(pictures, picture => Int(picture))
+    .filter(picture => from <= F64(position_of(picture)) <= to)
+}
+
 pub fn time_at(position: F64, pictures: Int) -> F64 {
   picture = picture_near(position, pictures)
   F64(moment_of(picture)) + eased(position - F64(position_of(picture)))

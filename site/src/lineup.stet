@@ -40,6 +40,7 @@ pub fn Lineup.is_full(self) -> Bool { @drawings.size == max_pictures }
 // Opens a blank drawing at the end, unless a blank one is open already or there's no room.
 pub fn Lineup.add(edit self) {
   claim @drawings[..old @drawings.size] == old @drawings
+  claim @has_blank() or (old @is_full() and identical(self, old self))
 
   if @is_full() or @has_blank() { return }
   id = (@drawings.map(drawing => drawing.id).max() else 0) + 1
@@ -52,15 +53,35 @@ pub fn Lineup.has_blank(self) -> Bool {
 }
 
 pub fn Lineup.add_stroke(edit self, take stroke: Stroke) {
+  claim @only_changes_open(old self)
+  claim if @open is not none { @open_sketch() == old @open_sketch() + [stroke] }
+
   if @open is some(open) { @drawings[open].sketch.push(stroke) }
 }
 
 pub fn Lineup.replace_sketch(edit self, take sketch: Sketch) {
+  claim @only_changes_open(old self)
+
   if @open is some(open) { @drawings[open].sketch = sketch }
+}
+
+spec fn Lineup.only_changes_open(self, before: Lineup) -> Bool {
+  @open == before.open
+    and @drawings.size == before.drawings.size
+    and every i, drawing in @drawings { @open == i or drawing == before.drawings[i] }
+}
+
+// Every drawing that had anything in it is still there, unless it has this id.
+spec fn Lineup.keeps_all(self, before: Lineup, but: Int?) -> Bool {
+  every drawing in before.drawings {
+    drawing.sketch.is_empty() or but == drawing.id or @drawings.has(drawing)
+  }
 }
 
 // Stops sketching. A blank drawing is dropped, unless it's the only one, which stays open.
 pub fn Lineup.close(edit self) {
+  claim @keeps_all(old self, none)
+
   open = @open else return
   if @has_blank() {
     if @drawings.size == 1 { return }
@@ -71,11 +92,15 @@ pub fn Lineup.close(edit self) {
 }
 
 pub fn Lineup.reopen(edit self, id: Int) {
+  claim @keeps_all(old self, none)
+
   @close()
   if @position_of(id) is some(position) { @open = position }
 }
 
 pub fn Lineup.remove(edit self, id: Int) {
+  claim @keeps_all(old self, id)
+
   position = @position_of(id) else return
   if @drawings.size == 1 {
     self = Lineup()

@@ -4,6 +4,7 @@ stet 56 sha384:658c0ceddce032c2ec93ad0d6c2df790ca35b82e3f3ce2910de0543e517042ed5
 limits site
   may connect to self
   // Nothing but the painter can put anything on the water.
-  only site/src/painter may use Canvas
+  only site/src/screen may use Canvas
+  only site/src/painter may use site/src/screen.Screen.show
 
 ui site/

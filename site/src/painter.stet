@@ -2,6 +2,7 @@
 import browser
 import ./player
 import ./rings { Ring }
+import ./screen { Screen }
 import ./shower
 import ./water
 import ./waves { Columns }
@@ -30,11 +31,7 @@ pub BrowserStopwatch is Stopwatch {
 // All that a picture of the water depends on.
 data Scene { on_water: List<Ring>, depth: F64, lamp: F64 }
 
-live scene = Scene {
-  on_water: player.on_water,
-  depth: player.rain.line_depth(),
-  lamp: player.lamp,
-}
+live scene = Scene { on_water: player.on_water, depth: player.rain.line_depth(), lamp: player.lamp }
 
 pub fn keep_painted(canvas: HTMLCanvasElement) {
   // Every frame has the rings of the drops that are allowed, and no others.
@@ -47,7 +44,10 @@ pub fn keep_painted(canvas: HTMLCanvasElement) {
     if player.rain returns rain { shown.on_water.size <= rain.allowed }
   }
 
-  pen = canvas.get_context("2d") else return
+  // Nothing goes on the canvas but those frames.
+  claim never uses Screen.show except [paint]
+
+  display = Screen.of(canvas) else return
   var painted: Scene? = none
   var size = 2, still_frames = 0
   loop {
@@ -55,14 +55,14 @@ pub fn keep_painted(canvas: HTMLCanvasElement) {
     if painted != @scene {
       size = min(size, sharpest)
       started = Stopwatch.micros()
-      paint(pen, @scene, sizes[size])
+      paint(display, @scene, sizes[size])
       size = adjusted(size, Duration.from_ms((Stopwatch.micros() - started) / 1000))
       painted = @scene
       still_frames = 0
     } else if still_frames < frames_to_settle {
       still_frames += 1
-    } else if canvas.width != sizes[sharpest] {
-      paint(pen, @scene, sizes[sharpest])
+    } else if display.columns() != sizes[sharpest] {
+      paint(display, @scene, sizes[sharpest])
     }
 
     _ = await Window.next_frame()
@@ -80,14 +80,11 @@ fn adjusted(size: Int, took: Duration) -> Int {
   if took < frame_budget / 2 { size + 1 } else { size }
 }
 
-fn paint(pen: CanvasRenderingContext2D, shown: Scene, columns: Columns) {
+fn paint(display: Screen, shown: Scene, columns: Columns) {
   claim before water.picture(on_water, _, _, _) { on_water == shown.on_water }
 
-  image = ImageData(water.picture(shown.on_water, columns, shown.depth, shown.lamp), columns)
-  if pen.canvas.width != columns {
-    pen.canvas.width = image.width
-    pen.canvas.height = image.height
-  }
+  // The picture of those rings goes on the canvas untouched.
+  claim before Screen.show(_, pixels, _) { last water.picture returned made and made == pixels }
 
-  pen.put_image_data(image, 0, 0)
+  display.show(water.picture(shown.on_water, columns, shown.depth, shown.lamp), columns)
 }

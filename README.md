@@ -11,11 +11,11 @@ It's written in Stet. Stet's pages are experimental, and this one has been tried
 
 ## Using it
 
-- **Draw** on the water, type a word of up to eight letters, or choose a figure. Then press **Make it rain**.
+- **Draw** on the water, type a word of up to eight letters, or choose a figure. Then press **Make it rain**. A word or a figure takes the place of the sketch, which comes back if you delete the word or press Undo.
 - **Scrub** through the shower with the slider under the water. A number above it holds that picture still.
-- **Allow fewer drops,** and see how few the picture can survive on.
-- **Line up** as many as six drawings. Pressing on the rain starts another, and the list lets you edit, move or remove them. They're kept in your browser.
-- **Copy link** sends them to a friend, who sees each one first in the rain. The link holds the drawings, but not your limit on drops.
+- **Allow fewer drops,** and see how few the picture can survive on. The limit lasts until you reload, or move the slider to its top, which means no limit.
+- **Line up** as many as six drawings. Pressing on the rain starts another, and the list lets you edit, move or remove them. They're kept in your browser. If two tabs change them at once, what each drew is kept, or left for Undo if that's more than six. A tab that says it couldn't save never writes over another's drawings, and may lose its own at a reload.
+- **Copy link** sends them to a friend, who sees each one first in the rain, and only then in the list. The link holds the drawings, but not your limit on drops.
 
 The keys are N for a new drawing, R to make it rain, P to play or pause, and the usual ones for undo and redo.
 
@@ -29,8 +29,8 @@ The water's height is the sum of all the rings, each a crest between two troughs
 
 **Everything visible on the water comes from rings spreading at one shared speed.**
 
-- Proved: a ring's radius is the shared speed times its age, and its center stays where its drop landed. Whenever a frame is painted, it's given one ring for each of the shower's drops that has landed and not yet faded, and no other. The compiler lets only the painter use a canvas.
-- Only tested: turning those rings into pixels, and keeping the canvas up to date. At each size that's painted, every pixel's height, glow and color are compared with plain versions. Still water is one smooth fade from top to bottom, and a ring shows only near itself and looks the same anywhere. Page tests compare a sample of the canvas's pixels with the rings that should be there.
+- Proved: a ring's radius is the shared speed times its age, and its center stays where its drop landed. Whenever a frame is painted, it's given one ring for each of the shower's drops that has landed and not yet faded, and no other. The painter passes on the picture of those rings untouched, and nothing else. The compiler lets only screen.stet use a canvas, and only the painter give it a picture.
+- Only tested: turning those rings into pixels, the few lines of screen.stet that copy them, and keeping the canvas up to date. At each size that's painted, every pixel's height, glow and color are compared with plain versions. Still water is one smooth fade from top to bottom, and a ring shows only near itself and looks the same anywhere. Page tests compare a sample of the canvas's pixels with the rings that should be there.
 - Not checked: anything that a style sheet might lay over the canvas.
 
 **The shower uses no more than the allowed number of drops.**
@@ -44,15 +44,20 @@ The water's height is the sum of all the rings, each a crest between two troughs
 - Proved: each of a plan's drops is timed for one picture, and credited once with each of that picture's marks that its ring covers at that moment, and with no others. Its ring isn't on the water at any other picture's moment, or when the shower begins or ends.
 - Only tested: placing the marks, the geometry of "covers" and "hugs", which rings are tried and that they're enough to draw the line, and that the page plays the plan for its drawings. A real plan of about 1,500 drops is also recounted from scratch. A drop is the best of the candidates that were tried, and not of every possible drop.
 
-It's also proved that a lineup holds one to six drawings, of which only the one being sketched can be blank. Sketching, lettering, playback, saving, links and the painter's changes of resolution are only tested. The tests of slow frames and of a clipboard that refuses use fakes.
+It's also proved that a lineup holds one to six drawings, of which only the one being sketched can be blank, and that adding, sketching on, moving or removing one keeps the others. So is that joining two tabs' lists loses no new drawing, though fitting the result into six and saving it are only tested. Sketching, lettering, playback, saving, links, how bright the light is and the painter's changes of resolution are only tested. The tests of slow frames and of a clipboard that refuses use fakes.
 
 The proofs are about calls that return, and don't rule out a panic. Those about frames and about asking for drops also rely on Stet's model of a page, which is experimental.
 
 ## Where the brief was silent
 
-- **Line is covered in coats.** With one ring on each bit of line, the picture can't be told from the rain. So once no drop can supply any bare line, the line counts as uncovered again wherever it has fewer than two rings, and so on up to eight. The shower stops there or at 3,000 drops, which sets the top of the slider.
-- **Rings that hug a curve aren't tried.** They'd be the cheapest way to draw it, but their drops would land in a huddle that doesn't look like rain.
-- **Drops land only on the water.** So no ring can lie along the very end of a line that runs straight into a corner, and the figures count that bit as not drawn.
+Each of these is the owner's to change.
+
+- **Line is covered in coats.** With one ring on each bit of line, the picture can't be told from the rain. So once no drop can supply any bare line, the line counts as uncovered again wherever it has fewer than two rings, and so on up to eight. The shower stops there or at 3,000 drops, which sets the top of the slider. The sample's first coat takes about 180 of its 1,550 drops.
+- **Rings that hug a curve aren't tried.** They'd be the cheapest way to draw it, but their drops would land in a huddle that doesn't look like rain. So a small circle takes about a dozen drops to cover, where one would do.
+- **Drops land only on the water.** So no ring can lie along the very end of a line that runs straight into a corner, and the figures count that bit as not drawn. Everywhere else, by an edge too, a mark is tried with eight rings.
+- **A great deal of line is measured more coarsely.** Past about 19 pond widths of it in all, not counting line that's gone over again, the marks of every drawing are spread out. The pictures get rougher, and the share of line drawn, which counts marks, can be too high: six scribbles that fill the pond show 91% for a true 56%.
+- **The light is set for lines,** so a colored-in blot glares and doesn't dim them.
+- **The pen keeps points at least 0.7% of the pond's width apart,** so a stroke can end that much short. Drawing freehand needs a pointer, and the keyboard has only words and figures.
 - **The clock slows and the lamp comes up for each picture,** which would otherwise last a twentieth of a second. Both apply to all the water alike. Turn off **Slow and light each picture** to see it at full speed under a steady lamp.
 - **Your own lines show only while you sketch,** on a layer above still water, and are gone before the first drop lands.
 
@@ -63,7 +68,7 @@ It's all in site/src.
 | Part | Files |
 |-|-|
 | Planning | pond, rings, marks, cover, planner, schedule, shower, and the lemmas in proofs/cover |
-| Painting | waves, light, blur and water, which run as Wasm, and painter, which lowers the resolution if frames are slow |
+| Painting | waves, light, blur and water, which run as Wasm, painter, which lowers the resolution if frames are slow, and screen |
 | Other rules | lineup, timeline, packing, outline, lettering, figures |
 | State | studio, player, keys |
 | Views | app, puddle, tools, transport, weather, gallery, sharing, lines |

@@ -1,8 +1,10 @@
 // The limit on drops, and the figures that go with it.
+import random
 import test_tabs { BrowserTab, css }
-import ./helpers { figures, open_page, settle }
+import ./helpers { draw, figures, open_page, settle }
 import ./lettering
 import ./packing
+import ./pond { Point }
 
 with test_tabs
 
@@ -93,4 +95,94 @@ test "a link opens with no limit, and one that's set there leaves one's own alon
   expect falling(tab) == 20
   visit(tab, link)
   expect falling(tab) == 566
+}
+
+type Step =
+  | slide
+  | slide_to_top
+  | flip_switch
+  | add_dot
+  | remove
+  | undo
+  | reload
+  | open_link
+  | leave_link
+
+// The limits that the person has chosen, and how many drops the shower on the page could use.
+data Model { own: Int? = none, guest: Int? = none, is_guest: Bool = true, needed: Int = 1549 }
+
+fn Model.limit(self) -> Int? {
+  if @is_guest { @guest } else { @own }
+}
+
+fn Model.choose(edit self, limit: Int?) {
+  if @is_guest { @guest = limit } else { @own = limit }
+}
+
+// Every drawing but the sample's is one dot, which needs eight drops.
+fn Model.note_shower(edit self, tab: BrowserTab) {
+  @is_guest = tab.is_visible("Hidden in this shower")
+  @needed = if @is_guest and not is_on_link(tab) { 1549 } else { 8 * tab.count(css(".preview")) }
+}
+
+fn is_on_link(tab: BrowserTab) -> Bool { tab.address().starts_with("/#AA") }
+
+// `number` differs from one step to the next.
+fn take_step(tab: BrowserTab, step: Step, number: pond.Y, edit model: Model) {
+  drawings = tab.count(css(".preview"))
+  match step {
+    :slide => {
+      tab.type("Drops allowed", "1")
+      tab.type("Drops allowed", "{model.needed - 1 - number % 7}")
+      model.choose(model.needed - 1 - number % 7)
+    }
+    :slide_to_top => {
+      tab.type("Drops allowed", "1")
+      tab.press_in("Drops allowed", "end")
+      model.choose(model.needed)
+    }
+    :flip_switch => {
+      expect tab.is_checked("No limit") == (model.limit() is none)
+      tab.click("No limit")
+      model.choose(if model.limit() is none { model.needed } else { none })
+    }
+    :add_dot => if drawings < 6 {
+      draw(tab, (8000, 5000), (8000, 5000))
+      tab.click("Make it rain")
+    }
+    :remove => if not model.is_guest and drawings > 1 { tab.click("Remove drawing 1") }
+    :undo => if drawings > 1 and tab.is_enabled("Undo") {
+      tab.click("Undo")
+      if tab.is_visible("Make it rain") { tab.click("Make it rain") }
+    }
+    :reload => {
+      tab.reload()
+      model.guest = none
+    }
+    :open_link => {
+      tab.visit("/#{packing.pack(List.filled(1 + number % 3, [[Point { x: 8000, y: number }]]))}")
+      model.guest = none
+    }
+    :leave_link => if is_on_link(tab) {
+      tab.visit(if number % 2 == 0 { "/#" } else { "/#damaged" })
+      model.guest = none
+    }
+  }
+}
+
+test "whatever is done, as many drops fall as were last chosen for that shower" {
+  set_time_limit(240s)
+  var steps = List.filled(3, Step.all).flat_map(round => round)
+  var rng = random.new(each(1, 2, 3))
+  rng.shuffle(edit steps)
+  tab = open_page()
+  var model = Model {}
+  for number, step in steps {
+    take_step(tab, step, number, edit model)
+    settle()
+    model.note_shower(tab)
+    expected = min(model.limit() else model.needed, model.needed)
+    expect falling(tab) == expected and tab.value("Drops allowed") == "{expected}"
+    if model.limit() is some(limit) { expect tab.texts(css(".allowed")) == [limit.with_commas()] }
+  }
 }

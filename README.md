@@ -13,7 +13,9 @@ It's written in Stet. Stet's pages are experimental, and this one has been tried
 
 - **Draw** on the water, type a word of up to eight letters, or choose a figure. Then press **Make it rain**. A word or a figure takes the place of the sketch, which comes back if you delete the word or press Undo.
 - **Scrub** through the shower with the slider under the water. A number above it holds that picture still.
-- **Allow fewer drops,** and see how few the picture can survive on. The limit lasts until you reload, or move the slider to its top, which means no limit.
+- **Allow fewer drops,** and see how few the picture can survive on. Every number on the slider is a real limit, which stays the same when the drawings change. If they need fewer, the page says how many. **No limit** lifts it, and turning that off allows just the number that now falls.
+  - The limit on your own drawings is kept in your browser, and every tab takes the one that was set last. If none was saved, or it can't be read, there's no limit.
+  - The sample and each link open with no limit. One that you set on them lasts only while they're shown, and never touches your own.
 - **Line up** as many as six drawings. Pressing on the rain starts another, and the list lets you edit, move or remove them. They're kept in your browser. If two tabs change them at once, what each drew is kept, or left for Undo if that's more than six. A tab that says it couldn't save never writes over another's drawings, and may lose its own at a reload.
 - **Copy link** sends them to a friend, who sees each one first in the rain, and only then in the list. The link holds the drawings, but not your limit on drops.
 
@@ -35,8 +37,8 @@ The water's height is the sum of all the rings, each a crest between two troughs
 
 **The shower uses no more than the allowed number of drops.**
 
-- Proved: a shower never holds more drops than it was allowed, and no frame is given more rings than that. The drops are the plan's first picks, and as many of those as are allowed. Asking for a number of drops gives that many, or the whole plan if it has fewer. The allowance is for all the drawings together. Each picture's counts of drops and of covered line are about just the drops that fall.
-- Only tested: that the slider asks for its number, that the limit outlasts a change to the drawings, and adding up and showing the figures.
+- Proved: a shower never holds more drops than it was allowed, and no frame is given more rings than that. The drops are the plan's first picks, and as many of those as are allowed. Asking for a number of drops makes just that number the limit, and then that many fall, or the whole plan if it has fewer. Asking while the sample or a link is shown leaves your own limit as it was. The allowance is for all the drawings together. Each picture's counts of drops and of covered line are about just the drops that fall.
+- Only tested: that the slider and the switch ask for their numbers, that the limit outlasts a change to the drawings, a reload and a visit to a link, that the sample and links open with none, and adding up and showing the figures.
 
 **Each drop is picked for how much still uncovered line it supplies.**
 

@@ -177,6 +177,7 @@ aside {
   dl div { display: flex; flex-direction: column-reverse }
   dd { margin: 0; font-size: 1.3rem }
   dt { color: var(--mist); font-size: 0.8rem; font-weight: 400 }
+  p { color: var(--mist); font-size: 0.8rem }
 }
 
 /* The list scrolls by itself. If it could stretch the page, the water would shift under the pen. */

@@ -11,7 +11,7 @@ import ./studio
 
 pub view Gallery() {
   <section class="gallery">
-    if studio.guest is some(sketches) { <Guest sketches={sketches}/> } else { <Own/> }
+    if studio.guest is some(guest) { <Guest sketches={guest.sketches}/> } else { <Own/> }
   </section>
 }
 

@@ -50,12 +50,12 @@ test "the drawings share one allowance of drops, which outlasts a change to them
   expect figures(tab)[0] == "40" and tab.texts(css(".allowed")) == ["40"]
 }
 
-test "allowing all the drops again lifts the limit for drawings that come later" {
+test "the switch lifts the limit for drawings that come later too" {
   tab = open_with_two()
   rain_and_hold(tab, 1)
   before = tab.value("Drops allowed").to_int() else panic("the slider has no number")
   tab.type("Drops allowed", "40")
-  tab.press_in("Drops allowed", "end")
+  tab.click("No limit")
   tab.click("Add a drawing")
   tab.click("Heart")
   rain_and_hold(tab, 3)

@@ -4,6 +4,7 @@ import ./player
 import ./rings { Ring }
 import ./screen { Screen }
 import ./shower
+import ./studio
 import ./water
 import ./waves { Columns }
 
@@ -36,7 +37,7 @@ live scene = Scene { on_water: player.on_water, depth: player.rain.line_depth(),
 pub fn keep_painted(canvas: HTMLCanvasElement) {
   // Every frame has the rings of the drops that are allowed, and no others.
   claim before paint(_, shown, _) {
-    shower.are_due(shown.on_water, player.plan, player.limit, player.time)
+    shower.are_due(shown.on_water, player.plan, studio.limit, player.time)
   }
 
   // The water never has more rings than the number that's shown beside the slider.

@@ -3,14 +3,11 @@ import worker
 import ./planner { Plan }
 import ./rings
 import ./shower { Shower }
-import ./studio
+import ./studio { Limit }
 import ./timeline
 
 pub var plan = Plan {}
 pub var is_planning = true
-
-// This is none until the person limits the drops.
-pub var limit: Size? = none
 
 pub var position = 0.0
 
@@ -22,7 +19,7 @@ pub var lingers = true
 
 pub live pictures = @plan.mark_counts.size
 pub live most_drops = @plan.picks.size
-pub live rain = Shower(@plan, @limit else @most_drops)
+pub live rain = Shower(@plan, studio.limit else @most_drops)
 pub live time = timeline.time_at(@position, @pictures).round().to_int_clamped()
 pub live picture = timeline.picture_near(@position, @pictures)
 pub live lamp = if @lingers { timeline.lamp_at(@position, @pictures) } else { 1.0 }
@@ -84,11 +81,10 @@ pub fn scrub_to(to: Int) {
 // Stops the rain at the moment when a picture has formed.
 pub fn hold(number: Int) { scrub_to(timeline.position_of(number)) }
 
-// The nearest picture is held, so that the difference can be seen. Allowing all that the plan can
-// use lifts the limit, and drawings that are added later then get their drops too.
-pub fn allow(drops: Size) {
-  claim min(@limit else @most_drops, @most_drops) == min(drops, @most_drops)
+// Sets the limit, or lifts it. The nearest picture is held, so that the difference can be seen.
+pub fn allow(drops: Limit?) {
+  claim studio.limit == drops
 
-  @limit = if drops < @most_drops { drops } else { none }
+  studio.set_limit(drops)
   hold(@picture)
 }

@@ -1,4 +1,4 @@
-// The drawings that the rain is to make, and the sketching of them.
+// The drawings that the rain is to make, the sketching of them, and the limit on their drops.
 import json
 import storage
 import extra/undo
@@ -20,8 +20,20 @@ const pen_step = 110.0
 // A stroke that's still being drawn, and the pointer that's drawing it.
 data Pen { pointer: Int, stroke: Stroke }
 
+// The most drops that may fall.
+pub type Limit = Size where it >= 1
+
+// The sample, or a link's drawings. A limit that's set on them goes when they do.
+pub data Guest { sketches: List<Sketch>, is_link: Bool, limit: Limit? = none }
+
 live saved =
   storage.slot("rain-that-draws", "", from_text: read_saved, on.outside_change: follow_other_tab())
+
+// The limit is saved apart from the drawings, so that neither can harm the other.
+live saved_limit =
+  storage.slot<Limit?>("rain-that-draws-limit", none, on.outside_change: follow_saved_limit())
+
+var own_limit = @saved_limit.value
 
 pub var own = Lineup.of(saved_sketches())
 var history = undo.History<Lineup>.new(max_steps: 200)
@@ -52,7 +64,14 @@ pub live ink: Sketch = if @pen is some(pen) {
 }
 
 // What the rain has to draw. The water is still while someone sketches.
-pub live sketches: List<Sketch> = if @is_sketching { [] } else { @guest else @own.sketches() }
+pub live sketches: List<Sketch> = if @is_sketching {
+  []
+} else {
+  @guest?.sketches else @own.sketches()
+}
+
+// The limit on the drawings that are shown, if they have one.
+pub live limit: Limit? = if @guest is some(guest) { guest.limit } else { @own_limit }
 
 live finished = @own.sketches()
 
@@ -65,8 +84,8 @@ fn read_saved(text: Str) -> Text? {
 fn saved_sketches() -> List<Sketch> { packing.unpack(@saved.value) else [] }
 
 // The sample plays only for someone who has no drawings.
-fn sample_for(own: [Sketch]) -> List<Sketch>? {
-  if own.is_empty() { sample } else { none }
+fn sample_for(own: [Sketch]) -> Guest? {
+  if own.is_empty() { Guest { sketches: sample, is_link: false } } else { none }
 }
 
 task save {
@@ -157,16 +176,35 @@ pub fn add() {
 
 pub fn welcome(sketches: List<Sketch>) {
   finish_input()
-  @guest = sketches
+  @guest = Guest { sketches, is_link: true }
 }
 
-// Puts back what the page opens with when there's no link.
+// Puts back what the page opens with when there's no link. A sample that stays keeps its limit.
 pub fn leave_link() {
-  if @guest is not none { @guest = sample_for(@finished) }
+  if @guest is some(guest) and (guest.is_link or not @finished.is_empty()) {
+    @guest = sample_for(@finished)
+  }
 }
 
 // Goes back to the person's own drawings.
 pub fn dismiss_guest() { @guest = none }
+
+pub fn set_limit(drops: Limit?) {
+  claim @limit == drops
+
+  // One that's set on the sample or a link never touches the person's own.
+  claim if old @guest is not none { @own_limit == old @own_limit }
+
+  if edit @guest is some(guest) { guest.limit = drops } else { @own_limit = drops }
+}
+
+task save_limit {
+  restart on @own_limit
+
+  if @own_limit != @saved_limit.value { @saved_limit.set(@own_limit) }
+}
+
+fn follow_saved_limit() { @own_limit = @saved_limit.value }
 
 pub fn reopen(id: Int) {
   finish_input()

@@ -1,13 +1,17 @@
 // The controls for how hard it rains, and the figures that say what that achieves.
 import ./player
+import ./studio
 
 pub view Weather() {
   live coverage = player.rain.overall()
+  live falling = player.rain.drops.size
 
   <section class="weather" aria-label="The shower">
     <div class="heading">
       <h2>"Drops allowed"</h2>
-      <span class="allowed">{player.rain.allowed.with_commas()}</span>
+      <span class="allowed">
+        if studio.limit is none { "All" } else { {player.rain.allowed.with_commas()} }
+      </span>
     </div>
     <input
       type="range"
@@ -15,11 +19,25 @@ pub view Weather() {
       min="1"
       max={max(player.most_drops, 1)}
       disabled={player.most_drops == 0}
-      value={player.rain.allowed}
+      value={@falling}
       on.input={player.allow(value)}
     />
+    <label>
+      // While no drops fall, as during planning, there's no number to make a limit of.
+      <input
+        type="checkbox"
+        role="switch"
+        disabled={studio.limit is none and @falling == 0}
+        checked={studio.limit is none}
+        on.change={player.allow(if checked { none } else { @falling })}
+      />
+      "No limit"
+    </label>
+    if not player.is_planning and @falling < player.rain.allowed {
+      <p>"This shower needs only {@falling.with_noun("drop", "drops")}."</p>
+    }
     <dl>
-      <div><dt>"drops fall"</dt><dd>{player.rain.drops.size.with_commas()}</dd></div>
+      <div><dt>"drops fall"</dt><dd>{@falling.with_commas()}</dd></div>
       <div><dt>"of line drawn"</dt><dd>"{@coverage.percent()}%"</dd></div>
       <div><dt>"rings deep"</dt><dd>{@coverage.depth().to_fixed(1)}</dd></div>
     </dl>

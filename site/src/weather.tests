@@ -37,7 +37,7 @@ test "the top of the slider is a real limit, which only the switch lifts" {
   set_time_limit(120s)
   tab = open_page()
   add_word(tab, "I")
-  expect falling(tab) == 67
+  expect falling(tab) == 67 and tab.is_checked("No limit") and tab.texts(css(".allowed")) == ["All"]
   tab.type("Drops allowed", "50")
   tab.type("Drops allowed", "67")
   add_word(tab, "BIRTHDAY")
@@ -95,6 +95,95 @@ test "a link opens with no limit, and one that's set there leaves one's own alon
   expect falling(tab) == 20
   visit(tab, link)
   expect falling(tab) == 566
+}
+
+fn open_with_dot() -> BrowserTab {
+  tab = open_page()
+  draw(tab, (8000, 5000), (8000, 5000))
+  click_and_settle(tab, "Make it rain")
+  tab
+}
+
+test "two tabs share the limit that was set last, and it costs neither its Undo" {
+  set_time_limit(120s)
+  first = open_with_dot()
+  second = open_page()
+  first.type("Drops allowed", "3")
+  second.type("Drops allowed", "5")
+  settle()
+  expect falling(first) == 5 and first.is_enabled("Undo")
+  reload(first)
+  expect falling(first) == 5
+}
+
+test "a tab that missed another's limit saves over it only when a limit is set there" {
+  tab = open_with_dot()
+  tab.type("Drops allowed", "3")
+  tab.store(:local, "rain-that-draws-limit", "5", is_heard: false)
+  is_set = each(true, false)
+  if is_set { tab.type("Drops allowed", "4") } else { draw(tab, (2000, 5000), (2000, 5000)) }
+  reload(tab)
+  expect falling(tab) == if is_set { 4 } else { 5 }
+}
+
+test "a saved limit that can't be read is no limit, and the drawings are unharmed" {
+  set_time_limit(120s)
+  tab = open_with_dot()
+  drawings = tab.stored(:local, "rain-that-draws")
+  for damaged in ["", "three", "0", "-3", "2.5", "[3]", "99999999999999999999"] {
+    tab.store(:local, "rain-that-draws-limit", damaged)
+    reload(tab)
+    expect falling(tab) == 8 and tab.is_checked("No limit")
+  }
+
+  tab.type("Drops allowed", "3")
+  reload(tab)
+  expect falling(tab) == 3 and tab.stored(:local, "rain-that-draws") == drawings
+}
+
+test "a limit that can't be saved still holds, and the page says that it isn't saved" {
+  tab = open_with_dot()
+  tab.set_storage_full(true)
+  tab.type("Drops allowed", "3")
+  expect falling(tab) == 3 and tab.is_visible("Your changes couldn't be saved on this device.")
+  draw(tab, (2000, 5000), (2000, 5000))
+  click_and_settle(tab, "Make it rain")
+  expect falling(tab) == 3
+
+  // Once there's room, the last one to be set is saved, even over another tab's.
+  tab.set_storage_full(false)
+  tab.store(:local, "rain-that-draws-limit", "5")
+  tab.type("Drops allowed", "4")
+  reload(tab)
+  expect falling(tab) == 4
+}
+
+test "while drops are being timed, the switch can't set a limit, but can lift one" {
+  tab = open_with_dot()
+  is_limited = each(true, false)
+  if is_limited { tab.type("Drops allowed", "3") }
+  draw(tab, (2000, 5000), (2000, 5000))
+  tab.click("Make it rain")
+  expect tab.is_visible("Timing drops…") and tab.texts(css(".weather p")).is_empty()
+  expect tab.is_enabled("No limit") == is_limited
+  if is_limited { tab.click("No limit") }
+  settle()
+  expect falling(tab) == 16
+}
+
+test "a link carries no limit, and even one to the sample doesn't share the sample's" {
+  set_time_limit(120s)
+  tab = open_page()
+  tab.type("Drops allowed", "30")
+  visit(tab, "/#damaged")
+  expect falling(tab) == 30
+  tab.click("Copy link")
+  visit(tab, "/#{(tab.copied() else "").cut('#').1 else ""}")
+  expect falling(tab) == 1549
+  tab.type("Drops allowed", "40")
+  tab.back()
+  settle()
+  expect falling(tab) == 1549
 }
 
 type Step =

@@ -1,5 +1,7 @@
 // Steps and questions that the page tests share.
 import test_tabs { BrowserTab, css, open_blank_tab, wait }
+import ./packing
+import ./pond { Sketch }
 
 // Painting the water is the slow part of a test, so the tab has few frames and a small window.
 pub fn open_page(address: Str = "/") -> BrowserTab {
@@ -10,6 +12,8 @@ pub fn open_page(address: Str = "/") -> BrowserTab {
   settle()
   tab
 }
+
+pub fn open_with(sketches: [Sketch]) -> BrowserTab { open_page("/#{packing.pack(sketches)}") }
 
 // Waits for the plan and the next frame.
 pub fn settle() { wait(250ms) }

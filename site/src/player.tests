@@ -1,16 +1,13 @@
 // What's on the canvas, against the drops that are allowed.
 import random
 import test_tabs { BrowserTab, css }
-import ./helpers { brightness, draw, figures, open_page, rain_and_hold, settle }
-import ./packing
+import ./helpers { brightness, draw, figures, open_page, open_with, rain_and_hold, settle }
 import ./pond { Point, Sketch }
 import ./rings { Drop, Ring }
 import ./water
 import ./waves { Columns }
 
 with test_tabs
-
-fn open_with(sketches: [Sketch]) -> BrowserTab { open_page("/#{packing.pack(sketches)}") }
 
 fn columns_of(tab: BrowserTab) -> Columns {
   width = tab.attribute(css("canvas"), "width") else ""

@@ -1,10 +1,10 @@
 // The limit on drops, and the figures that go with it.
 import random
 import test_tabs { BrowserTab, css }
-import ./helpers { draw, figures, open_page, settle }
+import ./helpers { draw, figures, open_page, open_with, settle }
 import ./lettering
 import ./packing
-import ./pond { Point }
+import ./pond { Point, Sketch }
 
 with test_tabs
 
@@ -274,4 +274,25 @@ test "whatever is done, as many drops fall as were last chosen for that shower" 
     expect falling(tab) == expected and tab.value("Drops allowed") == "{expected}"
     if model.limit() is some(limit) { expect tab.texts(css(".allowed")) == [limit.with_commas()] }
   }
+}
+
+const too_much_line = "There's too much line to measure. Simpler drawings come out better."
+
+// Straight lines that go back and forth across the pond, from near its top to near its bottom.
+fn zigzag(lines: Size) -> Sketch {
+  [List.filled_by(lines + 1, i => Point { x: 1000 + 14_000 * (i % 2), y: 500 + 9000 * i / lines })]
+}
+
+test "six scribbles that fill the pond get no percentage, and the page says why" {
+  set_time_limit(120s)
+  tab = open_with(List.filled(6, zigzag(40)))
+  expect falling(tab) == 3000 and not tab.has_text(css(".weather"), "%")
+  expect tab.is_visible(too_much_line)
+}
+
+test "six words are still measured" {
+  set_time_limit(120s)
+  words = ["HAPPY", "BIRTHDAY", "DEAR", "GRANDMA", "LOVE", "SAM"]
+  tab = open_with(words.map(word => lettering.write(word)))
+  expect figures(tab)[..2] == ["3,000", "100%"] and not tab.is_visible(too_much_line)
 }

@@ -4,7 +4,9 @@ import test_tabs { BrowserTab, css }
 import ./helpers { draw, figures, open_page, open_with, settle }
 import ./lettering
 import ./packing
+import ./planner
 import ./pond { Point, Sketch }
+import ./rings { Drop }
 
 with test_tabs
 
@@ -295,4 +297,51 @@ test "six words are still measured" {
   words = ["HAPPY", "BIRTHDAY", "DEAR", "GRANDMA", "LOVE", "SAM"]
   tab = open_with(words.map(word => lettering.write(word)))
   expect figures(tab)[..2] == ["3,000", "100%"] and not tab.is_visible(too_much_line)
+}
+
+// The share of some zigzags that has a ring along it, by plain geometry that uses no marks. Their
+// lines are equally long, so each is tried at the same number of places.
+fn true_percent(zigzags: [Sketch], drops: [Drop]) -> Int {
+  var drawn = 0, places = 0
+  for picture, sketch in zigzags {
+    for i in 1..sketch[0].size {
+      (from, to) = (sketch[0][i - 1], sketch[0][i])
+      (dx, dy) = (F64(to.x - from.x) / 97.0, F64(to.y - from.y) / 97.0)
+      for step in 0..97 {
+        place = pond.nearest_point(F64(from.x) + dx * F64(step), F64(from.y) + dy * F64(step))
+        if drops.any(drop => lies_along(drop, 3600 + 3900 * picture, place, dx, dy)) { drawn += 1 }
+        places += 1
+      }
+    }
+  }
+
+  100 * drawn / places
+}
+
+fn lies_along(drop: Drop, time: Int, place: Point, dx: F64, dy: F64) -> Bool {
+  radius = F64(time - drop.lands_at)
+  (x, y) = (F64(place.x - drop.place.x), F64(place.y - drop.place.y))
+  0.0 < radius < 4200.0
+    and (x.hypot(y) - radius).abs() <= 20.0
+    and (x * dx + y * dy).abs() <= 0.3 * radius * dx.hypot(dy)
+}
+
+test "a percentage is true of the line itself, and is given unless there's too much of that" {
+  set_time_limit(120s)
+
+  // Twenty-one of these lines are just under the most that's measured closely.
+  (count, lines) = each((1, 3), (3, 7), (2, 11), (1, 60), (4, 30))
+  sketches = List.filled(count, zigzag(lines))
+  drops = planner.plan(sketches).picks.map(pick => pick.drop)
+  tab = open_with(sketches)
+  for allowed in [drops.size / 20, drops.size / 5, drops.size] {
+    tab.type("Drops allowed", "{allowed}")
+    percents = figures(tab).filter_map(figure => (try figure.strip_suffix("%")).to_int())
+    for percent in percents {
+      expect (percent - true_percent(sketches, drops[..allowed])).abs() <= 2
+    }
+
+    expect percents.is_empty() == tab.is_visible(too_much_line)
+    if count * lines <= 21 { expect percents.size == 1 }
+  }
 }

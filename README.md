@@ -37,8 +37,8 @@ The water's height is the sum of all the rings, each a crest between two troughs
 
 **The shower uses no more than the allowed number of drops.**
 
-- Proved: a shower never holds more drops than it was allowed, and no frame is given more rings than that. The drops are the plan's first picks, and as many of those as are allowed. Asking for a number of drops makes just that number the limit, and then that many fall, or the whole plan if it has fewer. Asking while the sample or a link is shown leaves your own limit as it was. The allowance is for all the drawings together. Each picture's counts of drops and of covered line are about just the drops that fall.
-- Only tested: that the slider and the switch ask for their numbers, that the limit outlasts a change to the drawings, a reload and a visit to a link, that the sample and links open with none, and adding up and showing the figures.
+- Proved: a shower never holds more drops than it was allowed, and no frame is given more rings than that. The drops are the plan's first picks, and as many of those as are allowed. Asking for a number of drops makes just that number the limit, and then that many fall, or the whole plan if it has fewer. Asking while the sample or a link is shown leaves your own limit as it was. The allowance is for all the drawings together. Each picture's counts of drops and of covered line are about just the drops that fall. A shower has a percentage of line drawn just when its marks have the usual spacing.
+- Only tested: that the slider and the switch ask for their numbers, that the limit outlasts a change to the drawings, a reload and a visit to a link, that the sample and links open with none, and adding up and showing the figures. On some zigzags, the percentage is compared with the line itself, to within two points.
 
 **Each drop is picked for how much still uncovered line it supplies.**
 
@@ -57,7 +57,7 @@ Each of these is the owner's to change.
 - **Line is covered in coats.** With one ring on each bit of line, the picture can't be told from the rain. So once no drop can supply any bare line, the line counts as uncovered again wherever it has fewer than two rings, and so on up to eight. The shower stops there or at 3,000 drops, which sets the top of the slider. The sample's first coat takes about 180 of its 1,550 drops.
 - **Rings that hug a curve aren't tried.** They'd be the cheapest way to draw it, but their drops would land in a huddle that doesn't look like rain. So a small circle takes about a dozen drops to cover, where one would do.
 - **Drops land only on the water.** So no ring can lie along the very end of a line that runs straight into a corner, and the figures count that bit as not drawn. Everywhere else, by an edge too, a mark is tried with eight rings.
-- **A great deal of line is measured more coarsely.** Past about 19 pond widths of it in all, not counting line that's gone over again, the marks of every drawing are spread out. The pictures get rougher, and the share of line drawn, which counts marks, can be too high: six scribbles that fill the pond show 91% for a true 56%.
+- **A great deal of line is measured more coarsely.** Past about 19 pond widths of it in all, not counting line that's gone over again, the marks of every drawing are spread out. The pictures get rougher, and counting marks would overstate how much line is drawn. So the page then gives no percentage, and says why.
 - **The light is set for lines,** so a colored-in blot glares and doesn't dim them.
 - **The pen keeps points at least 0.7% of the pond's width apart,** so a stroke can end that much short. Drawing freehand needs a pointer, and the keyboard has only words and figures.
 - **The clock slows and the lamp comes up for each picture,** which would otherwise last a twentieth of a second. Both apply to all the water alike. Turn off **Slow and light each picture** to see it at full speed under a steady lamp.

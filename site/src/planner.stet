@@ -31,15 +31,16 @@ const closest_spacing = 50.0
 const most_steps = 200_000.0
 
 // `picks` is in the order that they were picked. The marks are numbered through all the pictures,
-// and `mark_counts` says how many each has.
-pub data Plan { picks: List<Candidate> = [], mark_counts: List<Size> = [] }
+// and `mark_counts` says how many each has. `is_coarse` says that they had to be spread out.
+pub data Plan { picks: List<Candidate> = [], mark_counts: List<Size> = [], is_coarse: Bool = false }
 
 // The pictures compete for the same drops, so a longer line gets more of them.
 pub fn plan(sketches: [Sketch]) -> Plan {
-  spec all_lines = lines_of(sketches)
+  spec all_lines = lines_of(sketches, spacing_for(sketches))
   spec candidates = candidates_for(all_lines)
 
   claim result.mark_counts == all_lines.map(line => line.size)
+  claim result.is_coarse == (spacing_for(sketches) != closest_spacing)
   claim cover.is_best_first(result.picks, candidates, coats)
   claim result.picks.size <= max_drops
   claim result.picks.size == max_drops or cover.none_beats(0, candidates, result.picks, coats)
@@ -50,10 +51,11 @@ pub fn plan(sketches: [Sketch]) -> Plan {
   // No drop spoils another's picture, and the shower begins and ends with still water.
   claim every pick in result.picks { keeps_to_one_picture(pick.drop, sketches.size) }
 
-  lines = lines_of(sketches)
+  spacing = spacing_for(sketches)
+  lines = lines_of(sketches, spacing)
   mark_counts: List<Size> = lines.map(line => line.size)
   picks = cover.pick_drops(candidates_for(lines), mark_counts.sum(), max_drops, coats)
-  Plan { picks, mark_counts }
+  Plan { picks, mark_counts, is_coarse: spacing != closest_spacing }
 }
 
 // At this picture's moment, the drop has a ring of a fitting size. It's credited with just the
@@ -85,11 +87,10 @@ spec fn lists_covered(numbers: [u32], ring: Ring, line: [Mark], first_mark: Int)
 }
 
 // The marks of each sketch.
-fn lines_of(sketches: [Sketch]) -> List<List<Mark>> {
+fn lines_of(sketches: [Sketch], spacing: F64) -> List<List<Mark>> {
   claim result.size == sketches.size
-  claim every i, sketch in sketches { result[i] == marks.marks_of(sketch, spacing_for(sketches)) }
+  claim every i, sketch in sketches { result[i] == marks.marks_of(sketch, spacing) }
 
-  spacing = spacing_for(sketches)
   sketches.map(sketch => marks.marks_of(sketch, spacing))
 }
 

@@ -18,7 +18,7 @@ fn most_supplied(left: [Candidate], depths: [Int], coat: Int) -> Int {
 
 test "every drop of a real plan is the best that's left, by a plain recount" {
   planned = plan(real_sketches)
-  var left = candidates_for(lines_of(real_sketches))
+  var left = candidates_for(lines_of(real_sketches, 50.0))
   var depths = List.filled(planned.mark_counts.sum(), 0), coat = 1
   for pick in planned.picks {
     while coat < 8 and most_supplied(left, depths, coat) == 0 { coat += 1 }
@@ -103,6 +103,7 @@ test "a little line is marked closely, however often it's gone over" (
 test "a great deal of line gets nearly as many marks as there's time for, and no more" {
   rows = each(25, 40, 300)
   scribble = List.filled_by(rows, i => pond.Point { x: 16_000 * (i % 2), y: 10_000 * i / rows })
-  count = lines_of([List.filled(each(1, 4), scribble)]).sum(line => line.size)
+  sketches: List<Sketch> = [List.filled(each(1, 4), scribble)]
+  count = lines_of(sketches, spacing_for(sketches)).sum(line => line.size)
   expect 4500 < count <= 6001
 }

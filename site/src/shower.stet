@@ -15,12 +15,14 @@ pub type Shower {
   pub readonly drops: List<Drop>,
   pub readonly pictures: List<Coverage>,
   coat: Int,
+  is_coarse: Bool,
 }
   claim @drops.size <= @allowed
 
 pub fn Shower.new(plan: Plan, allowed: Size) -> Shower {
   claim result.allowed == allowed and result.drops.size == min(allowed, plan.picks.size)
   claim every i, drop in result.drops { drop == plan.picks[i].drop }
+  claim result.is_coarse == plan.is_coarse
 
   // The figures are about the drops that fall, and not the ones that were left out.
   claim result.pictures.size == plan.mark_counts.size
@@ -34,6 +36,7 @@ pub fn Shower.new(plan: Plan, allowed: Size) -> Shower {
     drops: picks.map(pick => pick.drop),
     pictures: coverages(picks, plan.mark_counts),
     coat: last_coat(picks),
+    is_coarse: plan.is_coarse,
   }
 }
 
@@ -102,8 +105,16 @@ pub fn Shower.overall(self) -> Coverage {
   }
 }
 
-// The share of the line that has a ring on it. It's rounded down, so 100 means all of it.
-pub fn Coverage.percent(self) -> Int {
+// The share of the line that has a ring on it. Marks that are spread out can't tell us that, since
+// the drops are aimed at them, and miss the line between.
+pub fn Shower.percent_drawn(self) -> Int? {
+  claim (result is none) == @is_coarse
+
+  if @is_coarse { none } else { @overall().percent() }
+}
+
+// It's rounded down, so 100 means all of the marks.
+fn Coverage.percent(self) -> Int {
   claim if 0 < @marks and @touched <= @marks { (result == 100) == (@touched == @marks) }
 
   if @marks == 0 { 0 } else { 100 * @touched / @marks }

@@ -3,7 +3,7 @@ import ./player
 import ./studio
 
 pub view Weather() {
-  live coverage = player.rain.overall()
+  live percent = player.rain.percent_drawn()
   live falling = player.rain.drops.size
 
   <section class="weather" aria-label="The shower">
@@ -38,9 +38,12 @@ pub view Weather() {
     }
     <dl>
       <div><dt>"drops fall"</dt><dd>{@falling.with_commas()}</dd></div>
-      <div><dt>"of line drawn"</dt><dd>"{@coverage.percent()}%"</dd></div>
-      <div><dt>"rings deep"</dt><dd>{@coverage.depth().to_fixed(1)}</dd></div>
+      if @percent is some(percent) { <div><dt>"of line drawn"</dt><dd>"{percent}%"</dd></div> }
+      <div><dt>"rings deep"</dt><dd>{player.rain.overall().depth().to_fixed(1)}</dd></div>
     </dl>
+    if @percent is none {
+      <p>"There's too much line to measure. Simpler drawings come out better."</p>
+    }
     <label>
       <input
         type="checkbox"

@@ -82,3 +82,15 @@ test "a second finger is ignored, and an interrupted stroke is kept" {
   expect ink(tab).map(stroke => (stroke[0], stroke[stroke.size - 1]))
     == [((4, 4), (8, 4)), ((1, 1), (1, 3))]
 }
+
+test "a stroke ends where the pen lifted, however little it had just moved" {
+  tab = open_page()
+  tab.resize(1280, 800)
+  expect tab.bounding_box(css(".puddle")).width == 936.0
+  (last, path) = each((313, "M5128 5128h0L5248 5128L5350 5128"), (306, "M5128 5128h0L5231 5128"))
+  tab.point_at(css(".puddle"), 300.0, 300.0)
+  tab.pointer_down()
+  for x in 301..=last { tab.point_at(css(".puddle"), F64(x), 300.0) }
+  tab.pointer_up()
+  expect tab.attribute(css(".ink path"), "d") == path
+}

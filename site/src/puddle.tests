@@ -1,5 +1,6 @@
 // Sketching on the water.
-import test_tabs { css }
+import random
+import test_tabs { BrowserTab, css }
 import ./helpers {
   draw, figures, ink, on_screen, open_page, point_to, rain_and_hold, settle, shines,
 }
@@ -93,4 +94,61 @@ test "a stroke ends where the pen lifted, however little it had just moved" {
   for x in 301..=last { tab.point_at(css(".puddle"), F64(x), 300.0) }
   tab.pointer_up()
   expect tab.attribute(css(".ink path"), "d") == path
+}
+
+type Ending = mouse_up | finger_up | touch_canceled | key_pressed
+
+fn draw_through(tab: BrowserTab, pixels: [(F64, F64)], ending: Ending) {
+  if ending is :finger_up | :touch_canceled {
+    tab.finger_down(css(".puddle"), pixels[0].0, pixels[0].1)
+    for (x, y) in pixels[1..] { tab.finger_move(css(".puddle"), x, y) }
+    if ending == :finger_up { tab.finger_up() } else { tab.cancel_touch() }
+  } else {
+    tab.point_at(css(".puddle"), pixels[0].0, pixels[0].1)
+    tab.pointer_down()
+    for (x, y) in pixels[1..] { tab.point_at(css(".puddle"), x, y) }
+    if ending == :key_pressed { tab.press("r") }
+    tab.pointer_up()
+  }
+}
+
+// The nearest place to a pixel, on water that's 936 by 585, as it's written in a path.
+fn place_at(pixel: (F64, F64)) -> Text {
+  (x, y) = (pixel.0.clamp(0.0, 936.0) / 0.0585, pixel.1.clamp(0.0, 585.0) / 0.0585)
+  "{x.to_fixed(0)} {y.to_fixed(0)}"
+}
+
+test "any stroke runs from where the pen came down to where it last was, however it ends" {
+  set_time_limit(120s)
+  tab = open_page()
+  tab.resize(1280, 800)
+  ending = each(Ending.all)
+  var rng = random.new(3)
+  for stroke in 0..12 {
+    // Half of them start in the middle, and half where they can wander off the water.
+    var pixels: List<(F64, F64)> = [(if stroke < 6 { 300.0 } else { 934.0 }, 300.0)]
+    for i in 0..stroke % 6 {
+      pixels.push((pixels[i].0 + F64(rng.below(17) - 6), pixels[i].1 + F64(rng.below(9) - 4)))
+    }
+
+    draw_through(tab, pixels, ending)
+    tab.click("Edit drawing 1")
+    path = tab.attribute(css(".ink path"), "d") else ""
+    places = path.replace("M", "").replace("h0", "").split('L').list().map(place => "{place}")
+    expect places[0] == place_at(pixels[0]) and places.last() == place_at(pixels[pixels.size - 1])
+    if pixels.size == 1 { expect places.size == 1 }
+    tab.click("Clear")
+  }
+}
+
+test "a press that doesn't move is a dot, even if the page scrolls under it" {
+  tab = open_page()
+  tab.resize(390, 600)
+  tab.scroll_by(css(".gallery"), 0.0, 200.0)
+  before = tab.bounding_box(css(".puddle"))
+
+  // The page is shorter while someone sketches, so it can't stay scrolled so far.
+  draw_through(tab, [(100.0, 200.0)], each(Ending.finger_up, :mouse_up))
+  expect tab.bounding_box(css(".puddle")).y > before.y + 50.0
+  expect ink(tab).map(stroke => stroke.size) == [1]
 }

@@ -11,7 +11,7 @@ It's written in Stet. Stet's pages are experimental, and this one has been tried
 
 ## Using it
 
-- **Draw** on the water, type a word of up to eight letters, or choose a figure. Then press **Make it rain**. A word or a figure takes the place of the sketch, which comes back if you delete the word or press Undo.
+- **Draw** on the water, type a word of up to eight letters, or choose a figure. Then press **Make it rain**. A stroke ends where the pen lifts or is interrupted, or at the nearest place on the water, and a press that doesn't move is a dot. A word or a figure takes the place of the sketch, which comes back if you delete the word or press Undo.
 - **Scrub** through the shower with the slider under the water. A number above it holds that picture still.
 - **Allow fewer drops,** and see how few the picture can survive on. Every number on the slider is a real limit, which stays the same when the drawings change. If they need fewer, the page says how many. **No limit** lifts it, and turning that off allows just the number that now falls.
   - The limit on your own drawings is kept in your browser, and every tab takes the one that was set last. If none was saved, or it can't be read, there's no limit.
@@ -59,7 +59,7 @@ Each of these is the owner's to change.
 - **Drops land only on the water.** So no ring can lie along the very end of a line that runs straight into a corner, and the figures count that bit as not drawn. Everywhere else, by an edge too, a mark is tried with eight rings.
 - **A great deal of line is measured more coarsely.** Past about 19 pond widths of it in all, not counting line that's gone over again, the marks of every drawing are spread out. The pictures get rougher, and counting marks would overstate how much line is drawn. So the page then gives no percentage, and says why.
 - **The light is set for lines,** so a colored-in blot glares and doesn't dim them.
-- **The pen keeps points at least 0.7% of the pond's width apart,** so a stroke can end that much short. Drawing freehand needs a pointer, and the keyboard has only words and figures.
+- **Drawing freehand needs a pointer,** and the keyboard has only words and figures.
 - **The clock slows and the lamp comes up for each picture,** which would otherwise last a twentieth of a second. Both apply to all the water alike. Turn off **Slow and light each picture** to see it at full speed under a steady lamp.
 - **Your own lines show only while you sketch,** on a layer above still water, and are gone before the first drop lands.
 

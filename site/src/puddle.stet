@@ -2,16 +2,16 @@
 import browser
 import ./lines { Lines }
 import ./painter
-import ./pond { Point }
-import ./studio
+import ./pond
+import ./studio { Tip }
 
 pub view Puddle() {
   <div
     class="puddle"
-    on.pointerdown={if event.button == 0 { studio.pen_down(event.id, place_of(event)) }}
-    on.pointermove={studio.pen_move(event.id, place_of(event))}
-    on.pointerup={studio.pen_up(event.id)}
-    on.pointercancel={studio.pen_up(event.id)}
+    on.pointerdown={if event.button == 0 { studio.pen_down(event.id, tip_of(event)) }}
+    on.pointermove={studio.pen_move(event.id, tip_of(event))}
+    on.pointerup={studio.pen_up(event.id, tip_of(event))}
+    on.pointercancel={studio.end_stroke(event.id)}
   >
     <canvas
       role="img"
@@ -29,9 +29,10 @@ pub view Puddle() {
   </div>
 }
 
-fn place_of(event: PointerEvent) -> Point {
-  pond.nearest_point(
+fn tip_of(event: PointerEvent) -> Tip {
+  place = pond.nearest_point(
     event.x / event.width * F64(pond.width),
     event.y / event.height * F64(pond.height),
   )
+  Tip { place, in_window: (event.client_x, event.client_y) }
 }

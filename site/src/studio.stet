@@ -14,11 +14,23 @@ const sample: List<Sketch> = [
   Figure.umbrella.sketch(), lettering.write("rain"), Figure.fish.sketch(),
 ]
 
-// The pen's points are kept at least this far apart, which evens out the steps between pixels.
+// A stroke's points, but for its last, are kept at least this far apart, which evens out the steps
+// between pixels.
 const pen_step = 110.0
 
+// Where a pointer is on the water, and in the window. The page can scroll under one that's still,
+// so only the second says whether it has moved.
+pub data Tip { place: Point, in_window: (F64, F64) }
+
 // A stroke that's still being drawn, and the pointer that's drawing it.
-data Pen { pointer: Int, stroke: Stroke }
+data Pen { pointer: Int, stroke: Stroke, tip: Tip }
+
+// The stroke as far as the tip, however close that is to the point before.
+fn Pen.line(self) -> Stroke {
+  claim result.last() == @tip.place
+
+  if @stroke.last() == @tip.place { @stroke } else { @stroke + [@tip.place] }
+}
 
 // The most drops that may fall.
 pub type Limit = Size where it >= 1
@@ -58,7 +70,7 @@ pub live can_redo = @guest is none and @history.can_redo() and not @shows_word
 pub live is_sketching = @guest is none and @own.open is not none
 
 pub live ink: Sketch = if @pen is some(pen) {
-  @own.open_sketch() + [pen.stroke]
+  @own.open_sketch() + [pen.line()]
 } else {
   @own.open_sketch()
 }
@@ -122,19 +134,27 @@ fn take_up(both: [Sketch], take before: Lineup) {
 }
 
 // Pressing on the rain starts a new drawing. Only one pointer draws at a time.
-pub fn pen_down(pointer: Int, place: Point) {
+pub fn pen_down(pointer: Int, tip: Tip) {
   if @pen is some(pen) and pen.pointer != pointer { return }
   if not @is_sketching { add() }
-  if @is_sketching { @pen = Pen { pointer, stroke: [place] } }
+  if @is_sketching { @pen = Pen { pointer, stroke: [tip.place], tip } }
 }
 
-pub fn pen_move(pointer: Int, place: Point) {
-  if edit @pen is some(pen) and pen.pointer == pointer {
-    if pen.stroke[pen.stroke.size - 1].distance_to(place) >= pen_step { pen.stroke.push(place) }
+pub fn pen_move(pointer: Int, tip: Tip) {
+  if edit @pen is some(pen) and pen.pointer == pointer and tip.in_window != pen.tip.in_window {
+    pen.tip = tip
+    last = pen.stroke[pen.stroke.size - 1]
+    if last.distance_to(tip.place) >= pen_step { pen.stroke.push(tip.place) }
   }
 }
 
-pub fn pen_up(pointer: Int) {
+pub fn pen_up(pointer: Int, tip: Tip) {
+  pen_move(pointer, tip)
+  end_stroke(pointer)
+}
+
+// A pointer that's canceled doesn't say where it is, so its stroke ends where it last was.
+pub fn end_stroke(pointer: Int) {
   if @pen?.pointer == pointer { finish_input() }
 }
 
@@ -161,7 +181,7 @@ fn finish_input() {
   @word = ""
   @word_refusal = none
   if @before_word.take() is some(before) and before != @own { @history.record(before) }
-  stroke = @pen.take()?.stroke else return
+  stroke = @pen.take()?.line() else return
   @history.change(edit @own, it => it.add_stroke(stroke))
 }
 

@@ -1,6 +1,6 @@
 import test_tabs { BrowserTab, css, role, wait }
 import ./helpers { draw, ink, open_page, settle, shines, strokes_in }
-import ./pond { Point }
+import ./pond { Point, Sketch }
 
 with test_tabs
 
@@ -142,4 +142,31 @@ test "the shower is the one that the address names, however it was reached" {
   tab.reload()
   settle()
   expect shown == tab.texts(css(".gallery"))
+}
+
+const refused_notice = "That link holds too much to rain: more than 5,000 strokes and dots."
+
+fn separate_dots(count: Size) -> Sketch {
+  List.filled_by(count, i => [Point { x: 500 + 300 * (i % 50), y: 500 + 180 * (i / 50) }])
+}
+
+test "a link of 5,000 dots plays, and with one more it's refused" {
+  set_time_limit(120s)
+  tab = open_page()
+  has_own = each(true, false)
+  if has_own {
+    draw(tab, (9000, 9000), (12_000, 9000))
+    tab.click("Make it rain")
+    settle()
+  }
+
+  before = tab.texts(css(".gallery"))
+  tab.visit("/#{packing.pack([separate_dots(2500), separate_dots(2500)])}")
+  settle()
+  expect tab.count(css(".moments button")) == 2 and tab.is_visible("Pause")
+  expect not tab.is_visible(refused_notice)
+  tab.visit("/#{packing.pack([separate_dots(2500), separate_dots(2501)])}")
+  settle()
+  expect tab.texts(css(".gallery")) == before and tab.is_visible(refused_notice)
+  if has_own { expect strokes_in(tab, ".preview") == [[(9, 9), (12, 9)]] }
 }

@@ -9,6 +9,13 @@ import ./schedule { max_pictures }
 const end_of_stroke = 0xfffe
 const end_of_sketch = 0xffff
 
+// Every stroke gets a mark, even a dot, and planning takes time by the square of the marks.
+pub const most_link_strokes = 5000
+
+pub fn fits_a_link(sketches: [Sketch]) -> Bool {
+  sketches.sum(sketch => sketch.size) <= most_link_strokes
+}
+
 pub fn pack(sketches: [Sketch]) -> Text {
   var bytes = List<u8>()
   bytes.put_be16(u16(sketches.size))

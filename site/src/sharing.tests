@@ -170,3 +170,32 @@ test "a link of 5,000 dots plays, and with one more it's refused" {
   expect tab.texts(css(".gallery")) == before and tab.is_visible(refused_notice)
   if has_own { expect strokes_in(tab, ".preview") == [[(9, 9), (12, 9)]] }
 }
+
+test "any saved drawings rain, but only up to 5,000 strokes are copied or opened as a link" {
+  set_time_limit(120s)
+  counts = each("5000", "5001", "833 833 833 833 834 834", "833 833 833 834 834 834")
+    .words()
+    .list()
+    .filter_map(count => count.to_int())
+  fits = counts.sum() <= 5000
+
+  // These are dots and dashes by turns, and all in one place, which is quick to plan.
+  dash = [Point { x: 4000, y: 2000 }, Point { x: 4060, y: 2000 }]
+  sketches: List<Sketch> = counts.map(count => List.filled_by(count, i => dash[..1 + i % 2].list()))
+  tab = open_page()
+  tab.store(:local, "rain-that-draws", "\"{packing.pack(sketches)}\"")
+  tab.reload()
+  settle()
+  expect tab.is_visible("{counts.size} of 6") and tab.is_visible("Pause")
+
+  tab.set_clipboard("as it was")
+  tab.click("Copy link")
+  expect (tab.copied() else "").ends_with(if fits { packing.pack(sketches) } else { "as it was" })
+  expect tab.is_visible(copied_notice) == fits and not tab.is_visible(role(:dialog))
+  expect tab.is_visible("Nothing was copied. {refused_notice}") != fits
+
+  tab.reload()
+  tab.visit("/#{packing.pack(sketches)}")
+  settle()
+  expect tab.is_visible("Hidden in this shower") == fits and tab.is_visible(refused_notice) != fits
+}

@@ -195,6 +195,8 @@ pub fn add() {
 }
 
 pub fn welcome(sketches: List<Sketch>) {
+  proved require packing.fits_a_link(sketches)
+
   finish_input()
   @guest = Guest { sketches, is_link: true }
 }

@@ -17,7 +17,7 @@ It's written in Stet. Stet's pages are experimental, and this one has been tried
   - The limit on your own drawings is kept in your browser, and every tab takes the one that was set last. If none was saved, or it can't be read, there's no limit.
   - The sample and each link open with no limit. One that you set on them lasts only while they're shown, and never touches your own.
 - **Line up** as many as six drawings. Pressing on the rain starts another, and the list lets you edit, move or remove them. They're kept in your browser. If two tabs change them at once, what each drew is kept, or left for Undo if that's more than six. A tab that says it couldn't save never writes over another's drawings, and may lose its own at a reload.
-- **Copy link** sends them to a friend, who sees each one first in the rain, and only then in the list. The link holds the drawings, but not your limit on drops.
+- **Copy link** sends them to a friend, who sees each one first in the rain, and only then in the list. The link holds the drawings, but not your limit on drops. It can have up to 5,000 strokes in all, a dot being a stroke. With more it isn't copied or opened, and the page says that it holds too much to rain. Your own saved drawings are never refused.
 
 The keys are N for a new drawing, R to make it rain, P to play or pause, and the usual ones for undo and redo.
 
@@ -46,7 +46,7 @@ The water's height is the sum of all the rings, each a crest between two troughs
 - Proved: each of a plan's drops is timed for one picture, and credited once with each of that picture's marks that its ring covers at that moment, and with no others. Its ring isn't on the water at any other picture's moment, or when the shower begins or ends.
 - Only tested: placing the marks, the geometry of "covers" and "hugs", which rings are tried and that they're enough to draw the line, and that the page plays the plan for its drawings. A real plan of about 1,500 drops is also recounted from scratch. A drop is the best of the candidates that were tried, and not of every possible drop.
 
-It's also proved that a lineup holds one to six drawings, of which only the one being sketched can be blank, and that adding, sketching on, moving or removing one keeps the others. So is that joining two tabs' lists loses no new drawing, though fitting the result into six and saving it are only tested. Sketching, lettering, playback, saving, links, how bright the light is and the painter's changes of resolution are only tested. The tests of slow frames and of a clipboard that refuses use fakes.
+It's also proved that a lineup holds one to six drawings, of which only the one being sketched can be blank, and that adding, sketching on, moving or removing one keeps the others. So is that joining two tabs' lists loses no new drawing, though fitting the result into six and saving it are only tested. So is that a link's drawings are taken in only if they have at most 5,000 strokes. Sketching, lettering, playback, saving, the rest of links, how bright the light is and the painter's changes of resolution are only tested. The tests of slow frames and of a clipboard that refuses use fakes.
 
 The proofs are about calls that return, and don't rule out a panic. Those about frames and about asking for drops also rely on Stet's model of a page, which is experimental.
 

@@ -21,6 +21,8 @@ pub BrowserCopier is Copier {
   }
 }
 
+const too_much = "That link holds too much to rain: more than {packing.most_link_strokes.with_commas()} strokes and dots."
+
 live packed = router.fragment()
 
 task open_link {
@@ -28,14 +30,16 @@ task open_link {
 
   studio.leave_link()
   if @packed.is_empty() { return }
-  if packing.unpack(@packed) is some(sketches) {
-    studio.welcome(sketches)
+  match packing.unpack(@packed) {
+    none => toasts.show("That link is damaged. It may have been cut short.", kind: :error)
+    some(sketches) if not packing.fits_a_link(sketches) => toasts.show(too_much, kind: :error)
+    some(sketches) => {
+      studio.welcome(sketches)
 
-    // Once someone turns to their own drawings, a reload should bring back those.
-    await until studio.guest is none
-    router.replace("#")
-  } else {
-    toasts.show("That link is damaged. It may have been cut short.", kind: :error)
+      // Once someone turns to their own drawings, a reload should bring back those.
+      await until studio.guest is none
+      router.replace("#")
+    }
   }
 }
 
@@ -43,6 +47,11 @@ pub view ShareButton() {
   var uncopied: Text? = none
 
   fn copy_link() {
+    if not packing.fits_a_link(studio.sketches) {
+      toasts.show("Nothing was copied. {too_much}", kind: :error)
+      return
+    }
+
     (address, _) = window.location.href.cut('#')
     link = "{address}#{packing.pack(studio.sketches)}"
     if await Copier.write(link) is :copied {

@@ -7,6 +7,7 @@ It's written in Stet. Stet's pages are experimental, and this one has been tried
     stet run --watch    # serves it at http://127.0.0.1:8080
     stet prove          # proves the claims
     stet test           # runs the tests, which need Node 22.15 or later, and Chromium
+    stet test --scripts # also checks what's on the screen, as test/screen.sh does alone
     stet release        # writes the site to site/dist
 
 ## Using it
@@ -33,7 +34,8 @@ The water's height is the sum of all the rings, each a crest between two troughs
 
 - Proved: a ring's radius is the shared speed times its age, and its center stays where its drop landed. Whenever a frame is painted, it's given one ring for each of the shower's drops that has landed and not yet faded, and no other. The painter passes on the picture of those rings untouched, and nothing else. The compiler lets only screen.stet use a canvas, and only the painter give it a picture.
 - Only tested: turning those rings into pixels, the few lines of screen.stet that copy them, and keeping the canvas up to date. At each size that's painted, every pixel's height, glow and color are compared with plain versions. Still water is one smooth fade from top to bottom, and a ring shows only near itself and looks the same anywhere. Page tests compare a sample of the canvas's pixels with the rings that should be there.
-- Not checked: anything that a style sheet might lay over the canvas.
+- Only tested, by `stet test --scripts` and not by a plain `stet test`: that nothing is laid over the canvas or changes its colors. Screenshots of the water are compared with the picture of its rings, exactly and at every pixel. They show the sample at picture 2, held and then playing under the pointer, in each of the three layouts. In the widest, they also show a line being sketched, which has to be all that differs from still water, and a drawing of one's own in the rain.
+- That check can't see the water's outermost pixel or its rounded corners. Nor can it see a style that applies only in another state, window size or browser, or partway through an animation. Notices, tooltips, the link's dialog and the invitation to sketch can lie over the water, and none is up in those screenshots.
 
 **The shower uses no more than the allowed number of drops.**
 

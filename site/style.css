@@ -177,7 +177,8 @@ aside {
   dl div { display: flex; flex-direction: column-reverse }
   dd { margin: 0; font-size: 1.3rem }
   dt { color: var(--mist); font-size: 0.8rem; font-weight: 400 }
-  p { color: var(--mist); font-size: 0.8rem }
+  p { margin: 0; color: var(--mist); font-size: 0.8rem }
+  .lifting { display: flex; align-items: center; justify-content: space-between }
 }
 
 /* The list scrolls by itself. If it could stretch the page, the water would shift under the pen. */

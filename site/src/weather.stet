@@ -22,20 +22,23 @@ pub view Weather() {
       value={@falling}
       on.input={player.allow(value)}
     />
-    <label>
-      // While no drops fall, as during planning, there's no number to make a limit of.
-      <input
-        type="checkbox"
-        role="switch"
-        disabled={studio.limit is none and @falling == 0}
-        checked={studio.limit is none}
-        on.change={player.allow(if checked { none } else { @falling })}
-      />
-      "No limit"
-    </label>
-    if not player.is_planning and @falling < player.rain.allowed {
-      <p>"This shower needs only {@falling.with_noun("drop", "drops")}."</p>
-    }
+    // The note shares this row, so that the controls stay put when it comes or goes.
+    <div class="lifting">
+      <label>
+        // While no drops fall, as during planning, there's no number to make a limit of.
+        <input
+          type="checkbox"
+          role="switch"
+          disabled={studio.limit is none and @falling == 0}
+          checked={studio.limit is none}
+          on.change={player.allow(if checked { none } else { @falling })}
+        />
+        "No limit"
+      </label>
+      if not player.is_planning and @falling < player.rain.allowed {
+        <p>"Only {@falling.with_noun("drop", "drops")} needed"</p>
+      }
+    </div>
     <dl>
       <div><dt>"drops fall"</dt><dd>{@falling.with_commas()}</dd></div>
       if @percent is some(percent) { <div><dt>"of line drawn"</dt><dd>"{percent}%"</dd></div> }

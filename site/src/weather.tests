@@ -61,7 +61,7 @@ test "a limit keeps its number when fewer drops are needed, and after a reload" 
   expect falling(tab) == 400
   click_and_settle(tab, "Remove drawing 2")
   expect tab.texts(css(".allowed")) == ["400"] and falling(tab) == 67
-  expect tab.texts(css(".weather p")) == ["This shower needs only 67 drops."]
+  expect tab.texts(css(".weather p")) == ["Only 67 drops needed"]
   click_and_settle(tab, "Undo")
   expect falling(tab) == 400 and tab.value("Drops allowed") == "400"
   expect tab.texts(css(".weather p")).is_empty()
@@ -171,6 +171,17 @@ test "while drops are being timed, the switch can't set a limit, but can lift on
   if is_limited { tab.click("No limit") }
   settle()
   expect falling(tab) == 16
+}
+
+test "the switch stays put when the note beside it goes, even if the list fills the panel" {
+  tab = open_page()
+  tab.store(:local, "rain-that-draws", "\"{packing.pack(List.filled(6, zigzag(1)))}\"")
+  tab.store(:local, "rain-that-draws-limit", "3000")
+  reload(tab)
+  before = tab.bounding_box("No limit")
+  expect tab.is_visible("Only {falling(tab).with_commas()} drops needed") and falling(tab) > 1000
+  tab.click("No limit")
+  expect tab.bounding_box("No limit") == before
 }
 
 test "a link carries no limit, and even one to the sample doesn't share the sample's" {

@@ -15,7 +15,7 @@ It's written in Stet. Stet's pages are experimental, and this one has been tried
 - **Draw** on the water, type a word of up to eight letters, or choose a figure. Then press **Make it rain**. A stroke ends where the pen lifts or is interrupted, or at the nearest place on the water, and a press that doesn't move is a dot. A word or a figure takes the place of the sketch, which comes back if you delete the word or press Undo.
 - **Scrub** through the shower with the slider under the water. A number above it holds that picture still.
 - **Allow fewer drops,** and see how few the picture can survive on. Every number on the slider is a real limit, which stays the same when the drawings change. If they need fewer, the page says how many. **No limit** lifts it, and turning that off allows just the number that now falls.
-  - The limit on your own drawings is kept in your browser, and every tab takes the one that was set last. If none was saved, or it can't be read, there's no limit.
+  - The limit on your own drawings is kept in your browser, and every tab takes the one that was set last. If none was saved, or it can't be read, there's no limit. One that can't be saved holds until you reload, and the page says that it couldn't save.
   - The sample and each link open with no limit. One that you set on them lasts only while they're shown, and never touches your own.
 - **Line up** as many as six drawings. Pressing on the rain starts another, and the list lets you edit, move or remove them. They're kept in your browser. If two tabs change them at once, what each drew is kept, or left for Undo if that's more than six. A tab that says it couldn't save never writes over another's drawings, and may lose its own at a reload.
 - **Copy link** sends them to a friend, who sees each one first in the rain, and only then in the list. The link holds the drawings, but not your limit on drops. It can have up to 5,000 strokes in all, a dot being a stroke. With more it isn't copied or opened, and the page says that it holds too much to rain. Your own saved drawings are never refused.
@@ -48,26 +48,29 @@ The water's height is the sum of all the rings, each a crest between two troughs
 - Proved: each of a plan's drops is timed for one picture, and credited once with each of that picture's marks that its ring covers at that moment, and with no others. Its ring isn't on the water at any other picture's moment, or when the shower begins or ends.
 - Only tested: placing the marks, the geometry of "covers" and "hugs", which rings are tried and that they're enough to draw the line, and that the page plays the plan for its drawings. A real plan of about 1,500 drops is also recounted from scratch. A drop is the best of the candidates that were tried, and not of every possible drop.
 
-It's also proved that a lineup holds one to six drawings, of which only the one being sketched can be blank, and that adding, sketching on, moving or removing one keeps the others. So is that joining two tabs' lists loses no new drawing, though fitting the result into six and saving it are only tested. So is that a link's drawings are taken in only if they have at most 5,000 strokes. Sketching, lettering, playback, saving, the rest of links, how bright the light is and the painter's changes of resolution are only tested. The tests of slow frames and of a clipboard that refuses use fakes.
+It's also proved that a lineup holds one to six drawings, of which only the one being sketched can be blank, and that adding, sketching on, moving or removing one keeps the others. So is that joining two tabs' lists loses no new drawing, though fitting the result into six and saving it are only tested. So is that a link's drawings are taken in only if they have at most 5,000 strokes, though the count itself is only tested. Sketching, lettering, playback, saving, the rest of links, how bright the light is and the painter's changes of resolution are only tested. The tests of slow frames and of a clipboard that refuses use fakes.
 
 The proofs are about calls that return, and don't rule out a panic. Those about frames and about asking for drops also rely on Stet's model of a page, which is experimental.
 
 ## Where the brief was silent
 
-Each of these is the owner's to change.
+The owner has settled these.
 
 - **Line is covered in coats.** With one ring on each bit of line, the picture can't be told from the rain. So once no drop can supply any bare line, the line counts as uncovered again wherever it has fewer than two rings, and so on up to eight. The shower stops there or at 3,000 drops, which sets the top of the slider. The sample's first coat takes about 180 of its 1,550 drops.
 - **Rings that hug a curve aren't tried.** They'd be the cheapest way to draw it, but their drops would land in a huddle that doesn't look like rain. So a small circle takes about a dozen drops to cover, where one would do.
 - **Drops land only on the water.** So no ring can lie along the very end of a line that runs straight into a corner, and the figures count that bit as not drawn. Everywhere else, by an edge too, a mark is tried with eight rings.
-- **A great deal of line is measured more coarsely.** Past about 19 pond widths of it in all, not counting line that's gone over again, the marks of every drawing are spread out. The pictures get rougher, and counting marks would overstate how much line is drawn. So the page then gives no percentage, and says why.
-- **The light is set for lines,** so a colored-in blot glares and doesn't dim them.
 - **Drawing freehand needs a pointer,** and the keyboard has only words and figures.
 - **The clock slows and the lamp comes up for each picture,** which would otherwise last a twentieth of a second. Both apply to all the water alike. Turn off **Slow and light each picture** to see it at full speed under a steady lamp.
 - **Your own lines show only while you sketch,** on a layer above still water, and are gone before the first drop lands.
 
+Two more choices were made along the way.
+
+- **A great deal of line is measured more coarsely.** Past about 19 pond widths of it in all, not counting line that's gone over again, the marks of every drawing are spread out. The pictures get rougher, and counting marks would overstate how much line is drawn. So the page then gives no percentage, and says why.
+- **The light is set for lines,** so a colored-in blot glares and doesn't dim them.
+
 ## The code
 
-It's all in site/src.
+It's all in site/src, but for test/screen.sh and the reader of screenshots in test-helpers.
 
 | Part | Files |
 |-|-|

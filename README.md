@@ -12,15 +12,36 @@ It's written in Stet. Stet's pages are experimental, and this one has been tried
 
 ## Using it
 
-- **Draw** on the water, type a word of up to eight letters, or choose a figure. Then press **Make it rain**. A stroke ends where the pen lifts or is interrupted, or at the nearest place on the water, and a press that doesn't move is a dot. A word or a figure takes the place of the sketch, which comes back if you delete the word or press Undo.
+- **Draw** on the water, type a text, or choose a figure. Then press **Make it rain**. A stroke ends where the pen lifts or is interrupted, or at the nearest place on the water, and a press that doesn't move is a dot.
+- **A drawing is made of pieces:** texts, figures and single strokes. A new text or figure arrives in the middle, selected, and keeps what's there. A drawing opens with the **Draw** tool, which selects nothing, and **Clear** goes back to it.
+- **Arrange** them with the other tool.
+  - A press selects the piece whose line is nearest, within 20 pixels, and the newest in a tie. The selection stays if that piece is in it, or if no line is near and the press is inside its frame. Any other press deselects, and dragging from there selects the pieces that are wholly inside the box.
+  - Dragging moves the selection as far as the water's edge. A corner handle resizes it from the opposite corner. **Smaller** and **Larger** scale it by 4/5 and 5/4 about its center. Growing past an edge pushes it inward, until it spans the water. A dot by itself has no size to change.
+  - Shrinking stops when any text's letters are a tenth of the water's height, or the selection's longer side is a fifth of it. What's already smaller doesn't shrink.
+  - Each drag, resize, arrow, deletion or spell of typing is one Undo, unless it changes nothing. A spell of typing lasts until you do something else to the drawings. Undo keeps the tool, unless it opens another drawing, and with Arrange it brings back the selection too.
+- **Text** breaks at spaces into three centered lines at most, each with as many words as fit in twelve characters. It can have A to Z, ÀÁÂÃÄÅÇÈÉÊËÌÍÎÏÑÒÓÔÕÖÙÚÛÜÝ, digits and `! ? . , ' - +`, in either case.
+  - Selecting one text alone puts it in the field to retype, and emptying that removes it. It keeps the center of its frame and the size of its letters. If it would leave the water it's pushed inward, and it's made smaller only if it can't fit anywhere. With anything else selected, or nothing, typing adds a new text.
+  - Text that doesn't fit, or has an unknown character, is refused with the reason. Meanwhile the drawing is as it was before the typing, and can't be made to rain. Doing anything else to the drawings drops the refused text.
 - **Scrub** through the shower with the slider under the water. A number above it holds that picture still.
 - **Allow fewer drops,** and see how few the picture can survive on. Every number on the slider is a real limit, which stays the same when the drawings change. If they need fewer, the page says how many. **No limit** lifts it, and turning that off allows just the number that now falls.
   - The limit on your own drawings is kept in your browser, and every tab takes the one that was set last. If none was saved, or it can't be read, there's no limit. One that can't be saved holds until you reload, and the page says that it couldn't save.
   - The sample and each link open with no limit. One that you set on them lasts only while they're shown, and never touches your own.
-- **Line up** as many as six drawings. Pressing on the rain starts another, and the list lets you edit, move or remove them. They're kept in your browser. If two tabs change them at once, what each drew is kept, or left for Undo if that's more than six. A tab that says it couldn't save never writes over another's drawings, and may lose its own at a reload.
-- **Copy link** sends them to a friend, who sees each one first in the rain, and only then in the list. The link holds the drawings, but not your limit on drops. It can have up to 5,000 strokes in all, a dot being a stroke. With more it isn't copied or opened, and the page says that it holds too much to rain. Your own saved drawings are never refused.
+- **Line up** as many as six drawings. Pressing on the rain starts another, and the list lets you edit, move or remove them. They're kept in your browser, pieces and all. In those that were saved before there were pieces, each stroke is one. If two tabs change them at once, what each drew is kept, or left for Undo if that's more than six. A tab that says it couldn't save never writes over another's drawings, and may lose its own at a reload.
+- **Copy link** sends them to a friend, who sees each one first in the rain, and only then in the list. A press on a link's water only pauses or plays it. The link holds the drawings' lines, but not their pieces or your limit on drops. It can have up to 5,000 strokes in all, a dot being a stroke. With more it isn't copied or opened, and the page says that it holds too much to rain. Your own saved drawings are never refused.
 
-The keys are N for a new drawing, R to make it rain, P to play or pause, and the usual ones for undo and redo.
+The water never shifts during a press, even on a phone that's scrolled down.
+
+The keys are N for a new drawing, R to make it rain, P to play or pause, and the usual ones for undo and redo. In the text field, keys only edit the text, and Enter makes it rain. Elsewhere these arrange:
+
+| Keys | What they do |
+|-|-|
+| D, A | Choose Draw or Arrange |
+| S, Shift+S | Select the next piece, or the previous one |
+| M, Shift+M | Add one more piece to the selection, or swap the last one that was added for the next |
+| Ctrl+A or ⌘A, Escape | Select everything, or nothing |
+| Arrows | Move the selection a hundredth of the water's height |
+| -, + or = | Smaller, Larger |
+| Delete or Backspace | Remove the selection |
 
 ## How it works
 
@@ -59,7 +80,7 @@ The owner has settled these.
 - **Line is covered in coats.** With one ring on each bit of line, the picture can't be told from the rain. So once no drop can supply any bare line, the line counts as uncovered again wherever it has fewer than two rings, and so on up to eight. The shower stops there or at 3,000 drops, which sets the top of the slider. The sample's first coat takes about 180 of its 1,550 drops.
 - **Rings that hug a curve aren't tried.** They'd be the cheapest way to draw it, but their drops would land in a huddle that doesn't look like rain. So a small circle takes about a dozen drops to cover, where one would do.
 - **Drops land only on the water.** So no ring can lie along the very end of a line that runs straight into a corner, and the figures count that bit as not drawn. Everywhere else, by an edge too, a mark is tried with eight rings.
-- **Drawing freehand needs a pointer,** and the keyboard has only words and figures.
+- **Drawing freehand needs a pointer,** and the keyboard has only texts, figures and arranging.
 - **The clock slows and the lamp comes up for each picture,** which would otherwise last a twentieth of a second. Both apply to all the water alike. Turn off **Slow and light each picture** to see it at full speed under a steady lamp.
 - **Your own lines show only while you sketch,** on a layer above still water, and are gone before the first drop lands.
 

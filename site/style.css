@@ -66,6 +66,7 @@ input[type="range"] { width: 100%; margin: 0; accent-color: var(--lamp) }
   -webkit-user-select: none;
 
   > * { position: absolute; inset: 0; width: 100%; height: 100%; pointer-events: none }
+  &.watching { cursor: pointer }
 }
 
 .lines { fill: none; stroke: #d9eefb; stroke-linecap: round; stroke-linejoin: round }

@@ -2,13 +2,15 @@
 import browser
 import ./lines { Lines }
 import ./painter
+import ./player
 import ./pond
 import ./studio { Tip }
 
 pub view Puddle() {
   <div
     class="puddle"
-    on.pointerdown={if event.button == 0 { studio.pen_down(event.id, tip_of(event)) }}
+    class.watching={studio.is_on_link}
+    on.pointerdown={if event.button == 0 { press(event) }}
     on.pointermove={studio.pen_move(event.id, tip_of(event))}
     on.pointerup={studio.pen_up(event.id, tip_of(event))}
     on.pointercancel={studio.end_stroke(event.id)}
@@ -27,6 +29,11 @@ pub view Puddle() {
       }
     }
   </div>
+}
+
+// Starting a drawing would put a friend's shower away, and lose its link.
+fn press(event: PointerEvent) {
+  if studio.is_on_link { player.toggle() } else { studio.pen_down(event.id, tip_of(event)) }
 }
 
 fn tip_of(event: PointerEvent) -> Tip {

@@ -1,5 +1,6 @@
 import test_tabs { BrowserTab, css, role, wait }
 import ./helpers { draw, ink, open_page, settle, shines, strokes_in }
+import ./lettering
 import ./pond { Point, Sketch }
 
 with test_tabs
@@ -62,6 +63,20 @@ test "opening a link leaves one's own drawings alone" {
   settle()
   tab.click("Edit drawing 1")
   expect tab.is_visible("1 of 6") and ink(tab) == [[(9, 9), (12, 9)]]
+}
+
+test "a tap on a friend's shower only pauses or plays it, even if the finger slips" {
+  link = "/#{packing.pack([lettering.write("LOVE")])}"
+  tab = open_page(link)
+  slip = each(0.0, 30.0)
+  for button in ["Play", "Pause"] {
+    tab.finger_down(css(".puddle"), 200.0, 100.0)
+    tab.finger_move(css(".puddle"), 200.0 + slip, 100.0)
+    tab.finger_up()
+    settle()
+    expect tab.is_visible(button) and tab.address() == link and tab.is_visible("Draw your own")
+    expect tab.stored(:local, "rain-that-draws") is none
+  }
 }
 
 test "a damaged link says so, and the sample plays" {

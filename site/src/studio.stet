@@ -67,6 +67,7 @@ pub var cue = 0
 live shows_word = @before_word is some(before) and before != @own
 pub live can_undo = @guest is none and (@history.can_undo() or @pen is not none or @shows_word)
 pub live can_redo = @guest is none and @history.can_redo() and not @shows_word
+pub live is_on_link = @guest is some(guest) and guest.is_link
 pub live is_sketching = @guest is none and @own.open is not none
 
 pub live ink: Sketch = if @pen is some(pen) {

@@ -249,6 +249,7 @@ fn take_step(tab: BrowserTab, step: Step, number: pond.Y, edit model: Model) {
       model.choose(if model.limit() is none { model.needed } else { none })
     }
     :add_dot => if drawings < 6 {
+      if is_on_link(tab) { tab.press("n") }
       draw(tab, (8000, 5000), (8000, 5000))
       tab.click("Make it rain")
     }

@@ -69,6 +69,9 @@ input[type="range"] { width: 100%; margin: 0; accent-color: var(--lamp) }
   &.watching { cursor: pointer }
 }
 
+/* This keeps the page as long as it was, and takes no room in it. */
+.prop { position: absolute; top: 0; width: 1px; visibility: hidden }
+
 .lines { fill: none; stroke: #d9eefb; stroke-linecap: round; stroke-linejoin: round }
 .ink { stroke-width: 60 }
 
@@ -190,6 +193,9 @@ aside {
 }
 
 @media (width <= 56rem) {
+  /* A scroll bar that came or went would resize the water. */
+  html { overflow-y: scroll }
+
   .page { grid-template-columns: minmax(0, 1fr); align-content: start; gap: 0.75rem; padding: 0.75rem }
 
   /* A phone on its side still shows all of the water at once. */

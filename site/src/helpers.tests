@@ -62,19 +62,19 @@ pub fn draw(tab: BrowserTab, from: (Int, Int), to: (Int, Int)) {
   tab.pointer_up()
 }
 
-// The strokes of an SVG path, to the nearest thousand units.
-pub fn strokes_in(tab: BrowserTab, selector: Str) -> List<List<(Int, Int)>> {
+// The strokes of an SVG path, to the nearest thousand units unless another unit is given.
+pub fn strokes_in(tab: BrowserTab, selector: Str, unit: Int = 1000) -> List<List<(Int, Int)>> {
   path = tab.attribute(css("{selector} path"), "d") else ""
   path.replace("h0", "").split('M').list()[1..].map(stroke => {
     stroke.split('L').list().map(point => {
       (x, y) = point.cut(' ')
-      (thousands(x), thousands(y else ""))
+      (rounded(x, unit), rounded(y else "", unit))
     })
   })
 }
 
-fn thousands(number: Str) -> Int {
-  ((number.to_int() else panic("that's no number")) + 500) / 1000
+fn rounded(number: Str, unit: Int) -> Int {
+  ((number.to_int() else panic("that's no number")) + unit / 2) / unit
 }
 
 pub fn ink(tab: BrowserTab) -> List<List<(Int, Int)>> { strokes_in(tab, ".ink") }

@@ -1,12 +1,18 @@
 // The water, and the sheet that's laid over it while someone sketches.
 import browser
+import page
 import ./lines { Lines }
 import ./painter
 import ./player
 import ./pond
 import ./studio { Tip }
 
+// How far down the page could be scrolled, in pixels, when the water was last pressed. The page
+// gets shorter when sketching starts, and if it couldn't stay scrolled, the water would jump.
+var page_floor = 0.0
+
 pub view Puddle() {
+  if studio.is_sketching { <div class="prop" style.height="{@page_floor}px"></div> }
   <div
     class="puddle"
     class.watching={studio.is_on_link}
@@ -31,8 +37,10 @@ pub view Puddle() {
   </div>
 }
 
-// Starting a drawing would put a friend's shower away, and lose its link.
 fn press(event: PointerEvent) {
+  if page.rect(".page") is some(box) { @page_floor = max(box.height, F64(Window.size().1) - box.y) }
+
+  // Starting a drawing would put a friend's shower away, and lose its link.
   if studio.is_on_link { player.toggle() } else { studio.pen_down(event.id, tip_of(event)) }
 }
 

@@ -2,7 +2,7 @@
 import random
 import test_tabs { BrowserTab, css }
 import ./helpers {
-  draw, figures, ink, on_screen, open_page, point_to, rain_and_hold, settle, shines,
+  draw, figures, ink, on_screen, open_page, point_to, rain_and_hold, settle, shines, strokes_in,
 }
 
 with test_tabs
@@ -141,14 +141,45 @@ test "any stroke runs from where the pen came down to where it last was, however
   }
 }
 
-test "a press that doesn't move is a dot, even if the page scrolls under it" {
+test "a press that doesn't move is a dot, even if the page is scrolled under it" {
   tab = open_page()
   tab.resize(390, 600)
-  tab.scroll_by(css(".gallery"), 0.0, 200.0)
+  tab.point_at(css(".puddle"), 100.0, 100.0)
+  tab.pointer_down()
   before = tab.bounding_box(css(".puddle"))
-
-  // The page is shorter while someone sketches, so it can't stay scrolled so far.
-  draw_through(tab, [(100.0, 200.0)], each(Ending.finger_up, :mouse_up))
-  expect tab.bounding_box(css(".puddle")).y > before.y + 50.0
+  tab.scroll_by(css(".puddle"), 0.0, 60.0)
+  tab.pointer_up()
+  expect tab.bounding_box(css(".puddle")).y < before.y - 50.0
   expect ink(tab).map(stroke => stroke.size) == [1]
+}
+
+test "on a phone that's scrolled right down, the water stays put and a stroke is level" {
+  tab = open_page()
+  tab.resize(390, 600)
+  tab.scroll_by(css(".gallery"), 0.0, 2000.0)
+  before = tab.bounding_box(css(".puddle"))
+  expect before.y < -150.0
+
+  // A step that named the water would first scroll all of it into view.
+  (body, x, y) = (css("body"), before.x + 100.0, before.y - tab.bounding_box(css("body")).y + 205.0)
+  is_finger = each(true, false)
+  if is_finger {
+    tab.finger_down(body, x, y)
+  } else {
+    tab.point_at(body, x, y)
+    tab.pointer_down()
+  }
+
+  expect tab.is_visible("Make it rain") and tab.bounding_box(css(".puddle")) == before
+  if is_finger {
+    tab.finger_move(body, x + 50.0, y)
+    tab.finger_up()
+  } else {
+    tab.point_at(body, x + 50.0, y)
+    tab.pointer_up()
+  }
+
+  expect tab.bounding_box(css(".puddle")) == before
+  expect ink(tab).map(stroke => (stroke[0], stroke[stroke.size - 1])) == [((4, 9), (7, 9))]
+  expect strokes_in(tab, ".ink", unit: 1).all(stroke => stroke.all(point => point.1 == stroke[0].1))
 }

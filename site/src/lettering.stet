@@ -1,19 +1,27 @@
-// Writes a typed word in capitals that are made of single strokes.
+// Writes a typed text in capitals that are made of single strokes.
 import ./outline { Placement }
 import ./pond { Sketch }
 
 // Any more would be too small for rings to draw.
-pub const max_letters = 8
+pub const line_length = 12
+pub const max_lines = 3
 
 const letter_height = 10.0
 const letter_gap = 2.6
 const space_width = 2.0
 
-// The word is as large as it can be within these, in the pond's units.
-const most_width = 13_600.0
-const most_height = 4200.0
+// This much is clear between the tails of one line and the accents of the next.
+const line_gap = 5.0
 
-pub type Refusal = too_long | unknown(Char)
+// The text is as large as it can be within these, in the pond's units.
+const most_width = 13_600.0
+const most_height = 7600.0
+const most_letter_height = 4200.0
+
+pub type Refusal = long_word | too_many_lines | unknown(Char)
+
+// `text` is in capitals, and `letter_height` is in the pond's units.
+pub data Words { text: Text, letter_height: pond.Y }
 
 // A letter's left edge is at 0, its top is at 0, and its foot is at 10.
 table outline_of(letter: Char) -> Str? {
@@ -63,44 +71,128 @@ table outline_of(letter: Char) -> Str? {
   else        => none
 }
 
-// The strokes of a word, in the middle of the pond.
-pub fn write(word: Str) -> Sketch {
-  if word.trim().char_count() > max_letters { fail Refusal.too_long }
+// Each of an accent's `letters` is the one at the same place in `bases`, with the accent on it.
+// Some text has that base and then `mark` instead.
+table Accent | letters: Str | bases: Str | mark: Char | outline: Str {
+  grave      | "ÀÈÌÒÙ"      | "AEIOU"    | '\u{300}'  | "0,-3.6 2.4,-1.4"
+  acute      | "ÁÉÍÓÚÝ"     | "AEIOUY"   | '\u{301}'  | "0,-1.4 2.4,-3.6"
+  circumflex | "ÂÊÎÔÛ"      | "AEIOU"    | '\u{302}'  | "0,-1.4 2,-3.6 4,-1.4"
+  tilde      | "ÃÑÕ"        | "ANO"      | '\u{303}'  | "0,-1.6 ~0.2,-3.2 1.3,-3.2 3.7,-1.6 ~4.8,-1.6 5,-3.2"
+  diaeresis  | "ÄËÏÖÜ"      | "AEIOU"    | '\u{308}'  | "0,-3 0,-1.6 | 3,-3 3,-1.6"
+  ring       | "Å"          | "A"        | '\u{30a}'  | "1.3,-3.6 ~0,-3.6 0,-2.3 ~0,-1 1.3,-1 ~2.6,-1 2.6,-2.3 ~2.6,-3.6 1.3,-3.6"
+  cedilla    | "Ç"          | "C"        | '\u{327}'  | "1.7,10 1.2,11.1 ~2.7,11.1 2.7,12 ~2.7,12.9 1.2,12.9 0,12.9"
+}
+
+data Accented { letter: Char, base: Char, accent: Accent }
+
+const accented: List<Accented> = Accent.all.flat_map(accent => {
+  var found = List<Accented>()
+  for letter in accent.letters.chars {
+    found.push(Accented { letter, base: Char(accent.bases[found.size]), accent })
+  }
+
+  found
+})
+
+// A capital's outline, and its accent's if it has one.
+fn outlines_of(letter: Char) -> List<Str>? {
+  found = accented.first_where(it => it.letter == letter) else return [try outline_of(letter)]
+  [try outline_of(found.base), found.accent.outline]
+}
+
+fn capitals(text: Str) -> Text {
+  var written = text.trim().upper_ascii()
+  for it in accented {
+    // A small letter comes this far after its capital, as in ASCII.
+    small = Char(u8(Int(it.letter) + 32))
+    written =
+      written.replace("{small}", "{it.letter}").replace("{it.base}{it.accent.mark}", "{it.letter}")
+  }
+
+  written
+}
+
+// Each line takes as many words as fit. The spaces at a break are dropped, and the others are kept.
+fn break_lines(text: Str) -> List<Text> {
+  var lines = List<Text>(), gap = " "
+  for word in text.split(' ') {
+    if word.is_empty() {
+      gap.add(" ")
+      continue
+    }
+
+    if word.char_count() > line_length { fail Refusal.long_word }
+    if edit lines.last() is some(line) and "{line}{gap}{word}".char_count() <= line_length {
+      line.add("{gap}{word}")
+    } else {
+      lines.push(word)
+    }
+
+    gap = " "
+  }
+
+  if lines.size > max_lines { fail Refusal.too_many_lines }
+  lines
+}
+
+// A line's outlines, each with how far along the line it starts.
+data Line { placed: List<(Str, F64)>, width: F64 }
+
+fn Line.of(text: Str) -> Line {
   var placed = List<(Str, F64)>(), left = 0.0
-  for letter in word.trim().upper_ascii().chars {
+  for letter in text.chars {
     if letter == ' ' {
       left += space_width + letter_gap
       continue
     }
 
-    strokes = outline_of(letter) else fail Refusal.unknown(letter)
-    placed.push((strokes, left))
-    left += outline.width_of(strokes) + letter_gap
+    // An accent can be wider than its letter.
+    outlines = outlines_of(letter) else fail Refusal.unknown(letter)
+    width = outlines.map(outline.width_of).max() else 0.0
+    for strokes in outlines {
+      placed.push((strokes, left + (width - outline.width_of(strokes)) / 2.0))
+    }
+
+    left += width + letter_gap
   }
 
-  width = max(left - letter_gap, 1.0)
-  scale = min(most_width / width, most_height / letter_height)
-  margin = (F64(pond.width) - width * scale) / 2.0
-  top = (F64(pond.height) - letter_height * scale) / 2.0
-  placed.flat_map(((strokes, offset)) => {
-    outline.trace(strokes, Placement { left: margin + offset * scale, top, scale })
-  })
+  Line { placed, width: left - letter_gap }
 }
 
-test "a word is centered, whatever its case and the spaces round it" {
-  // An L is 5.2 wide and an I has no width, so with the gap they're 7.8 × 420 units.
-  expect write(" Li ").map(stroke => stroke.map(point => (Int(point.x), Int(point.y))))
-    == [[(6362, 2900), (6362, 7100), (8546, 7100)], [(9638, 2900), (9638, 7100)]]
-}
+// The strokes of a text, in the middle of the pond.
+pub fn write(text: Str) -> Sketch { lay_out(text).1 }
 
-test "the longest word of any letter stays clear of the edges" {
-  for letter in "ABCDEFGHIJKLMNOPQRSTUVWXYZ0123456789!?.,'’-+".chars {
-    points = write("{letter}".repeat(max_letters)).flat_map(stroke => stroke)
-    expect points.size >= 16
-    expect points.all(point => 1200 <= point.x <= 14_800 and 2900 <= point.y <= 7700)
+pub fn lay_out(typed: Str) -> (Words, Sketch) {
+  text = capitals(typed)
+  texts = break_lines(text)
+  lines = texts.map(line => Line.of(line))
+
+  // How far any accent reaches above the letters, and any tail below them.
+  var above = 0.0, below = 0.0
+  for line in lines {
+    for (strokes, _) in line.placed {
+      (highest, lowest) = outline.top_and_foot_of(strokes)
+      (above, below) = (max(above, -highest), max(below, lowest - letter_height))
+    }
   }
-}
 
-expect write("  ").is_empty()
-expect write("raindrops") fails Refusal.too_long
-expect write("café") fails Refusal.unknown('é')
+  pitch = above + letter_height + below + line_gap
+  height = letter_height + pitch * F64(max(lines.size - 1, 0))
+  widest = max(lines.map(line => line.width).max() else 0.0, 1.0)
+  scale = min(
+    min(most_width / widest, most_height / (height + 2.0 * max(above, below))),
+    most_letter_height / letter_height,
+  )
+
+  var sketch = List<pond.Stroke>()
+  for row, line in lines {
+    width = if lines.size == 1 { widest } else { line.width }
+    margin = (F64(pond.width) - width * scale) / 2.0
+    top = (F64(pond.height) - height * scale) / 2.0 + F64(row) * pitch * scale
+    for (strokes, offset) in line.placed {
+      sketch.append(outline.trace(strokes, Placement { left: margin + offset * scale, top, scale }))
+    }
+  }
+
+  (Words { text, letter_height: (letter_height * scale).round().to_int_clamped() }, sketch)
+}

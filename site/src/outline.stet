@@ -34,6 +34,12 @@ pub fn width_of(outline: Str) -> F64 {
   width
 }
 
+// How far below its origin the outline's highest and lowest points are.
+pub fn top_and_foot_of(outline: Str) -> (F64, F64) {
+  heights = outline.split('|').list().flat_map(vectors_of).map(vector => vector.y)
+  (heights.min() else 0.0, heights.max() else 0.0)
+}
+
 fn vectors_of(stroke: Str) -> List<Vector> {
   words = stroke.trim().split(' ').list()
   var vectors = List<Vector>()

@@ -50,7 +50,9 @@ view WordField() {
 
 fn explain(refusal: Refusal) -> Text {
   match refusal {
-    :too_long => "Only {lettering.max_letters} letters fit. Give the rest a drawing of their own."
+    :long_word =>
+      "Only {lettering.line_length} letters fit on a line. Break that word with a space."
+    :too_many_lines => "Only {lettering.max_lines} lines fit. Give the rest a drawing of their own."
     :unknown(letter) => "There's no “{letter}” to type, but you can draw it by hand."
   }
 }

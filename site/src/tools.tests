@@ -36,9 +36,11 @@ test "a word that can't be written says why, and doesn't start the rain" {
   tab.press_in("Word", "enter")
   expect tab.texts(role(:alert)) == ["There's no “ß” to type, but you can draw it by hand."]
   expect ink(tab) == [[(8, 3), (8, 7)]]
-  tab.type("Word", "raindrops")
-  expect tab.texts(role(:alert)) == ["Only 8 letters fit. Give the rest a drawing of their own."]
-  tab.type("Word", "raindrop")
+  tab.type("Word", "CONGRATULATIONS")
+  expect tab.texts(role(:alert)) == ["Only 12 letters fit on a line. Break that word with a space."]
+  tab.type("Word", "HAPPY BIRTHDAY DEAR GRANDMA SAM")
+  expect tab.texts(role(:alert)) == ["Only 3 lines fit. Give the rest a drawing of their own."]
+  tab.type("Word", "HAPPY BIRTHDAY DEAR GRANDMA")
   expect tab.count(role(:alert)) == 0
 }
 
@@ -61,7 +63,7 @@ test "a space in the word field doesn't wipe the sketch" {
 test "a letter that's refused doesn't forget what could be redone" {
   tab = open_with_a_stroke()
   tab.click("Undo")
-  tab.type("Word", "é")
+  tab.type("Word", "€")
   tab.click("Redo")
   expect ink(tab) == [[(1, 1), (2, 1)]]
 }
@@ -72,7 +74,7 @@ test "typing that leaves no word leaves the sketch, its saved copy and its histo
   draw(tab, (1000, 3000), (2000, 3000))
   tab.click("Undo")
   saved = tab.stored(:local, "rain-that-draws")
-  for text in each("  ", "é", " é", "hi|", "hi| ", "h|hé|", "é|h||ß").split('|') {
+  for text in each("  ", "€", " €", "hi|", "hi| ", "h|h€|", "€|h||ß").split('|') {
     tab.type("Word", text)
   }
 

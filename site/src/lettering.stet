@@ -1,4 +1,5 @@
 // Writes a typed text in capitals that are made of single strokes.
+import json { Json }
 import ./outline { Placement }
 import ./pond { Sketch }
 
@@ -22,6 +23,7 @@ pub type Refusal = long_word | too_many_lines | unknown(Char)
 
 // `text` is in capitals, and `letter_height` is in the pond's units.
 pub data Words { text: Text, letter_height: pond.Y }
+pub Words is Json
 
 // A letter's left edge is at 0, its top is at 0, and its foot is at 10.
 table outline_of(letter: Char) -> Str? {

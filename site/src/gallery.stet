@@ -4,6 +4,7 @@ import extra/sortable { Sortable }
 import ./lettering
 import ./lines { Lines }
 import ./lineup { Drawing }
+import ./piece
 import ./player
 import ./pond { Sketch }
 import ./schedule { max_pictures }
@@ -35,7 +36,7 @@ view Guest(sketches: List<Sketch>) {
   </ul>
   <button class="primary" on.click={studio.dismiss_guest()}>
     <Icon name={icons.pencil}/>
-    if studio.own.sketches().is_empty() { "Draw your own" } else { "Back to your drawings" }
+    if studio.finished.is_empty() { "Draw your own" } else { "Back to your drawings" }
   </button>
 }
 
@@ -69,7 +70,7 @@ view OwnDrawing(drawing: Drawing) {
   <div class="drawing" class.current={(studio.own.open else player.picture) == position}>
     <Preview
       position={position}
-      sketch={drawing.sketch}
+      sketch={piece.lines_of(drawing.pieces)}
       on.choose={
         if studio.is_sketching { studio.reopen(drawing.id) } else { player.hold(position) }
       }

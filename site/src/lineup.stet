@@ -1,38 +1,44 @@
 // A person's drawings, in the order that the rain makes them.
-import ./pond { Sketch, Stroke }
+import ./piece { Piece }
+import ./pond { Sketch }
 import ./schedule { max_pictures }
 
-pub data Drawing { key id: Int, sketch: Sketch }
+// The newest piece is last.
+pub type Pieces = List<Piece>
+pub data Drawing { key id: Int, pieces: Pieces }
 
 // `open` is the position of the drawing that's being sketched, during which it doesn't rain.
 pub type Lineup { pub readonly drawings: List<Drawing>, pub readonly open: Int? }
   // There's always something to sketch on or to watch, and the rain is never given a blank.
   claim 1 <= @drawings.size <= max_pictures
   claim if @open is some(open) { 0 <= open < @drawings.size }
-  claim every i, drawing in @drawings { @open == i or not drawing.sketch.is_empty() }
+  claim every i, drawing in @drawings { @open == i or not drawing.pieces.is_empty() }
 
 pub fn Lineup.new() -> Lineup {
-  Lineup { drawings: [Drawing { id: 0, sketch: [] }], open: 0 }
+  Lineup { drawings: [Drawing { id: 0, pieces: [] }], open: 0 }
 }
 
-// Takes as many of the sketches as fit, ready to rain.
-pub fn Lineup.of(sketches: [Sketch]) -> Lineup {
+// Takes as many of the drawings as fit, ready to rain.
+pub fn Lineup.of(drawings: [Pieces]) -> Lineup {
   var lineup = Lineup()
-  for sketch in sketches[..min(sketches.size, max_pictures)] {
+  for pieces in drawings[..min(drawings.size, max_pictures)] {
     lineup.add()
-    lineup.replace_sketch(sketch)
+    lineup.replace_pieces(pieces)
   }
 
   lineup.close()
   lineup
 }
 
-pub fn Lineup.sketches(self) -> List<Sketch> {
-  @drawings.map(drawing => drawing.sketch).filter(sketch => not sketch.is_empty())
+// The pieces of each drawing that has any.
+pub fn Lineup.contents(self) -> List<Pieces> {
+  @drawings.map(drawing => drawing.pieces).filter(pieces => not pieces.is_empty())
 }
 
-pub fn Lineup.open_sketch(self) -> Sketch {
-  if @open is some(open) { @drawings[open].sketch } else { [] }
+pub fn Lineup.sketches(self) -> List<Sketch> { @contents().map(pieces => piece.lines_of(pieces)) }
+
+pub fn Lineup.open_pieces(self) -> Pieces {
+  if @open is some(open) { @drawings[open].pieces } else { [] }
 }
 
 pub fn Lineup.is_full(self) -> Bool { @drawings.size == max_pictures }
@@ -44,25 +50,25 @@ pub fn Lineup.add(edit self) {
 
   if @is_full() or @has_blank() { return }
   id = (@drawings.map(drawing => drawing.id).max() else 0) + 1
-  @drawings.push(Drawing { id, sketch: [] })
+  @drawings.push(Drawing { id, pieces: [] })
   @open = @drawings.size - 1
 }
 
 pub fn Lineup.has_blank(self) -> Bool {
-  if @open is some(open) { @drawings[open].sketch.is_empty() } else { false }
+  if @open is some(open) { @drawings[open].pieces.is_empty() } else { false }
 }
 
-pub fn Lineup.add_stroke(edit self, take stroke: Stroke) {
+pub fn Lineup.add_piece(edit self, take added: Piece) {
   claim @only_changes_open(old self)
-  claim if @open is not none { @open_sketch() == old @open_sketch() + [stroke] }
+  claim if @open is not none { @open_pieces() == old @open_pieces() + [added] }
 
-  if @open is some(open) { @drawings[open].sketch.push(stroke) }
+  if @open is some(open) { @drawings[open].pieces.push(added) }
 }
 
-pub fn Lineup.replace_sketch(edit self, take sketch: Sketch) {
+pub fn Lineup.replace_pieces(edit self, take pieces: Pieces) {
   claim @only_changes_open(old self)
 
-  if @open is some(open) { @drawings[open].sketch = sketch }
+  if @open is some(open) { @drawings[open].pieces = pieces }
 }
 
 spec fn Lineup.only_changes_open(self, before: Lineup) -> Bool {
@@ -74,7 +80,7 @@ spec fn Lineup.only_changes_open(self, before: Lineup) -> Bool {
 // Every drawing that had anything in it is still there, unless it has this id.
 spec fn Lineup.keeps_all(self, before: Lineup, but: Int?) -> Bool {
   every drawing in before.drawings {
-    drawing.sketch.is_empty() or but == drawing.id or @drawings.has(drawing)
+    drawing.pieces.is_empty() or but == drawing.id or @drawings.has(drawing)
   }
 }
 
@@ -130,16 +136,16 @@ pub fn Lineup.position_of(self, id: Int) -> Int? {
   @drawings.find_where(drawing => drawing.id == id)
 }
 
-// Joins what two tabs have each made of the `known` sketches. If both have changed them, this tab's
+// Joins what two tabs have each made of the `known` drawings. If both have changed them, this tab's
 // new and edited ones go after the other's, and there may be more than a lineup can hold.
-pub fn merged(known: [Sketch], mine: [Sketch], theirs: [Sketch]) -> List<Sketch> {
+pub fn merged(known: [Pieces], mine: [Pieces], theirs: [Pieces]) -> List<Pieces> {
   // Nothing that either tab drew is lost.
-  claim every sketch in mine { known.has(sketch) or result.has(sketch) }
-  claim every sketch in theirs { known.has(sketch) or result.has(sketch) }
+  claim every drawing in mine { known.has(drawing) or result.has(drawing) }
+  claim every drawing in theirs { known.has(drawing) or result.has(drawing) }
 
   // Nor is a drawing that neither of them removed.
-  claim every sketch in known {
-    if mine.has(sketch) and theirs.has(sketch) { result.has(sketch) }
+  claim every drawing in known {
+    if mine.has(drawing) and theirs.has(drawing) { result.has(drawing) }
   }
 
   // If only one tab has changed them, that's all that happens.
@@ -147,5 +153,5 @@ pub fn merged(known: [Sketch], mine: [Sketch], theirs: [Sketch]) -> List<Sketch>
   claim if mine == known { result == theirs }
 
   if theirs == known { return mine }
-  theirs + mine.filter(sketch => not known.has(sketch) and not theirs.has(sketch))
+  theirs + mine.filter(drawing => not known.has(drawing) and not theirs.has(drawing))
 }

@@ -1,11 +1,11 @@
-fn dot(x: pond.X) -> Stroke { [pond.Point { x, y: 0 }] }
+fn dot(x: pond.X) -> Piece { Piece.of([[pond.Point { x, y: 0 }]]) }
 
 // Drawings with the ids 0, 1 and so on, each of which is a dot at its id. The last is open.
 fn lineup_of(count: Int) -> Lineup {
   var lineup = Lineup()
   for x in 0..count {
     lineup.add()
-    lineup.add_stroke(dot(x))
+    lineup.add_piece(dot(x))
   }
 
   lineup
@@ -17,9 +17,9 @@ test "adding twice makes one blank, which is dropped if it stays blank" {
   var lineup = lineup_of(2)
   lineup.add()
   lineup.add()
-  expect ids(lineup) == [0, 1, 2] and lineup.sketches() == [[dot(0)], [dot(1)]]
+  expect ids(lineup) == [0, 1, 2] and lineup.contents() == [[dot(0)], [dot(1)]]
   lineup.reopen(0)
-  expect ids(lineup) == [0, 1] and lineup.open_sketch() == [dot(0)]
+  expect ids(lineup) == [0, 1] and lineup.open_pieces() == [dot(0)]
 }
 
 test "there's no seventh drawing" {
@@ -33,10 +33,10 @@ test "the open drawing stays open when others are moved or removed" {
   var lineup = lineup_of(4)
   lineup.reopen(2)
   lineup.move(0, 3)
-  expect ids(lineup) == [1, 2, 3, 0] and lineup.open_sketch() == [dot(2)]
+  expect ids(lineup) == [1, 2, 3, 0] and lineup.open_pieces() == [dot(2)]
   lineup.remove(1)
   lineup.move(2, 1)
-  expect ids(lineup) == [3, 2, 0] and lineup.open_sketch() == [dot(2)]
+  expect ids(lineup) == [3, 2, 0] and lineup.open_pieces() == [dot(2)]
   lineup.remove(2)
   expect ids(lineup) == [3, 0] and lineup.open is none
 }
@@ -57,8 +57,8 @@ test "no two drawings ever have the same id" (steps: List<Step>) {
   for step in steps {
     match step {
       :add => lineup.add()
-      :draw => lineup.add_stroke(dot(9))
-      :clear => lineup.replace_sketch([])
+      :draw => lineup.add_piece(dot(9))
+      :clear => lineup.replace_pieces([])
       :close => lineup.close()
       :reopen(id) => lineup.reopen(id)
       :remove(id) => lineup.remove(id)

@@ -103,6 +103,7 @@ test "the screen shows one's own line while sketching, and then only rings" {
   for x in 224..672 { expect line.has((x, 280)) }
   expect line.all(((x, y)) => 221 <= x < 675 and 277 <= y < 283)
 
+  tab.click("Clear")
   tab.click("Heart")
   rain_and_hold(tab, 1)
   sharpen()

@@ -1,13 +1,14 @@
 // The drawings that the rain is to make, the sketching of them, and the limit on their drops.
-import json
 import storage
 import extra/undo
 import widgets/toasts
 import ./figures { Figure }
 import ./lettering { Refusal }
-import ./lineup { Lineup }
+import ./lineup { Lineup, Pieces }
 import ./packing
+import ./piece { Piece }
 import ./pond { Point, Sketch, Stroke }
+import ./saving { Saved }
 import ./schedule { max_pictures }
 
 const sample: List<Sketch> = [
@@ -38,8 +39,13 @@ pub type Limit = Size where it >= 1
 // The sample, or a link's drawings. A limit that's set on them goes when they do.
 pub data Guest { sketches: List<Sketch>, is_link: Bool, limit: Limit? = none }
 
-live saved =
-  storage.slot("rain-that-draws", "", from_text: read_saved, on.outside_change: follow_other_tab())
+// The slot keeps a copy of any text that it can't read.
+live saved = storage.slot<Saved>(
+  "rain-that-draws",
+  [],
+  from_text: saving.read,
+  on.outside_change: follow_other_tab(),
+)
 
 // The limit is saved apart from the drawings, so that neither can harm the other.
 live saved_limit =
@@ -47,7 +53,7 @@ live saved_limit =
 
 var own_limit = @saved_limit.value
 
-pub var own = Lineup.of(saved_sketches())
+pub var own = Lineup.of(saved_drawings())
 var history = undo.History<Lineup>.new(max_steps: 200)
 var pen: Pen? = none
 
@@ -59,7 +65,7 @@ pub var word_refusal: Refusal? = none
 var before_word: Lineup? = none
 
 // Drawings that are shown in place of the person's own, until they start to draw.
-pub var guest = sample_for(saved_sketches())
+pub var guest = sample_for(saved_drawings())
 
 // The picture that the shower should start with, which is the one that was just sketched.
 pub var cue = 0
@@ -70,11 +76,8 @@ pub live can_redo = @guest is none and @history.can_redo() and not @shows_word
 pub live is_on_link = @guest is some(guest) and guest.is_link
 pub live is_sketching = @guest is none and @own.open is not none
 
-pub live ink: Sketch = if @pen is some(pen) {
-  @own.open_sketch() + [pen.line()]
-} else {
-  @own.open_sketch()
-}
+live open_lines = piece.lines_of(@own.open_pieces())
+pub live ink: Sketch = if @pen is some(pen) { @open_lines + [pen.line()] } else { @open_lines }
 
 // What the rain has to draw. The water is still while someone sketches.
 pub live sketches: List<Sketch> = if @is_sketching {
@@ -86,47 +89,46 @@ pub live sketches: List<Sketch> = if @is_sketching {
 // The limit on the drawings that are shown, if they have one.
 pub live limit: Limit? = if @guest is some(guest) { guest.limit } else { @own_limit }
 
-live finished = @own.sketches()
+pub live finished = @own.contents()
 
-// The slot keeps a copy of any text that this refuses.
-fn read_saved(text: Str) -> Text? {
-  packed = try json.try_decode<Text>(text)
-  if packed == packing.pack([]) or packing.unpack(packed) is not none { packed } else { none }
+fn restore(saved: Saved) -> List<Pieces> {
+  saving.from_saved(saved) else panic("the slot holds only what can be read")
 }
 
-fn saved_sketches() -> List<Sketch> { packing.unpack(@saved.value) else [] }
+fn saved_drawings() -> List<Pieces> { restore(@saved.value) }
 
 // The sample plays only for someone who has no drawings.
-fn sample_for(own: [Sketch]) -> Guest? {
+fn sample_for(own: [Pieces]) -> Guest? {
   if own.is_empty() { Guest { sketches: sample, is_link: false } } else { none }
 }
 
 task save {
   restart on @finished
 
-  (known, mine, before) = (saved_sketches(), @finished, @own)
+  (known, mine, before) = (saved_drawings(), @finished, @own)
   if mine == known { return }
 
   // Another tab may have saved something that this one hasn't heard of.
-  all = @saved.change(text => {
-    both = lineup.merged(known, mine, packing.unpack(text) else [])
-    text = packing.pack(both[..min(both.size, max_pictures)])
+  all = @saved.change(saved => {
+    both = lineup.merged(known, mine, restore(saved))
+    saved = saving.to_saved(both[..min(both.size, max_pictures)])
     both
   })
 
-  if all != @own.sketches() { take_up(all, before) }
+  if all != @own.contents() { take_up(all, before) }
 }
 
 fn follow_other_tab() {
-  known = @own.sketches()
+  known = @own.contents()
   finish_input()
-  take_up(lineup.merged(known, @own.sketches(), saved_sketches()), @own)
+  take_up(lineup.merged(known, @own.contents(), saved_drawings()), @own)
 }
 
-// Shows both tabs' sketches in place of what this one had. The history is forgotten, or Undo would
+// Shows both tabs' drawings in place of what this one had. The history is forgotten, or Undo would
 // erase what the other tab did.
-fn take_up(both: [Sketch], take before: Lineup) {
+fn take_up(both: [Pieces], take before: Lineup) {
   @own = Lineup.of(both)
+  end_typing()
   @history.clear()
   if both.size > max_pictures {
     @history.record(before)
@@ -159,31 +161,37 @@ pub fn end_stroke(pointer: Int) {
   if @pen?.pointer == pointer { finish_input() }
 }
 
-// The word takes the place of the sketch as it's typed, and is undone all at once. While there's no
-// word, the sketch is as it was.
+// The text is added as it's typed, and is undone all at once. While there's none, or it's refused,
+// the drawing is as it was.
 pub fn type_word(text: Str) {
   if @before_word is none { finish_input() }
   before = @before_word else @own
   @before_word = before
+  @own = before
   @word = text
   @word_refusal = none
-  sketch = lettering.write(text) catch refusal {
+  (words, sketch) = lettering.lay_out(text) catch refusal {
     @word_refusal = refusal
     return
   }
 
-  @own.replace_sketch(if sketch.is_empty() { before.open_sketch() } else { sketch })
+  if not sketch.is_empty() { @own.add_piece(Piece.of(sketch, words)) }
 }
 
 // Every command starts with this, so that a stroke or a word that it interrupts stays in its own
 // drawing.
 fn finish_input() {
   @cue = 0
+  if @before_word is some(before) and before != @own { @history.record(before) }
+  end_typing()
+  stroke = @pen.take()?.line() else return
+  @history.change(edit @own, it => it.add_piece(Piece.of([stroke])))
+}
+
+fn end_typing() {
   @word = ""
   @word_refusal = none
-  if @before_word.take() is some(before) and before != @own { @history.record(before) }
-  stroke = @pen.take()?.line() else return
-  @history.change(edit @own, it => it.add_stroke(stroke))
+  @before_word = none
 }
 
 pub fn add() {
@@ -244,15 +252,24 @@ pub fn move(id: Int, to: Int) {
   @history.change(edit @own, it => it.move(id, to))
 }
 
+// A refused text stops the rain, which would otherwise fall without it.
 pub fn make_it_rain() {
+  claim if old @word_refusal is not none { @own == old @own }
+
+  if @word_refusal is not none { return }
   finish_input()
   if not @own.has_blank() { @cue = @own.open else 0 }
   @own.close()
 }
 
-pub fn replace_sketch(sketch: Sketch) {
+pub fn add_figure(figure: Figure) {
   finish_input()
-  @history.change(edit @own, it => it.replace_sketch(sketch))
+  @history.change(edit @own, it => it.add_piece(Piece.of(figure.sketch())))
+}
+
+pub fn clear() {
+  finish_input()
+  @history.change(edit @own, it => it.replace_pieces([]))
 }
 
 pub fn step_back() {

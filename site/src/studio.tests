@@ -143,6 +143,16 @@ test "a save that failed doesn't undo or double the changes that follow it" {
   expect drawings_in(tab) == [[1, 3, 4, 5]]
 }
 
+test "typing in a tab that missed another's save loses neither's work, even after Undo" {
+  tab = open_with_dots([1])
+  tab.click("Edit drawing 1")
+  save_elsewhere(tab, [1, 9], is_heard: false)
+  tab.type("Word", "i")
+  tab.press("ctrl+z")
+  tab.reload()
+  expect drawings_in(tab) == [[1], [9], [1, 8]]
+}
+
 test "saved drawings that can't be read are set aside, and not erased" {
   tab = open_with_dots([1, 2])
   whole = tab.stored(:local, "rain-that-draws") else panic("nothing is saved")

@@ -13,19 +13,19 @@ pub view Tools() {
         class="ghost figure"
         aria-label={figure.label}
         data-tip={figure.label}
-        on.click={studio.replace_sketch(figure.sketch())}
+        on.click={studio.add_figure(figure)}
       >
         <Lines sketch={figure.sketch()}/>
       </button>
     }
-    <button class="ghost" disabled={studio.ink.is_empty()} on.click={studio.replace_sketch([])}>
+    <button class="ghost" disabled={studio.ink.is_empty()} on.click={studio.clear()}>
       <Icon name={icons.eraser}/>"Clear"
     </button>
     <button
       class="primary end"
       data-tip="Time the drops and watch"
       data-tip-keys="R"
-      disabled={studio.own.sketches().is_empty()}
+      disabled={studio.finished.is_empty() or studio.word_refusal is not none}
       on.click={studio.make_it_rain()}
     >
       <Icon name={icons.cloud_rain}/>"Make it rain"
@@ -34,7 +34,7 @@ pub view Tools() {
 }
 
 view WordField() {
-  <form class="word" on.submit={if studio.word_refusal is none { studio.make_it_rain() }}>
+  <form class="word" on.submit={studio.make_it_rain()}>
     <input
       aria-label="Word"
       placeholder="Or type a word"

@@ -1,6 +1,6 @@
-// Typing a word or choosing a figure, in place of sketching.
+// Adding a text or a figure.
 import test_tabs { BrowserTab, role }
-import ./helpers { draw, ink, open_page, rain_and_hold, settle, shines }
+import ./helpers { draw, ink, open_page, rain_and_hold, settle, shines, strokes_in }
 
 with test_tabs
 
@@ -10,10 +10,10 @@ fn open_with_a_stroke() -> BrowserTab {
   tab
 }
 
-test "a typed word replaces the sketch, and Enter makes it rain" {
+test "a typed word joins the sketch, and Enter makes it rain" {
   tab = open_with_a_stroke()
   tab.type("Word", "li")
-  expect ink(tab) == [[(6, 3), (6, 7), (9, 7)], [(10, 3), (10, 7)]]
+  expect ink(tab) == [[(1, 1), (2, 1)], [(6, 3), (6, 7), (9, 7)], [(10, 3), (10, 7)]]
   tab.press_in("Word", "enter")
   settle()
   tab.click("Hold picture 1")
@@ -35,7 +35,7 @@ test "a word that can't be written says why, and doesn't start the rain" {
   tab.type("Word", "iß")
   tab.press_in("Word", "enter")
   expect tab.texts(role(:alert)) == ["There's no “ß” to type, but you can draw it by hand."]
-  expect ink(tab) == [[(8, 3), (8, 7)]]
+  expect ink(tab) == [[(1, 1), (2, 1)]]
   tab.type("Word", "CONGRATULATIONS")
   expect tab.texts(role(:alert)) == ["Only 12 letters fit on a line. Break that word with a space."]
   tab.type("Word", "HAPPY BIRTHDAY DEAR GRANDMA SAM")
@@ -44,14 +44,49 @@ test "a word that can't be written says why, and doesn't start the rain" {
   expect tab.count(role(:alert)) == 0
 }
 
-test "a figure replaces the word, and can be drawn on" {
+test "a figure joins the word, and can be drawn on" {
   tab = open_with_a_stroke()
   tab.type("Word", "hi")
   tab.click("Star")
   draw(tab, (1000, 9000), (15_000, 9000))
-  expect ink(tab).map(stroke => Int(stroke.size)) == [11, 2] and tab.value("Word") == ""
+  expect ink(tab).map(stroke => Int(stroke.size)) == [2, 2, 2, 2, 2, 11, 2]
+    and tab.value("Word") == ""
   rain_and_hold(tab, 1)
   expect shines(tab, (8000, 1250), (8950, 3950)) and shines(tab, (1000, 9000), (15_000, 9000))
+}
+
+test "while a text is refused, the drawing is as it was, and nothing makes it rain" {
+  tab = open_page()
+  tab.click("Draw your own")
+  tab.click("Heart")
+  heart = ink(tab)
+  tab.type("Word", "JOS")
+  expect ink(tab).size == 4
+  tab.paste("Word", "€")
+  expect ink(tab) == heart and tab.has_text(role(:alert), "€") and tab.is_disabled("Make it rain")
+  tab.press_in("Word", "enter")
+  tab.press_in("Star", "r")
+  settle()
+  expect ink(tab) == heart and tab.value("Word") == "JOS€"
+  tab.press_in("Word", "end")
+  tab.press("backspace")
+  expect ink(tab).size == 4 and tab.is_enabled("Make it rain")
+}
+
+test "an accent, and each of three lines, shows in the rain" {
+  set_time_limit(120s)
+  tab = open_page()
+  tab.click("Draw your own")
+
+  // These strokes are the accent, and the first of the H, of the I and of the last A's.
+  (text, chosen) = each(("josé", "5"), ("HAPPY BIRTHDAY DEAR GRANDMA", "0 11 40"))
+  tab.type("Word", text)
+  strokes = strokes_in(tab, ".ink", unit: 1)
+  rain_and_hold(tab, 1)
+  for number in chosen.words() {
+    stroke = strokes[number.to_int() else panic("that's no number")]
+    expect shines(tab, stroke[0], stroke[1])
+  }
 }
 
 test "a space in the word field doesn't wipe the sketch" {

@@ -16,6 +16,16 @@ pub const water = Box { left: 0, top: 0, right: water_width, bottom: water_heigh
 
 pub fn Box.width(self) -> Int { @right - @left }
 pub fn Box.height(self) -> Int { @bottom - @top }
+pub fn Box.longer_side(self) -> Int { max(@width(), @height()) }
+
+pub fn Box.joined(self, other: Box) -> Box {
+  Box {
+    left: min(@left, other.left),
+    top: min(@top, other.top),
+    right: max(@right, other.right),
+    bottom: max(@bottom, other.bottom),
+  }
+}
 
 pub fn Box.holds(self, other: Box) -> Bool {
   @left <= other.left <= other.right <= @right and @top <= other.top <= other.bottom <= @bottom
@@ -86,6 +96,29 @@ pub fn Piece.at(self, left: Int, top: Int, scale: Int) -> Piece? {
   }
 
   Piece { shape: @shape, left, top, scale }
+}
+
+// The same piece, with the corner of `frame` taken to `left` and `top`, and everything in the frame
+// scaled from there.
+pub fn Piece.carried(self, frame: Box, left: Int, top: Int, factor: Int) -> Piece {
+  proved require frame.holds(@box()) and factor >= 0
+  proved require 0 <= left and left + frame.width() * factor / fine <= water_width
+  proved require 0 <= top and top + frame.height() * factor / fine <= water_height
+  claim result.is_carried_from(self, frame, left, top, factor)
+
+  Piece {
+    shape: @shape,
+    left: left + (@left - frame.left) * factor / fine,
+    top: top + (@top - frame.top) * factor / fine,
+    scale: @scale * factor / fine,
+  }
+}
+
+pub spec fn Piece.is_carried_from(self, before: Piece, frame: Box, left: Int, top: Int, factor: Int) -> Bool {
+  @shape == before.shape
+    and @scale == before.scale * factor / fine
+    and @left - left == (before.left - frame.left) * factor / fine
+    and @top - top == (before.top - frame.top) * factor / fine
 }
 
 pub fn Piece.box(self) -> Box {

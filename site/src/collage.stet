@@ -1,0 +1,116 @@
+// The pieces of one drawing, and what can be done to those that are selected.
+import ./piece { Box, Piece, fine, water, water_height, water_width }
+
+pub const smaller = fine * 4 / 5
+pub const larger = fine * 5 / 4
+
+// Anything less would blur in the rain.
+const least_letter_height = water_height / 10
+const least_side = water_height / 5
+
+// `selected` has positions in `pieces`, in the order that they were selected.
+pub data Collage { pieces: List<Piece>, selected: Set<Int> }
+
+// The place in a frame that stays put as it's resized, in halves of its width and its height.
+pub type Halves = Int where 0 <= it <= 2
+pub data Anchor { across: Halves, down: Halves }
+
+pub const center = Anchor { across: 1, down: 1 }
+
+// The least box round the selection.
+pub fn Collage.frame(self) -> Box? {
+  claim (result is none) == every i in 0..@pieces.size { not @selected.has(i) }
+  claim if result is some(frame) { water.holds(frame) and @is_within(frame) }
+
+  var frame: Box? = none
+  for i, it in @pieces {
+    if @selected.has(i) { frame = (frame else it.box()).joined(it.box()) }
+  }
+
+  frame
+}
+
+spec fn Collage.is_within(self, frame: Box) -> Bool {
+  every i, it in @pieces {
+    if @selected.has(i) { frame.holds(it.box()) }
+  }
+}
+
+// Only the selected pieces differ, and each of them is still the same strokes and text.
+pub spec fn Collage.only_rearranges(self, before: Collage) -> Bool {
+  @selected == before.selected
+    and @pieces.size == before.pieces.size
+    and every i, it in before.pieces {
+      if before.selected.has(i) { @pieces[i].shape == it.shape } else { @pieces[i] == it }
+    }
+}
+
+// Moves the selection by whole units, or as many of them as there's room for.
+pub fn Collage.move(edit self, across: Int, down: Int) {
+  claim @only_rearranges(old self)
+
+  frame = @frame() else return
+  left = frame.left + fine * across.clamp(-frame.left / fine, (water_width - frame.right) / fine)
+  top = frame.top + fine * down.clamp(-frame.top / fine, (water_height - frame.bottom) / fine)
+  @carry(frame, left, top, fine)
+}
+
+// Scales the selection, as far as its limits allow. An edge that it meets pushes it inward.
+pub fn Collage.resize(edit self, wanted: Int, anchor: Anchor) {
+  claim @only_rearranges(old self)
+
+  frame = @frame() else return
+  factor = wanted.clamp(@least_factor(frame), most_factor(frame))
+
+  // Rounding leaves a selection a hair from its limit, and closing that gap wouldn't show.
+  if (factor - fine).abs() * frame.longer_side() < fine * fine { return }
+
+  (width, height) = (frame.width() * factor / fine, frame.height() * factor / fine)
+  left = frame.left + (frame.width() - width) * anchor.across / 2
+  top = frame.top + (frame.height() - height) * anchor.down / 2
+  @carry(frame, left.clamp(0, water_width - width), top.clamp(0, water_height - height), factor)
+}
+
+fn Collage.least_factor(self, frame: Box) -> Int {
+  var least = factor_down_to(least_side, frame.longer_side())
+  for i, it in @pieces {
+    if @selected.has(i) and it.shape.words is some(words) {
+      least = max(least, factor_down_to(least_letter_height, words.letter_height * it.scale))
+    }
+  }
+
+  least
+}
+
+// What's already smaller doesn't shrink.
+fn factor_down_to(least: Int, size: Int) -> Int {
+  if size <= least { fine } else { (least * fine).ceil_div(size) }
+}
+
+// The factor that makes the frame span the water. A side of no length sets no limit.
+fn most_factor(frame: Box) -> Int {
+  min(water_width * fine / max(frame.width(), 1), water_height * fine / max(frame.height(), 1))
+}
+
+fn Collage.carry(edit self, frame: Box, left: Int, top: Int, factor: Int) {
+  for i in 0..@pieces.size {
+    if @selected.has(i) { @pieces[i] = @pieces[i].carried(frame, left, top, factor) }
+  }
+}
+
+pub fn Collage.delete(edit self) {
+  var kept = List<Piece>()
+  for i, it in @pieces {
+    if not @selected.has(i) { kept.push(it) }
+  }
+
+  self = Collage { pieces: kept, selected: Set() }
+}
+
+// The new piece is selected, alone.
+pub fn Collage.add(edit self, take added: Piece) {
+  claim @pieces == old @pieces + [added]
+
+  @selected = Set.of([Int(@pieces.size)])
+  @pieces.push(added)
+}

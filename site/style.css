@@ -67,6 +67,8 @@ input[type="range"] { width: 100%; margin: 0; accent-color: var(--lamp) }
 
   > * { position: absolute; inset: 0; width: 100%; height: 100%; pointer-events: none }
   &.watching { cursor: pointer }
+  &.pointing { cursor: default }
+  > .frame { width: auto; height: auto; border: 1px dashed var(--lamp) }
 }
 
 /* This keeps the page as long as it was, and takes no room in it. */
@@ -74,6 +76,7 @@ input[type="range"] { width: 100%; margin: 0; accent-color: var(--lamp) }
 
 .lines { fill: none; stroke: #d9eefb; stroke-linecap: round; stroke-linejoin: round }
 .ink { stroke-width: 60 }
+.glow { stroke: #f7c77850; stroke-width: 220 }
 
 .invitation {
   display: grid;
@@ -173,6 +176,14 @@ aside {
   &.current .lines { stroke: var(--lamp) }
 }
 
+.arranging {
+  .segmented, .changes { display: flex; width: 100% }
+  .changes { gap: 0.3rem }
+  button { flex: 1; min-height: 2.25rem; padding-inline: 0.4rem }
+  [aria-pressed="true"] { background: var(--night); color: var(--lamp) }
+  p { margin: 0 }
+}
+
 .weather {
   font-variant-numeric: tabular-nums;
 
@@ -203,9 +214,9 @@ aside {
   .puddle { border-radius: 1rem }
   .transport { gap: 0.6rem }
 
-  /* The drops are next to the water, so that it's in view while they're changed. */
+  /* The drops and the pieces' controls are next to the water, so that it's in view as they're used. */
   aside:not(:has(.gallery > .primary)) .weather { order: -1 }
-  .gallery > .primary { order: -1 }
+  .gallery > .primary, .arranging { order: -1 }
 
   .page > header {
     h1 { font-size: 1.4rem }

@@ -2,6 +2,7 @@
 import site
 import widgets/toasts { ToastList }
 import widgets/tooltips { Tooltips }
+import ./arranging { ArrangeTools }
 import ./gallery { Gallery }
 import ./keys
 import ./painter { BrowserStopwatch, Stopwatch }
@@ -33,9 +34,7 @@ view Page() {
     <aside>
       <Gallery/>
       if studio.is_sketching {
-        <p class="muted">
-          "Every ring spreads at the same speed, so the picture is all in the timing. Your lines will vanish, and drops will land wherever and whenever their rings can retrace them."
-        </p>
+        <ArrangeTools/>
       } else {
         <Weather/>
       }

@@ -98,6 +98,8 @@ fn Collage.carry(edit self, frame: Box, left: Int, top: Int, factor: Int) {
   }
 }
 
+pub fn Collage.selection(self) -> List<Piece> { @selected.map(i => @pieces[i]) }
+
 pub fn Collage.delete(edit self) {
   var kept = List<Piece>()
   for i, it in @pieces {

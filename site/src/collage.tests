@@ -15,7 +15,7 @@ fn all_of(pieces: [Piece]) -> Collage {
 
 // The least and the most x of the selection's lines, and then the least and the most y.
 fn span(collage: Collage) -> (Int, Int, Int, Int) {
-  points = collage.selected.keys().flat_map(i => collage.pieces[i].lines()).flat_map(line => line)
+  points = piece.lines_of(collage.selection()).flat_map(line => line)
   xs = points.map(point => Int(point.x)).sorted()
   ys = points.map(point => Int(point.y)).sorted()
   (xs[0], xs[xs.size - 1], ys[0], ys[ys.size - 1])
@@ -91,7 +91,7 @@ type Factor = Int where -fine <= it <= 5 * fine
 type Step = select(Bool, Bool, Bool, Bool) | move(i16, i16) | resize(Factor, Anchor)
 
 fn points_of(collage: Collage) -> List<(F64, F64)> {
-  lines = collage.selected.keys().flat_map(i => collage.pieces[i].lines())
+  lines = piece.lines_of(collage.selection())
   lines.flat_map(line => line.map(point => (F64(point.x), F64(point.y))))
 }
 

@@ -4,8 +4,8 @@ import ./packing
 import ./pond { Sketch }
 
 // Painting the water is the slow part of a test, so the tab has few frames and a small window.
-pub fn open_page(address: Str = "/") -> BrowserTab {
-  tab = open_blank_tab()
+pub fn open_page(address: Str = "/", browser: Str = "tab") -> BrowserTab {
+  tab = open_blank_tab(browser)
   tab.resize(900, 700)
   tab.set_frame_rate(5)
   tab.visit(address)
@@ -85,3 +85,38 @@ pub fn rain_and_hold(tab: BrowserTab, picture: Int) {
   tab.click("Hold picture {picture}")
   settle()
 }
+
+pub fn open_blank_drawing() -> BrowserTab {
+  tab = open_page()
+  tab.click("Draw your own")
+  tab
+}
+
+pub fn exact_ink(tab: BrowserTab) -> List<List<(Int, Int)>> { strokes_in(tab, ".ink", unit: 1) }
+
+pub data Span { left: Int, right: Int, top: Int, bottom: Int }
+
+pub fn span_of(strokes: [List<(Int, Int)>]) -> Span {
+  points = strokes.flat_map(stroke => stroke)
+  (xs, ys) = (points.map(point => point.0).sorted(), points.map(point => point.1).sorted())
+  Span { left: xs[0], right: xs[xs.size - 1], top: ys[0], bottom: ys[ys.size - 1] }
+}
+
+// Places and sizes have to be right to within 20 units.
+pub fn is_about(found: Int, expected: Int) -> Bool { (found - expected).abs() <= 20 }
+
+pub fn Span.is_across(self, left: Int, right: Int) -> Bool {
+  is_about(@left, left) and is_about(@right, right)
+}
+
+pub fn Span.is_down(self, top: Int, bottom: Int) -> Bool {
+  is_about(@top, top) and is_about(@bottom, bottom)
+}
+
+pub fn Span.is_tall(self, height: Int) -> Bool { is_about(@bottom - @top, height) }
+
+pub fn click_times(tab: BrowserTab, target: Str, times: Int) {
+  for _ in 0..times { tab.click(target) }
+}
+
+pub fn is_arranging(tab: BrowserTab) -> Bool { tab.attribute("Arrange", "aria-pressed") == "true" }

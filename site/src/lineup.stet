@@ -1,4 +1,5 @@
 // A person's drawings, in the order that the rain makes them.
+import ./collage { Collage }
 import ./piece { Piece }
 import ./pond { Sketch }
 import ./schedule { max_pictures }
@@ -7,12 +8,23 @@ import ./schedule { max_pictures }
 pub type Pieces = List<Piece>
 pub data Drawing { key id: Int, pieces: Pieces }
 
+pub type Tool = draw | arrange
+
 // `open` is the position of the drawing that's being sketched, during which it doesn't rain.
-pub type Lineup { pub readonly drawings: List<Drawing>, pub readonly open: Int? }
+// `selected` has positions among its pieces.
+pub type Lineup {
+  pub readonly drawings: List<Drawing>,
+  pub readonly open: Int?,
+  pub readonly tool: Tool = :draw,
+  selected: Set<Int> = Set(),
+}
   // There's always something to sketch on or to watch, and the rain is never given a blank.
   claim 1 <= @drawings.size <= max_pictures
   claim if @open is some(open) { 0 <= open < @drawings.size }
   claim every i, drawing in @drawings { @open == i or not drawing.pieces.is_empty() }
+
+  // Nothing is selected but with Arrange, which is never on while it rains.
+  claim if @tool == :draw { @selected.is_empty() } else { @open is not none }
 
 pub fn Lineup.new() -> Lineup {
   Lineup { drawings: [Drawing { id: 0, pieces: [] }], open: 0 }
@@ -41,6 +53,28 @@ pub fn Lineup.open_pieces(self) -> Pieces {
   if @open is some(open) { @drawings[open].pieces } else { [] }
 }
 
+pub fn Lineup.open_id(self) -> Int? { @drawings[try @open].id }
+
+pub fn Lineup.collage(self) -> Collage { Collage { pieces: @open_pieces(), selected: @selected } }
+
+// Turns Arrange on, with these pieces and this selection.
+pub fn Lineup.arrange(edit self, take arranged: Collage) {
+  claim @only_changes_open(old self)
+  claim if @open is not none { @collage() == arranged and @tool == :arrange }
+
+  open = @open else return
+  @tool = :arrange
+  @selected = arranged.selected
+  @drawings[open].pieces = arranged.pieces
+}
+
+pub fn Lineup.draw(edit self) {
+  claim @drawings == old @drawings and @open == old @open and @tool == :draw
+
+  @selected.clear()
+  @tool = :draw
+}
+
 pub fn Lineup.is_full(self) -> Bool { @drawings.size == max_pictures }
 
 // Opens a blank drawing at the end, unless a blank one is open already or there's no room.
@@ -48,7 +82,9 @@ pub fn Lineup.add(edit self) {
   claim @drawings[..old @drawings.size] == old @drawings
   claim @has_blank() or (old @is_full() and identical(self, old self))
 
-  if @is_full() or @has_blank() { return }
+  if @is_full() and not @has_blank() { return }
+  @draw()
+  if @has_blank() { return }
   id = (@drawings.map(drawing => drawing.id).max() else 0) + 1
   @drawings.push(Drawing { id, pieces: [] })
   @open = @drawings.size - 1
@@ -68,6 +104,7 @@ pub fn Lineup.add_piece(edit self, take added: Piece) {
 pub fn Lineup.replace_pieces(edit self, take pieces: Pieces) {
   claim @only_changes_open(old self)
 
+  @draw()
   if @open is some(open) { @drawings[open].pieces = pieces }
 }
 
@@ -88,6 +125,7 @@ spec fn Lineup.keeps_all(self, before: Lineup, but: Int?) -> Bool {
 pub fn Lineup.close(edit self) {
   claim @keeps_all(old self, none)
 
+  @draw()
   open = @open else return
   if @has_blank() {
     if @drawings.size == 1 { return }
@@ -99,6 +137,7 @@ pub fn Lineup.close(edit self) {
 
 pub fn Lineup.reopen(edit self, id: Int) {
   claim @keeps_all(old self, none)
+  claim @tool == :draw
 
   @close()
   if @position_of(id) is some(position) { @open = position }
@@ -113,6 +152,7 @@ pub fn Lineup.remove(edit self, id: Int) {
     return
   }
 
+  if @open == position { @draw() }
   _ = @drawings.remove(position)
   if @open is some(open) {
     @open = if open == position { none } else if open > position { open - 1 } else { open }

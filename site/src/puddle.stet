@@ -1,6 +1,7 @@
 // The water, and the sheet that's laid over it while someone sketches.
 import browser
 import page
+import ./arranging { Frame, Glow }
 import ./lines { Lines }
 import ./painter
 import ./player
@@ -16,6 +17,7 @@ pub view Puddle() {
   <div
     class="puddle"
     class.watching={studio.is_on_link}
+    class.pointing={studio.is_sketching and studio.own.tool == :arrange}
     on.pointerdown={if event.button == 0 { press(event) }}
     on.pointermove={studio.pen_move(event.id, tip_of(event))}
     on.pointerup={studio.pen_up(event.id, tip_of(event))}
@@ -27,10 +29,16 @@ pub view Puddle() {
       on.mount={await painter.keep_painted(element)}
     ></canvas>
     if studio.is_sketching {
+      <Glow/>
       <Lines class="ink" sketch={studio.ink}/>
+      <Frame/>
       if studio.ink.is_empty() {
         <p class="invitation">
-          "Sketch a word or a small figure" <small>"Big, simple lines come out best."</small>
+          if studio.own.tool == :draw {
+            "Sketch a word or a small figure" <small>"Big, simple lines come out best."</small>
+          } else {
+            "There's nothing to arrange" <small>"Choose Draw or a figure, or type a word."</small>
+          }
         </p>
       }
     }

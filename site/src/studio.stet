@@ -2,6 +2,7 @@
 import storage
 import extra/undo
 import widgets/toasts
+import ./collage { Collage }
 import ./figures { Figure }
 import ./lettering { Refusal }
 import ./lineup { Lineup, Pieces }
@@ -70,13 +71,17 @@ pub var guest = sample_for(saved_drawings())
 // The picture that the shower should start with, which is the one that was just sketched.
 pub var cue = 0
 
-live shows_word = @before_word is some(before) and before != @own
+live shows_word = @before_word is some(before) and before.drawings != @own.drawings
 pub live can_undo = @guest is none and (@history.can_undo() or @pen is not none or @shows_word)
 pub live can_redo = @guest is none and @history.can_redo() and not @shows_word
 pub live is_on_link = @guest is some(guest) and guest.is_link
 pub live is_sketching = @guest is none and @own.open is not none
 
-live open_lines = piece.lines_of(@own.open_pieces())
+// The open drawing, as it's shown.
+pub live shown = @own.collage()
+
+live pieces = @shown.pieces
+live open_lines = piece.lines_of(@pieces)
 pub live ink: Sketch = if @pen is some(pen) { @open_lines + [pen.line()] } else { @open_lines }
 
 // What the rain has to draw. The water is still while someone sketches.
@@ -175,14 +180,17 @@ pub fn type_word(text: Str) {
     return
   }
 
-  if not sketch.is_empty() { @own.add_piece(Piece.of(sketch, words)) }
+  if sketch.is_empty() { return }
+  var typed = before.collage()
+  typed.add(Piece.of(sketch, words))
+  @own.arrange(typed)
 }
 
 // Every command starts with this, so that a stroke or a word that it interrupts stays in its own
 // drawing.
 fn finish_input() {
   @cue = 0
-  if @before_word is some(before) and before != @own { @history.record(before) }
+  if @before_word is some(before) and @shows_word { @history.record(before) }
   end_typing()
   stroke = @pen.take()?.line() else return
   @history.change(edit @own, it => it.add_piece(Piece.of([stroke])))
@@ -262,9 +270,27 @@ pub fn make_it_rain() {
   @own.close()
 }
 
-pub fn add_figure(figure: Figure) {
+pub fn choose_draw() {
   finish_input()
-  @history.change(edit @own, it => it.add_piece(Piece.of(figure.sketch())))
+  @own.draw()
+}
+
+pub fn choose_arrange() { arrange(_ => {}) }
+pub fn add_figure(figure: Figure) { arrange(it => it.add(Piece.of(figure.sketch()))) }
+pub fn resize(factor: Int) { arrange(it => it.resize(factor, collage.center)) }
+pub fn delete() { arrange(it => it.delete()) }
+
+fn arrange(change: fn(edit Collage)) {
+  finish_input()
+  var arranged = @own.collage()
+  change(edit arranged)
+  keep(arranged)
+}
+
+// This is one Undo, unless no more than the selection has changed.
+fn keep(take arranged: Collage) {
+  if arranged.pieces != @own.open_pieces() { @history.record(@own) }
+  @own.arrange(arranged)
 }
 
 pub fn clear() {
@@ -272,12 +298,13 @@ pub fn clear() {
   @history.change(edit @own, it => it.replace_pieces([]))
 }
 
-pub fn step_back() {
-  finish_input()
-  @history.undo(edit @own)
-}
+pub fn step_back() { step(is_back: true) }
+pub fn step_forward() { step(is_back: false) }
 
-pub fn step_forward() {
+// A step brings back its tool and its selection, but a drawing that it opens has Draw like any other.
+fn step(is_back: Bool) {
   finish_input()
-  @history.redo(edit @own)
+  was_open = @own.open_id()
+  if is_back { @history.undo(edit @own) } else { @history.redo(edit @own) }
+  if @own.open_id() != was_open { @own.draw() }
 }

@@ -48,6 +48,7 @@ test "a figure joins the word, and can be drawn on" {
   tab = open_with_a_stroke()
   tab.type("Word", "hi")
   tab.click("Star")
+  tab.click("Draw")
   draw(tab, (1000, 9000), (15_000, 9000))
   expect ink(tab).map(stroke => Int(stroke.size)) == [2, 2, 2, 2, 2, 11, 2]
     and tab.value("Word") == ""

@@ -68,7 +68,9 @@ input[type="range"] { width: 100%; margin: 0; accent-color: var(--lamp) }
   > * { position: absolute; inset: 0; width: 100%; height: 100%; pointer-events: none }
   &.watching { cursor: pointer }
   &.pointing { cursor: default }
-  > .frame { width: auto; height: auto; border: 1px dashed var(--lamp) }
+  > .frame, > .selecting { width: auto; height: auto; border: 1px dashed var(--lamp) }
+  > .selecting { border-style: solid; background: #f7c77814 }
+  > .handle { translate: -50% -50%; border-radius: 50%; background: var(--lamp) }
 }
 
 /* This keeps the page as long as it was, and takes no room in it. */

@@ -1,8 +1,10 @@
 // The controls for arranging, and the frame round the selection.
 import icons { Icon }
 import ./collage
+import ./drag { Corner, frame_margin, handle_inset, handle_radius }
 import ./lines { Lines }
 import ./piece { Box, water_height, water_width }
+import ./pond
 import ./studio
 
 pub view ArrangeTools() {
@@ -43,11 +45,30 @@ pub view Glow() {
 }
 
 pub view Frame() {
-  if studio.shown.frame() is some(frame) { <Outline class="frame" box={frame} margin={8}/> }
+  if studio.dragged_box is some(box) {
+    <Outline class="selecting" box={box} margin={0.0}/>
+  } else if studio.shown.frame() is some(frame) {
+    <Outline class="frame" box={frame} margin={frame_margin}/>
+    for corner in drag.corners_of(frame) { <Handle frame={frame} corner={corner}/> }
+  }
+}
+
+view Handle(frame: Box, corner: Corner) {
+  spot = corner.spot_on(frame)
+  (across, down) = corner.outward()
+  (x, y) = (100.0 * spot.x / F64(pond.width), 100.0 * spot.y / F64(pond.height))
+
+  <div
+    class="handle {corner.name}"
+    style.left="clamp({handle_inset}px, {x}% + {across * frame_margin}px, 100% - {handle_inset}px)"
+    style.top="clamp({handle_inset}px, {y}% + {down * frame_margin}px, 100% - {handle_inset}px)"
+    style.width="{2.0 * handle_radius}px"
+    style.height="{2.0 * handle_radius}px"
+  ></div>
 }
 
 // It stands `margin` pixels clear of the box, where the water has room.
-view Outline(box: Box, margin: Int, ...div) {
+view Outline(box: Box, margin: F64, ...div) {
   <div
     style.left="max(0px, {percent(box.left, water_width)}% - {margin}px)"
     style.top="max(0px, {percent(box.top, water_height)}% - {margin}px)"

@@ -98,6 +98,16 @@ fn Collage.carry(edit self, frame: Box, left: Int, top: Int, factor: Int) {
   }
 }
 
+pub fn Collage.select_within(edit self, box: Box) {
+  claim @pieces == old @pieces
+  claim every i, it in @pieces { @selected.has(i) == box.holds(it.box()) }
+
+  @selected.clear()
+  for i, it in @pieces {
+    if box.holds(it.box()) { @selected.add(i) }
+  }
+}
+
 pub fn Collage.selection(self) -> List<Piece> { @selected.map(i => @pieces[i]) }
 
 pub fn Collage.delete(edit self) {

@@ -148,6 +148,16 @@ pub fn Piece.lines(self) -> Sketch {
   })
 }
 
+// How far a place is from the piece's nearest line, in the pond's units.
+pub fn Piece.distance_to(self, place: Point) -> F64 {
+  var least = F64.infinity()
+  for stroke in @lines() {
+    for i, point in stroke { least = min(least, place.distance_to_line(stroke[max(i - 1, 0)], point)) }
+  }
+
+  least
+}
+
 spec fn is_nearest(units: Int, exact: Int) -> Bool { 2 * (units * fine - exact).abs() <= fine }
 
 pub fn in_units(length: Int) -> Int { (length + fine / 2) / fine }

@@ -20,6 +20,14 @@ pub fn nearest_point(x: F64, y: F64) -> Point {
 
 pub fn Point.distance_to(self, other: Point) -> F64 { F64(other.x - @x).hypot(F64(other.y - @y)) }
 
+// The distance to the nearest place between two others.
+pub fn Point.distance_to_line(self, from: Point, to: Point) -> F64 {
+  if from == to { return @distance_to(to) }
+  (dx, dy, x, y) = (F64(to.x - from.x), F64(to.y - from.y), F64(@x - from.x), F64(@y - from.y))
+  share = ((x * dx + y * dy) / (dx * dx + dy * dy)).clamp(0.0, 1.0)
+  (x - share * dx).hypot(y - share * dy)
+}
+
 // This is none if it would be off the water.
 pub fn Point.moved(self, distance: F64, angle: F64) -> Point? {
   x = try (F64(@x) + distance * angle.cos()).round().to_int(0, width)

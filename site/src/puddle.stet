@@ -2,6 +2,7 @@
 import browser
 import page
 import ./arranging { Frame, Glow }
+import ./drag { Spot }
 import ./lines { Lines }
 import ./painter
 import ./player
@@ -53,9 +54,6 @@ fn press(event: PointerEvent) {
 }
 
 fn tip_of(event: PointerEvent) -> Tip {
-  place = pond.nearest_point(
-    event.x / event.width * F64(pond.width),
-    event.y / event.height * F64(pond.height),
-  )
-  Tip { place, in_window: (event.client_x, event.client_y) }
+  spot = Spot { x: event.x / event.width * F64(pond.width), y: event.y / event.height * F64(pond.height) }
+  Tip { spot, in_window: (event.client_x, event.client_y), pixel: F64(pond.width) / event.width }
 }

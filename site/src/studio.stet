@@ -3,12 +3,13 @@ import storage
 import extra/undo
 import widgets/toasts
 import ./collage { Collage }
+import ./drag { Drag, Spot }
 import ./figures { Figure }
 import ./lettering { Refusal }
 import ./lineup { Lineup, Pieces }
 import ./packing
 import ./piece { Piece }
-import ./pond { Point, Sketch, Stroke }
+import ./pond { Sketch, Stroke }
 import ./saving { Saved }
 import ./schedule { max_pictures }
 
@@ -21,18 +22,21 @@ const sample: List<Sketch> = [
 const pen_step = 110.0
 
 // Where a pointer is on the water, and in the window. The page can scroll under one that's still,
-// so only the second says whether it has moved.
-pub data Tip { place: Point, in_window: (F64, F64) }
+// so only the second says whether it has moved. `pixel` is the size of one, in the pond's units.
+pub data Tip { spot: Spot, in_window: (F64, F64), pixel: F64 }
 
 // A stroke that's still being drawn, and the pointer that's drawing it.
 data Pen { pointer: Int, stroke: Stroke, tip: Tip }
 
 // The stroke as far as the tip, however close that is to the point before.
 fn Pen.line(self) -> Stroke {
-  claim result.last() == @tip.place
+  claim result.last() == @tip.spot.place()
 
-  if @stroke.last() == @tip.place { @stroke } else { @stroke + [@tip.place] }
+  if @stroke.last() == @tip.spot.place() { @stroke } else { @stroke + [@tip.spot.place()] }
 }
+
+// A press with Arrange on that hasn't yet been let go, and the pointer that's making it.
+data Hand { pointer: Int, drag: Drag, in_window: (F64, F64) }
 
 // The most drops that may fall.
 pub type Limit = Size where it >= 1
@@ -57,6 +61,7 @@ var own_limit = @saved_limit.value
 pub var own = Lineup.of(saved_drawings())
 var history = undo.History<Lineup>.new(max_steps: 200)
 var pen: Pen? = none
+var hand: Hand? = none
 
 // The word that's being typed, and why it can't be written, if it can't.
 pub var word = ""
@@ -72,13 +77,15 @@ pub var guest = sample_for(saved_drawings())
 pub var cue = 0
 
 live shows_word = @before_word is some(before) and before.drawings != @own.drawings
-pub live can_undo = @guest is none and (@history.can_undo() or @pen is not none or @shows_word)
+live is_changing = @pen is not none or @shows_word or @pieces != @own.open_pieces()
+pub live can_undo = @guest is none and (@history.can_undo() or @is_changing)
 pub live can_redo = @guest is none and @history.can_redo() and not @shows_word
 pub live is_on_link = @guest is some(guest) and guest.is_link
 pub live is_sketching = @guest is none and @own.open is not none
 
 // The open drawing, as it's shown.
-pub live shown = @own.collage()
+pub live shown = if @hand is some(hand) { hand.drag.outcome() } else { @own.collage() }
+pub live dragged_box = @hand?.drag.box()
 
 live pieces = @shown.pieces
 live open_lines = piece.lines_of(@pieces)
@@ -93,6 +100,8 @@ pub live sketches: List<Sketch> = if @is_sketching {
 
 // The limit on the drawings that are shown, if they have one.
 pub live limit: Limit? = if @guest is some(guest) { guest.limit } else { @own_limit }
+
+live busy_pointer = if @pen is some(pen) { some(pen.pointer) } else { @hand?.pointer }
 
 pub live finished = @own.contents()
 
@@ -133,6 +142,7 @@ fn follow_other_tab() {
 // erase what the other tab did.
 fn take_up(both: [Pieces], take before: Lineup) {
   @own = Lineup.of(both)
+  @hand = none
   end_typing()
   @history.clear()
   if both.size > max_pictures {
@@ -141,18 +151,31 @@ fn take_up(both: [Pieces], take before: Lineup) {
   }
 }
 
-// Pressing on the rain starts a new drawing. Only one pointer draws at a time.
+// Pressing on the rain starts a new drawing. Only one pointer draws or arranges at a time.
 pub fn pen_down(pointer: Int, tip: Tip) {
-  if @pen is some(pen) and pen.pointer != pointer { return }
-  if not @is_sketching { add() }
-  if @is_sketching { @pen = Pen { pointer, stroke: [tip.place], tip } }
+  if @busy_pointer is some(other) and other != pointer { return }
+  if @is_sketching { finish_input() } else { add() }
+  if not @is_sketching { return }
+  match @own.tool {
+    :draw => @pen = Pen { pointer, stroke: [tip.spot.place()], tip }
+    :arrange => {
+      drag = Drag(@own.collage(), tip.spot, tip.pixel)
+      @own.arrange(drag.start)
+      @hand = Hand { pointer, drag, in_window: tip.in_window }
+    }
+  }
 }
 
 pub fn pen_move(pointer: Int, tip: Tip) {
+  if edit @hand is some(hand) and hand.pointer == pointer and tip.in_window != hand.in_window {
+    hand.in_window = tip.in_window
+    hand.drag.to = tip.spot
+  }
+
   if edit @pen is some(pen) and pen.pointer == pointer and tip.in_window != pen.tip.in_window {
     pen.tip = tip
     last = pen.stroke[pen.stroke.size - 1]
-    if last.distance_to(tip.place) >= pen_step { pen.stroke.push(tip.place) }
+    if last.distance_to(tip.spot.place()) >= pen_step { pen.stroke.push(tip.spot.place()) }
   }
 }
 
@@ -161,9 +184,9 @@ pub fn pen_up(pointer: Int, tip: Tip) {
   end_stroke(pointer)
 }
 
-// A pointer that's canceled doesn't say where it is, so its stroke ends where it last was.
+// A pointer that's canceled doesn't say where it is, so its stroke or drag ends where it last was.
 pub fn end_stroke(pointer: Int) {
-  if @pen?.pointer == pointer { finish_input() }
+  if @busy_pointer == pointer { finish_input() }
 }
 
 // The text is added as it's typed, and is undone all at once. While there's none, or it's refused,
@@ -186,12 +209,13 @@ pub fn type_word(text: Str) {
   @own.arrange(typed)
 }
 
-// Every command starts with this, so that a stroke or a word that it interrupts stays in its own
+// Every command starts with this, so that a stroke, a drag or a word that it interrupts stays in its own
 // drawing.
 fn finish_input() {
   @cue = 0
   if @before_word is some(before) and @shows_word { @history.record(before) }
   end_typing()
+  if @hand.take() is some(hand) { keep(hand.drag.outcome()) }
   stroke = @pen.take()?.line() else return
   @history.change(edit @own, it => it.add_piece(Piece.of([stroke])))
 }

@@ -53,7 +53,7 @@ fn drawings_in(tab: BrowserTab) -> List<List<Int>> {
 
 // Saves drawings that are each one dot, as another tab would.
 fn save_elsewhere(tab: BrowserTab, dots: [Int], is_heard: Bool = true) {
-  theirs: List<Sketch> = dots.map(x => [[Point { x: 1000 * x, y: 5000 }]])
+  theirs: List<Sketch> = dots.map(x => [[pond.Point { x: 1000 * x, y: 5000 }]])
   tab.store(:local, "rain-that-draws", "\"{packing.pack(theirs)}\"", is_heard: is_heard)
 }
 

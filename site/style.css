@@ -99,7 +99,7 @@ input[type="range"] { width: 100%; margin: 0; accent-color: var(--lamp) }
   flex-wrap: wrap;
   gap: 0.4rem;
 
-  .word { position: relative; flex: 1 1 6rem; max-width: 10rem; margin: 0 0.25rem 0 0 }
+  .word { position: relative; flex: 1 1 6rem; max-width: 18rem; margin: 0 0.25rem 0 0 }
   .word input { width: 100%; background: var(--panel) }
   .figure { padding: 0 }
   .figure .lines { width: 3rem; height: auto; stroke-width: 480 }

@@ -1,5 +1,7 @@
 // The pieces of one drawing, and what can be done to those that are selected.
+import ./lettering { Words }
 import ./piece { Box, Piece, fine, water, water_height, water_width }
+import ./pond { Sketch }
 
 pub const smaller = fine * 4 / 5
 pub const larger = fine * 5 / 4
@@ -125,4 +127,24 @@ pub fn Collage.add(edit self, take added: Piece) {
 
   @selected = Set.of([Int(@pieces.size)])
   @pieces.push(added)
+}
+
+// The position and the words of the text that's selected alone, if one is.
+pub fn Collage.lone_text(self) -> (Int, Words)? {
+  if @selected.size != 1 { return none }
+  position = @selected.key_at(0)
+  (position, try @pieces[position].shape.words)
+}
+
+// Retypes or removes the text that's selected alone, or else adds a new one.
+pub fn Collage.type_text(edit self, words: Words, strokes: Sketch) {
+  (position, known) = @lone_text() else {
+    if not strokes.is_empty() { @add(Piece.of(strokes, words)) }
+    return
+  }
+
+  if strokes.is_empty() { return @delete() }
+  if words.text == known.text { return }
+  scale = known.letter_height * @pieces[position].scale / words.letter_height
+  @pieces[position] = Piece.of(strokes, words).fitted(@pieces[position].box(), scale)
 }

@@ -1,5 +1,4 @@
 import ./figures { Figure }
-import ./lettering
 import ./pond { Point, X, Y }
 
 fn text(typed: Str) -> Piece {
@@ -145,4 +144,33 @@ test "any moves and resizes take every selected point where plain geometry does"
       expect before.selected.has(i) or collage.pieces[i] == before.pieces[i]
     }
   }
+}
+
+fn retyped(take collage: Collage, typed: Str) -> Collage {
+  var after = collage
+  (words, sketch) = lettering.lay_out(typed)
+  after.type_text(words, sketch)
+  after
+}
+
+test "a retyped text keeps its center and letters, is pushed in if need be, and shrinks last" {
+  var word = all_of([text("LI")])
+  word.resize(fine / 2, center)
+  word.move(6000, -1000)
+  expect span(word) == (13_181, 14_819, 2950, 5050)
+
+  // An H is 6 wide and a gap is 2.6, and these letters have 210 units to each of those.
+  expect span(retyped(word, "H")) == (13_370, 14_630, 2950, 5050)
+  expect span(retyped(word, "HHH")) == (11_128, 16_000, 2950, 5050)
+  expect span(retyped(word, "HHHHHHHHHHHH")) == (0, 16_000, 3205, 4795)
+  expect span(retyped(word, "IIIIIII IIIIIII IIIIIII")) == (12_362, 15_638, 0, 8400)
+  expect retyped(word, " li ") == word and retyped(word, " ").pieces.is_empty()
+}
+
+test "typing adds a new text, unless one text is selected alone" {
+  pieces: List<Piece> = [text("A"), figure(:heart), text("B")]
+  chosen: List<Int> = each([], [1], [0, 1], [0, 2])
+  before = Collage { pieces, selected: Set.of(chosen) }
+  expect retyped(before, "C") == Collage { pieces: pieces + [text("C")], selected: Set.of([3]) }
+  expect retyped(before, "") == before
 }

@@ -121,6 +121,19 @@ pub spec fn Piece.is_carried_from(self, before: Piece, frame: Box, left: Int, to
     and @top - top == (before.top - frame.top) * factor / fine
 }
 
+// The same piece at this scale, and centered on a box. It's pushed inward if it would leave the
+// water, and is smaller only if it would fit nowhere.
+pub fn Piece.fitted(self, middle_of: Box, wanted: Int) -> Piece {
+  require wanted >= 0 and water.holds(middle_of)
+  claim result.shape == @shape
+
+  scale = min(wanted, min(water_width / max(@shape.width, 1), water_height / max(@shape.height, 1)))
+  (width, height) = (@shape.width * scale, @shape.height * scale)
+  left = ((middle_of.left + middle_of.right - width) / 2).clamp(0, water_width - width)
+  top = ((middle_of.top + middle_of.bottom - height) / 2).clamp(0, water_height - height)
+  Piece { shape: @shape, left, top, scale }
+}
+
 pub fn Piece.box(self) -> Box {
   Box {
     left: @left,

@@ -63,8 +63,8 @@ var history = undo.History<Lineup>.new(max_steps: 200)
 var pen: Pen? = none
 var hand: Hand? = none
 
-// The word that's being typed, and why it can't be written, if it can't.
-pub var word = ""
+// The text that's being typed, and why it can't be written, if it can't.
+var typed = ""
 pub var word_refusal: Refusal? = none
 
 // The drawings as they were when the typing began.
@@ -86,6 +86,9 @@ pub live is_sketching = @guest is none and @own.open is not none
 // The open drawing, as it's shown.
 pub live shown = if @hand is some(hand) { hand.drag.outcome() } else { @own.collage() }
 pub live dragged_box = @hand?.drag.box()
+
+// What's in the text field.
+pub live word = if @before_word is none { @shown.lone_text()?.1.text else "" } else { @typed }
 
 live pieces = @shown.pieces
 live open_lines = piece.lines_of(@pieces)
@@ -189,24 +192,22 @@ pub fn end_stroke(pointer: Int) {
   if @busy_pointer == pointer { finish_input() }
 }
 
-// The text is added as it's typed, and is undone all at once. While there's none, or it's refused,
-// the drawing is as it was.
+// Each key starts again from the drawing as it was before the typing, which is undone all at once.
 pub fn type_word(text: Str) {
   if @before_word is none { finish_input() }
   before = @before_word else @own
   @before_word = before
   @own = before
-  @word = text
+  @typed = text
   @word_refusal = none
   (words, sketch) = lettering.lay_out(text) catch refusal {
     @word_refusal = refusal
     return
   }
 
-  if sketch.is_empty() { return }
-  var typed = before.collage()
-  typed.add(Piece.of(sketch, words))
-  @own.arrange(typed)
+  var written = before.collage()
+  written.type_text(words, sketch)
+  if written.pieces != before.open_pieces() { @own.arrange(written) }
 }
 
 // Every command starts with this, so that a stroke, a drag or a word that it interrupts stays in its own
@@ -221,7 +222,7 @@ fn finish_input() {
 }
 
 fn end_typing() {
-  @word = ""
+  @typed = ""
   @word_refusal = none
   @before_word = none
 }

@@ -1,6 +1,9 @@
 // Adding a text or a figure.
 import test_tabs { BrowserTab, role }
-import ./helpers { draw, ink, open_page, rain_and_hold, settle, shines, strokes_in }
+import ./helpers {
+  click_times, draw, exact_ink, ink, open_blank_drawing, open_page, rain_and_hold, settle, shines,
+  span_of,
+}
 
 with test_tabs
 
@@ -82,7 +85,7 @@ test "an accent, and each of three lines, shows in the rain" {
   // These strokes are the accent, and the first of the H, of the I and of the last A's.
   (text, chosen) = each(("josé", "5"), ("HAPPY BIRTHDAY DEAR GRANDMA", "0 11 40"))
   tab.type("Word", text)
-  strokes = strokes_in(tab, ".ink", unit: 1)
+  strokes = exact_ink(tab)
   rain_and_hold(tab, 1)
   for number in chosen.words() {
     stroke = strokes[number.to_int() else panic("that's no number")]
@@ -120,4 +123,46 @@ test "typing that leaves no word leaves the sketch, its saved copy and its histo
   tab.click("Undo")
   tab.click("Undo")
   expect ink(tab).is_empty() and tab.is_disabled("Undo")
+}
+
+test "after a reload, pressing a text puts it in the field, and retyping it is one Undo" {
+  set_time_limit(120s)
+  tab = open_blank_drawing()
+  tab.click("Heart")
+  tab.type("Word", "SAM")
+  click_times(tab, "Smaller", 3)
+  with_sam = exact_ink(tab)
+  tab.reload()
+  tab.click("Edit drawing 1")
+  tab.click("Arrange")
+  expect tab.value("Word") == ""
+  draw(tab, (5830, 3925), (5830, 3925))
+  expect tab.value("Word") == "SAM"
+
+  // On the way it's emptied, made too wide for the water, and refused.
+  tab.type("Word", "")
+  expect exact_ink(tab) == with_sam[..1]
+  tab.type("Word", "WWWWWWWWWWWWW")
+  expect exact_ink(tab) == with_sam
+  tab.type("Word", "ANNA")
+  anna = span_of(exact_ink(tab)[1..])
+  expect anna.is_across(4280, 11_720)
+    and anna.is_down(3925, 6075)
+    and exact_ink(tab)[0] == with_sam[0]
+  tab.click("Undo")
+  expect exact_ink(tab) == with_sam and tab.value("Word") == "SAM"
+}
+
+test "retyping a text as it was is no Undo, and deselecting it makes way for another" {
+  tab = open_blank_drawing()
+  tab.type("Word", "li")
+  tab.click("Smaller")
+  expect tab.value("Word") == "LI"
+  tab.type("Word", "li")
+  tab.click("Undo")
+  expect span_of(exact_ink(tab)).is_tall(4200)
+  draw(tab, (1000, 1000), (1000, 1000))
+  expect tab.value("Word") == ""
+  tab.type("Word", "i")
+  expect ink(tab) == [[(6, 3), (6, 7), (9, 7)], [(10, 3), (10, 7)], [(8, 3), (8, 7)]]
 }

@@ -36,7 +36,7 @@ The keys are N for a new drawing, R to make it rain, P to play or pause, and the
 | Keys | What they do |
 |-|-|
 | D, A | Choose Draw or Arrange |
-| S, Shift+S | Select the next piece, or the previous one |
+| S, Shift+S | Select the next piece, as the **Next** button does, or the previous one |
 | M, Shift+M | Add one more piece to the selection, or swap the last one that was added for the next |
 | Ctrl+A or ⌘A, Escape | Select everything, or nothing |
 | Arrows | Move the selection a hundredth of the water's height |

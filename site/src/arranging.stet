@@ -1,6 +1,6 @@
 // The controls for arranging, and the frame round the selection.
 import icons { Icon }
-import ./collage
+import ./collage { Collage }
 import ./drag { Corner, frame_margin, handle_inset, handle_radius }
 import ./lines { Lines }
 import ./piece { Box, water_height, water_width }
@@ -8,26 +8,26 @@ import ./pond
 import ./studio
 
 pub view ArrangeTools() {
-  live is_arranging = studio.own.tool == :arrange
-  live has_none = studio.shown.selected.is_empty()
-
   <section class="arranging" aria-label="Pieces">
     <div class="segmented" role="group" aria-label="Tool">
-      <button aria-pressed={not @is_arranging} on.click={studio.choose_draw()}>
+      <button aria-pressed={not studio.is_arranging} data-tip="Draw" data-tip-keys="D" on.click={studio.choose_draw()}>
         <Icon name={icons.pencil}/>"Draw"
       </button>
-      <button aria-pressed={@is_arranging} on.click={studio.choose_arrange()}>
+      <button aria-pressed={studio.is_arranging} data-tip="Move and resize" data-tip-keys="A" on.click={studio.choose_arrange()}>
         <Icon name={icons.move}/>"Arrange"
       </button>
     </div>
     <div class="changes">
-      <button disabled={@has_none} on.click={studio.resize(collage.smaller)}>"Smaller"</button>
-      <button disabled={@has_none} on.click={studio.resize(collage.larger)}>"Larger"</button>
-      <button disabled={@has_none} on.click={studio.delete()}>"Delete"</button>
+      <button aria-label="Next piece" data-tip="Select the next piece" data-tip-keys="S" disabled={studio.ink.is_empty()} on.click={studio.select(:next)}>"Next"</button>
+      <button disabled={not studio.has_selection} on.click={studio.resize(collage.smaller)}>"Smaller"</button>
+      <button disabled={not studio.has_selection} on.click={studio.resize(collage.larger)}>"Larger"</button>
+      <button disabled={not studio.has_selection} on.click={studio.delete()}>"Delete"</button>
     </div>
-    if @is_arranging {
+    <p class="sr-only" role="status">{describe(studio.shown)}</p>
+    if studio.is_arranging {
       <p class="muted">
         "Press a line or drag a box to select. Then drag it, or one of its corners."
+        <span class="wide-only">" Or press S for the next piece, M for one more, Shift+M to skip that one, and the arrows, - or + to change them."</span>
       </p>
     } else {
       <p class="muted">
@@ -37,9 +37,18 @@ pub view ArrangeTools() {
   </section>
 }
 
+fn describe(shown: Collage) -> Text {
+  if shown.lone_text() is some((_, words)) { return "The text {words.text} is selected." }
+  match shown.selected.size {
+    0 => "Nothing is selected."
+    1 => "Piece {shown.selected.key_at(0) + 1} of {shown.pieces.size} is selected."
+    else => "{shown.selected.size} pieces are selected."
+  }
+}
+
 // This goes under the ink, to show which of the lines in the frame are selected.
 pub view Glow() {
-  if not studio.shown.selected.is_empty() {
+  if studio.has_selection {
     <Lines class="glow" sketch={piece.lines_of(studio.shown.selection())}/>
   }
 }

@@ -6,6 +6,9 @@ import ./pond { Sketch }
 pub const smaller = fine * 4 / 5
 pub const larger = fine * 5 / 4
 
+// How far an arrow key moves the selection, in the pond's units.
+pub const nudge = pond.height / 100
+
 // Anything less would blur in the rain.
 const least_letter_height = water_height / 10
 const least_side = water_height / 5
@@ -107,6 +110,29 @@ pub fn Collage.select_within(edit self, box: Box) {
   @selected.clear()
   for i, it in @pieces {
     if box.holds(it.box()) { @selected.add(i) }
+  }
+}
+
+// How the keyboard changes the selection. `skip` swaps the piece that was selected last for the
+// next, so with `more` it can reach any set of pieces.
+pub type Choice = next | previous | more | skip | everything | nothing
+
+pub fn Collage.choose(edit self, choice: Choice) {
+  claim @pieces == old @pieces
+
+  count = @pieces.size
+  if count == 0 { return }
+  last = @selected.keys().last()
+  onward = List.filled_by(count, i => ((last else -1) + 1 + i).floor_mod(count))
+  match choice {
+    :next => @selected = Set.of([onward[0]])
+    :previous => @selected = Set.of([((last else 0) - 1).floor_mod(count)])
+    :more | :skip => if onward.first_where(i => not @selected.has(i)) is some(found) {
+      if choice == :skip and last is some(skipped) { @selected.swap_remove(skipped) }
+      @selected.add(found)
+    }
+    :everything => @select_within(water)
+    :nothing => @selected.clear()
   }
 }
 

@@ -1,9 +1,21 @@
 // The keyboard shortcuts.
 import widgets/shortcuts { Command, Listener }
+import ./collage { Choice }
 import ./player
 import ./studio
 
-type Action = play | rain | add | undo | redo
+type Action =
+  | play
+  | rain
+  | add
+  | undo
+  | redo
+  | draw
+  | arrange
+  | select(Choice)
+  | nudge(Int, Int)
+  | resize(Int)
+  | delete
 
 var listener = Listener()
 
@@ -13,12 +25,31 @@ live commands = [
   Command { id: Action.add, label: "Add a drawing", keys: "n" },
   Command { id: Action.undo, label: "Undo", keys: "mod+z" },
   Command { id: Action.redo, label: "Redo", keys: "mod+shift+z" },
+  Command { id: Action.draw, label: "Draw", keys: "d" },
+  Command { id: Action.arrange, label: "Arrange", keys: "a" },
+  Command { id: Action.select(:next), label: "Select the next piece", keys: "s" },
+  Command { id: Action.select(:previous), label: "Select the previous piece", keys: "shift+s" },
+  Command { id: Action.select(:more), label: "Select one more piece", keys: "m" },
+  Command { id: Action.select(:skip), label: "Swap that piece for the next", keys: "shift+m" },
+  Command { id: Action.select(:everything), label: "Select everything", keys: "mod+a" },
+  Command { id: Action.select(:nothing), label: "Select nothing", keys: "escape" },
+  Command { id: Action.nudge(-1, 0), label: "Move left", keys: "left" },
+  Command { id: Action.nudge(1, 0), label: "Move right", keys: "right" },
+  Command { id: Action.nudge(0, -1), label: "Move up", keys: "up" },
+  Command { id: Action.nudge(0, 1), label: "Move down", keys: "down" },
+  Command { id: Action.resize(collage.smaller), label: "Smaller", keys: "-" },
+  Command { id: Action.resize(collage.larger), label: "Larger", keys: "plus" },
+  Command { id: Action.resize(collage.larger), label: "Larger", keys: "shift+plus" },
+  Command { id: Action.resize(collage.larger), label: "Larger", keys: "=" },
+  Command { id: Action.delete, label: "Delete", keys: "delete" },
+  Command { id: Action.delete, label: "Delete", keys: "backspace" },
 ].filter(command => applies(command.id))
 
 fn applies(id: Action) -> Bool {
   match id {
     :play => not studio.is_sketching
-    :rain => studio.is_sketching
+    :select(:nothing) | :nudge(_, _) | :resize(_) | :delete => studio.has_selection
+    :rain | :draw | :arrange | :select(_) => studio.is_sketching
     :add => true
     :undo => studio.can_undo
     :redo => studio.can_redo
@@ -26,6 +57,8 @@ fn applies(id: Action) -> Bool {
 }
 
 pub fn press(key: KeyEvent) {
+  // The listener would take Escape even there.
+  if key.in_text_field { return }
   id = @listener.press(key, @commands) else return
   match id {
     :play => player.toggle()
@@ -33,5 +66,11 @@ pub fn press(key: KeyEvent) {
     :add => studio.add()
     :undo => studio.step_back()
     :redo => studio.step_forward()
+    :draw => studio.choose_draw()
+    :arrange => studio.choose_arrange()
+    :select(choice) => studio.select(choice)
+    :nudge(across, down) => studio.nudge(across, down)
+    :resize(factor) => studio.resize(factor)
+    :delete => studio.delete()
   }
 }

@@ -18,7 +18,7 @@ pub view Puddle() {
   <div
     class="puddle"
     class.watching={studio.is_on_link}
-    class.pointing={studio.is_sketching and studio.own.tool == :arrange}
+    class.pointing={studio.is_arranging}
     on.pointerdown={if event.button == 0 { press(event) }}
     on.pointermove={studio.pen_move(event.id, tip_of(event))}
     on.pointerup={studio.pen_up(event.id, tip_of(event))}
@@ -35,7 +35,7 @@ pub view Puddle() {
       <Frame/>
       if studio.ink.is_empty() {
         <p class="invitation">
-          if studio.own.tool == :draw {
+          if not studio.is_arranging {
             "Sketch a word or a small figure" <small>"Big, simple lines come out best."</small>
           } else {
             "There's nothing to arrange" <small>"Choose Draw or a figure, or type a word."</small>

@@ -2,7 +2,7 @@
 import storage
 import extra/undo
 import widgets/toasts
-import ./collage { Collage }
+import ./collage { Choice, Collage }
 import ./drag { Drag, Spot }
 import ./figures { Figure }
 import ./lettering { Refusal }
@@ -81,6 +81,8 @@ live is_changing = @pen is not none or @shows_word or @pieces != @own.open_piece
 pub live can_undo = @guest is none and (@history.can_undo() or @is_changing)
 pub live can_redo = @guest is none and @history.can_redo() and not @shows_word
 pub live is_on_link = @guest is some(guest) and guest.is_link
+pub live is_arranging = @is_sketching and @own.tool == :arrange
+pub live has_selection = @is_sketching and not @shown.selected.is_empty()
 pub live is_sketching = @guest is none and @own.open is not none
 
 // The open drawing, as it's shown.
@@ -302,6 +304,10 @@ pub fn choose_draw() {
 
 pub fn choose_arrange() { arrange(_ => {}) }
 pub fn add_figure(figure: Figure) { arrange(it => it.add(Piece.of(figure.sketch()))) }
+pub fn select(choice: Choice) { arrange(it => it.choose(choice)) }
+pub fn nudge(across: Int, down: Int) {
+  arrange(it => it.move(across * collage.nudge, down * collage.nudge))
+}
 pub fn resize(factor: Int) { arrange(it => it.resize(factor, collage.center)) }
 pub fn delete() { arrange(it => it.delete()) }
 

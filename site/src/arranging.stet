@@ -10,24 +10,48 @@ import ./studio
 pub view ArrangeTools() {
   <section class="arranging" aria-label="Pieces">
     <div class="segmented" role="group" aria-label="Tool">
-      <button aria-pressed={not studio.is_arranging} data-tip="Draw" data-tip-keys="D" on.click={studio.choose_draw()}>
+      <button
+        aria-pressed={not studio.is_arranging}
+        data-tip="Draw"
+        data-tip-keys="D"
+        on.click={studio.choose_draw()}
+      >
         <Icon name={icons.pencil}/>"Draw"
       </button>
-      <button aria-pressed={studio.is_arranging} data-tip="Move and resize" data-tip-keys="A" on.click={studio.choose_arrange()}>
+      <button
+        aria-pressed={studio.is_arranging}
+        data-tip="Move and resize"
+        data-tip-keys="A"
+        on.click={studio.choose_arrange()}
+      >
         <Icon name={icons.move}/>"Arrange"
       </button>
     </div>
     <div class="changes">
-      <button aria-label="Next piece" data-tip="Select the next piece" data-tip-keys="S" disabled={studio.ink.is_empty()} on.click={studio.select(:next)}>"Next"</button>
-      <button disabled={not studio.has_selection} on.click={studio.resize(collage.smaller)}>"Smaller"</button>
-      <button disabled={not studio.has_selection} on.click={studio.resize(collage.larger)}>"Larger"</button>
+      <button
+        aria-label="Next piece"
+        data-tip="Select the next piece"
+        data-tip-keys="S"
+        disabled={studio.ink.is_empty()}
+        on.click={studio.select(:next)}
+      >
+        "Next"
+      </button>
+      <button disabled={not studio.has_selection} on.click={studio.resize(collage.smaller)}>
+        "Smaller"
+      </button>
+      <button disabled={not studio.has_selection} on.click={studio.resize(collage.larger)}>
+        "Larger"
+      </button>
       <button disabled={not studio.has_selection} on.click={studio.delete()}>"Delete"</button>
     </div>
     <p class="sr-only" role="status">{describe(studio.shown)}</p>
     if studio.is_arranging {
       <p class="muted">
         "Press a line or drag a box to select. Then drag it, or one of its corners."
-        <span class="wide-only">" Or press S for the next piece, M for one more, Shift+M to skip that one, and the arrows, - or + to change them."</span>
+        <span class="wide-only">
+          " Or press S for the next piece, M for one more, Shift+M to skip that one, and the arrows, - or + to change them."
+        </span>
       </p>
     } else {
       <p class="muted">

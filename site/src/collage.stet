@@ -50,9 +50,38 @@ pub spec fn Collage.only_rearranges(self, before: Collage) -> Bool {
     }
 }
 
+// Each selected piece, and each distance between two of them, has been scaled by this one factor.
+spec fn Collage.is_scaled_from(self, before: Collage, factor: Int) -> Bool {
+  require @pieces.size == before.pieces.size
+
+  every i, a in before.pieces {
+    every j, b in before.pieces {
+      if before.selected.has(i) and before.selected.has(j) {
+        @pieces[i].scale == a.scale * factor / fine
+          and ((@pieces[i].left - @pieces[j].left) * fine - (a.left - b.left) * factor).abs() < fine
+          and ((@pieces[i].top - @pieces[j].top) * fine - (a.top - b.top) * factor).abs() < fine
+      }
+    }
+  }
+}
+
 // Moves the selection by whole units, or as many of them as there's room for.
 pub fn Collage.move(edit self, across: Int, down: Int) {
-  claim @only_rearranges(old self)
+  claim @only_rearranges(old self) and @is_scaled_from(old self, fine)
+
+  // It goes all the way if there's room.
+  claim if old @frame() is some(frame) {
+    every i, it in old @pieces {
+      if @selected.has(i) {
+        (if -frame.left <= across * fine <= water_width - frame.right {
+          @pieces[i].left == it.left + across * fine
+        })
+          and (if -frame.top <= down * fine <= water_height - frame.bottom {
+            @pieces[i].top == it.top + down * fine
+          })
+      }
+    }
+  }
 
   frame = @frame() else return
   left = frame.left + fine * across.clamp(-frame.left / fine, (water_width - frame.right) / fine)
@@ -63,17 +92,41 @@ pub fn Collage.move(edit self, across: Int, down: Int) {
 // Scales the selection, as far as its limits allow. An edge that it meets pushes it inward.
 pub fn Collage.resize(edit self, wanted: Int, anchor: Anchor) {
   claim @only_rearranges(old self)
+  claim if old @frame() is some(frame) {
+    @is_scaled_from(old self, (old self).allowed(wanted, frame))
+  }
 
   frame = @frame() else return
-  factor = wanted.clamp(@least_factor(frame), most_factor(frame))
-
-  // Rounding leaves a selection a hair from its limit, and closing that gap wouldn't show.
-  if (factor - fine).abs() * frame.longer_side() < fine * fine { return }
-
+  factor = @allowed(wanted, frame)
   (width, height) = (frame.width() * factor / fine, frame.height() * factor / fine)
   left = frame.left + (frame.width() - width) * anchor.across / 2
   top = frame.top + (frame.height() - height) * anchor.down / 2
   @carry(frame, left.clamp(0, water_width - width), top.clamp(0, water_height - height), factor)
+}
+
+// The nearest factor to the one that's wanted, within the selection's limits.
+fn Collage.allowed(self, wanted: Int, frame: Box) -> Int {
+  proved require water.holds(frame)
+  claim result >= 0 and min(wanted, fine) <= result <= max(wanted, fine)
+  claim frame.width() * result <= water_width * fine
+    and frame.height() * result <= water_height * fine
+  claim @stays_legible(frame, result)
+
+  factor = wanted.clamp(@least_factor(frame), most_factor(frame))
+
+  // Rounding leaves a selection a hair from its limit, and closing that gap wouldn't show.
+  if (factor - fine).abs() * frame.longer_side() < fine * fine { fine } else { factor }
+}
+
+// Nothing shrinks past its least size, or at all if it's already smaller.
+spec fn Collage.stays_legible(self, frame: Box, factor: Int) -> Bool {
+  frame.longer_side() * factor >= min(frame.longer_side(), 2000 * fine) * fine
+    and every i, it in @pieces {
+      if @selected.has(i) and it.shape.words is some(words) {
+        words.letter_height * it.scale * factor
+          >= min(words.letter_height * it.scale, 1000 * fine) * fine
+      }
+    }
 }
 
 fn Collage.least_factor(self, frame: Box) -> Int {
@@ -98,6 +151,14 @@ fn most_factor(frame: Box) -> Int {
 }
 
 fn Collage.carry(edit self, frame: Box, left: Int, top: Int, factor: Int) {
+  proved require @is_within(frame) and factor >= 0
+  proved require 0 <= left and left + frame.width() * factor / fine <= water_width
+  proved require 0 <= top and top + frame.height() * factor / fine <= water_height
+  claim @only_rearranges(old self)
+  claim every i, it in old @pieces {
+    if @selected.has(i) { @pieces[i].is_carried_from(it, frame, left, top, factor) }
+  }
+
   for i in 0..@pieces.size {
     if @selected.has(i) { @pieces[i] = @pieces[i].carried(frame, left, top, factor) }
   }
@@ -139,6 +200,8 @@ pub fn Collage.choose(edit self, choice: Choice) {
 pub fn Collage.selection(self) -> List<Piece> { @selected.map(i => @pieces[i]) }
 
 pub fn Collage.delete(edit self) {
+  claim every i, it in old @pieces { (old @selected).has(i) or @pieces.has(it) }
+
   var kept = List<Piece>()
   for i, it in @pieces {
     if not @selected.has(i) { kept.push(it) }
@@ -164,6 +227,12 @@ pub fn Collage.lone_text(self) -> (Int, Words)? {
 
 // Retypes or removes the text that's selected alone, or else adds a new one.
 pub fn Collage.type_text(edit self, words: Words, strokes: Sketch) {
+  // Typing harms no piece but a text that's selected alone.
+  claim every i, it in old @pieces {
+    @pieces.has(it)
+      or (old @selected.size == 1 and (old @selected).has(i) and it.shape.words is not none)
+  }
+
   (position, known) = @lone_text() else {
     if not strokes.is_empty() { @add(Piece.of(strokes, words)) }
     return

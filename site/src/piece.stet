@@ -114,7 +114,14 @@ pub fn Piece.carried(self, frame: Box, left: Int, top: Int, factor: Int) -> Piec
   }
 }
 
-pub spec fn Piece.is_carried_from(self, before: Piece, frame: Box, left: Int, top: Int, factor: Int) -> Bool {
+pub spec fn Piece.is_carried_from(
+  self,
+  before: Piece,
+  frame: Box,
+  left: Int,
+  top: Int,
+  factor: Int,
+) -> Bool {
   @shape == before.shape
     and @scale == before.scale * factor / fine
     and @left - left == (before.left - frame.left) * factor / fine
@@ -125,7 +132,7 @@ pub spec fn Piece.is_carried_from(self, before: Piece, frame: Box, left: Int, to
 // water, and is smaller only if it would fit nowhere.
 pub fn Piece.fitted(self, middle_of: Box, wanted: Int) -> Piece {
   require wanted >= 0 and water.holds(middle_of)
-  claim result.shape == @shape
+  claim result.shape == @shape and result.scale <= wanted
 
   scale = min(wanted, min(water_width / max(@shape.width, 1), water_height / max(@shape.height, 1)))
   (width, height) = (@shape.width * scale, @shape.height * scale)
@@ -165,7 +172,9 @@ pub fn Piece.lines(self) -> Sketch {
 pub fn Piece.distance_to(self, place: Point) -> F64 {
   var least = F64.infinity()
   for stroke in @lines() {
-    for i, point in stroke { least = min(least, place.distance_to_line(stroke[max(i - 1, 0)], point)) }
+    for i, point in stroke {
+      least = min(least, place.distance_to_line(stroke[max(i - 1, 0)], point))
+    }
   }
 
   least

@@ -54,6 +54,10 @@ fn press(event: PointerEvent) {
 }
 
 fn tip_of(event: PointerEvent) -> Tip {
-  spot = Spot { x: event.x / event.width * F64(pond.width), y: event.y / event.height * F64(pond.height) }
+  spot = Spot {
+    x: event.x / event.width * F64(pond.width),
+    y: event.y / event.height * F64(pond.height),
+  }
+
   Tip { spot, in_window: (event.client_x, event.client_y), pixel: F64(pond.width) / event.width }
 }

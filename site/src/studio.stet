@@ -212,8 +212,8 @@ pub fn type_word(text: Str) {
   if written.pieces != before.open_pieces() { @own.arrange(written) }
 }
 
-// Every command starts with this, so that a stroke, a drag or a word that it interrupts stays in its own
-// drawing.
+// Every command starts with this, so that a stroke, a drag or a word that it interrupts stays in
+// its own drawing.
 fn finish_input() {
   @cue = 0
   if @before_word is some(before) and @shows_word { @history.record(before) }
@@ -302,12 +302,17 @@ pub fn choose_draw() {
   @own.draw()
 }
 
-pub fn choose_arrange() { arrange(_ => {}) }
+pub fn choose_arrange() {
+  arrange(_ => {})
+}
+
 pub fn add_figure(figure: Figure) { arrange(it => it.add(Piece.of(figure.sketch()))) }
 pub fn select(choice: Choice) { arrange(it => it.choose(choice)) }
+
 pub fn nudge(across: Int, down: Int) {
   arrange(it => it.move(across * collage.nudge, down * collage.nudge))
 }
+
 pub fn resize(factor: Int) { arrange(it => it.resize(factor, collage.center)) }
 pub fn delete() { arrange(it => it.delete()) }
 
@@ -332,7 +337,8 @@ pub fn clear() {
 pub fn step_back() { step(is_back: true) }
 pub fn step_forward() { step(is_back: false) }
 
-// A step brings back its tool and its selection, but a drawing that it opens has Draw like any other.
+// A step brings back its tool and its selection, but a drawing that it opens has Draw like any
+// other.
 fn step(is_back: Bool) {
   finish_input()
   was_open = @own.open_id()

@@ -2,7 +2,7 @@
 // These start a program, which a plain `stet test` doesn't allow, so test/screen.sh runs them.
 import test_tabs { BrowserTab, browser_only, css, wait }
 import ./figures { Figure }
-import ./helpers { draw, open_page, rain_and_hold }
+import ./helpers { click_times, draw, exact_ink, open_page, rain_and_hold }
 import ./lettering
 import ./planner
 import ./pond { Sketch }
@@ -108,4 +108,22 @@ test "the screen shows one's own line while sketching, and then only rings" {
   rain_and_hold(tab, 1)
   sharpen()
   expect strays(tab, :wide, "own", shower_of([Figure.heart.sketch()]), 3600).size == 0
+}
+
+test "the screen shows no frame or handle in the rain, and just the rings of what was arranged" {
+  browser_only()
+  set_time_limit(120s)
+  tab = open_in(:wide)
+  tab.click("Draw your own")
+  tab.click("Heart")
+  tab.type("Word", "SAM")
+  click_times(tab, "Smaller", 3)
+  sharpen()
+
+  // This is the middle of the top left handle, where no line is.
+  expect strays(tab, :wide, "arranging", shower_of([]), 0).has((282, 212))
+  arranged: Sketch = exact_ink(tab).map(stroke => stroke.map(((x, y)) => pond.Point { x, y }))
+  rain_and_hold(tab, 1)
+  sharpen()
+  expect strays(tab, :wide, "arranged", shower_of([arranged]), 3600).size == 0
 }

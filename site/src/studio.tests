@@ -1,6 +1,6 @@
 // Keeping drawings from one visit to the next.
 import test_tabs { BrowserTab, css, open_blank_tab }
-import ./helpers { draw, ink, open_page, point_to, settle, strokes_in }
+import ./helpers { draw, exact_ink, ink, open_page, point_to, settle, span_of, strokes_in }
 
 with test_tabs
 
@@ -34,6 +34,35 @@ test "two tabs add to the same drawings, and neither can undo the other's work" 
   expect first.count(css(".preview")) == 2 and first.is_disabled("Undo")
   expect strokes_in(first, "[aria-label='Show drawing 2']") == [[(7, 7), (7, 9)]]
   expect strokes_in(second, "[aria-label='Show drawing 1']") == [[(2, 2), (5, 2)]]
+}
+
+test "two tabs that arrange at once keep each other's pieces, whole and ready to retype" {
+  set_time_limit(120s)
+  first = open_page()
+  first.click("Draw your own")
+  first.type("Word", "li")
+  first.click("Add a drawing")
+  first.click("Star")
+  second = open_page()
+  second.click("Edit drawing 1")
+  second.click("Arrange")
+
+  // The second is in the middle of a drag when the first saves.
+  point_to(second, (9638, 5000))
+  second.pointer_down()
+  point_to(second, (13_638, 5000))
+  first.click("Smaller")
+  second.pointer_up()
+  settle()
+  for tab in [first, second] {
+    tab.reload()
+    expect drawings_in(tab) == [[6, 10], [8], [10, 14]]
+    tab.click("Edit drawing 2")
+    expect span_of(exact_ink(tab)).is_across(4960, 11_040)
+    tab.click("Edit drawing 3")
+    tab.press("s")
+    expect tab.value("Word") == "LI"
+  }
 }
 
 test "sketching goes on when nothing can be saved" {

@@ -16,7 +16,7 @@ It's written in Stet. Stet's pages are experimental, and this one has been tried
 - **A drawing is made of pieces:** texts, figures and single strokes. A new text or figure arrives in the middle, selected, and keeps what's there. A drawing opens with the **Draw** tool, which selects nothing, and **Clear** goes back to it.
 - **Arrange** them with the other tool.
   - A press selects the piece whose line is nearest, within 20 pixels, and the newest in a tie. The selection stays if that piece is in it, or if no line is near and the press is inside its frame. Any other press deselects, and dragging from there selects the pieces that are wholly inside the box.
-  - Dragging moves the selection as far as the water's edge. A corner handle resizes it from the opposite corner. **Smaller** and **Larger** scale it by 4/5 and 5/4 about its center. Growing past an edge pushes it inward, until it spans the water. A dot by itself has no size to change.
+  - Dragging moves the selection as far as the water's edge. A corner handle resizes it from the opposite corner, and takes a press that's on it, or that's close by and nearer to it than to any line. **Smaller** and **Larger** scale it by 4/5 and 5/4 about its center. Growing past an edge pushes it inward, until it spans the water. A dot by itself has no size to change.
   - Shrinking stops when any text's letters are a tenth of the water's height, or the selection's longer side is a fifth of it. What's already smaller doesn't shrink.
   - Each drag, resize, arrow, deletion or spell of typing is one Undo, unless it changes nothing. A spell of typing lasts until you do something else to the drawings. Undo brings back the tool and the selection too, unless it opens another drawing.
 - **Text** breaks at spaces into three centered lines at most, each with as many words as fit in twelve characters. It can have A to Z, ÀÁÂÃÄÅÇÈÉÊËÌÍÎÏÑÒÓÔÕÖÙÚÛÜÝ, digits and `! ? . , ' - +`, in either case.
@@ -26,7 +26,7 @@ It's written in Stet. Stet's pages are experimental, and this one has been tried
 - **Allow fewer drops,** and see how few the picture can survive on. Every number on the slider is a real limit, which stays the same when the drawings change. If they need fewer, the page says how many. **No limit** lifts it, and turning that off allows just the number that now falls.
   - The limit on your own drawings is kept in your browser, and every tab takes the one that was set last. If none was saved, or it can't be read, there's no limit. One that can't be saved holds until you reload, and the page says that it couldn't save.
   - The sample and each link open with no limit. One that you set on them lasts only while they're shown, and never touches your own.
-- **Line up** as many as six drawings. Pressing on the rain starts another, and the list lets you edit, move or remove them. They're kept in your browser, pieces and all. In those that were saved before there were pieces, each stroke is one. If two tabs change them at once, what each drew is kept, or left for Undo if that's more than six. A tab that says it couldn't save never writes over another's drawings, and may lose its own at a reload.
+- **Line up** as many as six drawings. Pressing on the rain starts another, and the list lets you edit, move or remove them. They're kept in your browser, pieces and all. In those that were saved before there were pieces, each stroke is one. A tab that still has the page of that time can't read pieces, and has to be reloaded before it's drawn in. If two tabs change them at once, what each drew is kept, or left for Undo if that's more than six. A tab that says it couldn't save never writes over another's drawings, and may lose its own at a reload.
 - **Copy link** sends them to a friend, who sees each one first in the rain, and only then in the list. A press on a link's water only pauses or plays it. The link holds the drawings' lines, but not their pieces or your limit on drops. It can have up to 5,000 strokes in all, a dot being a stroke. With more it isn't copied or opened, and the page says that it holds too much to rain. Your own saved drawings are never refused.
 
 The water never shifts during a press, even on a phone that's scrolled down.
@@ -55,7 +55,7 @@ The water's height is the sum of all the rings, each a crest between two troughs
 
 - Proved: a ring's radius is the shared speed times its age, and its center stays where its drop landed. Whenever a frame is painted, it's given one ring for each of the shower's drops that has landed and not yet faded, and no other. The painter passes on the picture of those rings untouched, and nothing else. The compiler lets only screen.stet use a canvas, and only the painter give it a picture.
 - Only tested: turning those rings into pixels, the few lines of screen.stet that copy them, and keeping the canvas up to date. At each size that's painted, every pixel's height, glow and color are compared with plain versions. Still water is one smooth fade from top to bottom, and a ring shows only near itself and looks the same anywhere. Page tests compare a sample of the canvas's pixels with the rings that should be there.
-- Only tested, by `stet test --scripts` and not by a plain `stet test`: that nothing is laid over the canvas or changes its colors. Screenshots of the water are compared with the picture of its rings, exactly and at every pixel. They show the sample at picture 2, held and then playing under the pointer, in each of the three layouts. In the widest, they also show a line being sketched, which has to be all that differs from still water, and a drawing of one's own in the rain.
+- Only tested, by `stet test --scripts` and not by a plain `stet test`: that nothing is laid over the canvas or changes its colors. Screenshots of the water are compared with the picture of its rings, exactly and at every pixel. They show the sample at picture 2, held and then playing under the pointer, in each of the three layouts. In the widest, they also show a line being sketched, which has to be all that differs from still water, and a drawing of one's own in the rain, both as it arrived and after arranging.
 - That check can't see the water's outermost pixel or its rounded corners. Nor can it see a style that applies only in another state, window size or browser, or partway through an animation. Notices, tooltips, the link's dialog and the invitation to sketch can lie over the water, and none is up in those screenshots.
 
 **The shower uses no more than the allowed number of drops.**
@@ -68,6 +68,17 @@ The water's height is the sum of all the rings, each a crest between two troughs
 - Proved, for a whole plan in the order that it's returned: each drop supplies some line that the drops before it left uncovered, and no candidate that's left supplies more. A new coat (see below) begins only when none could add to this one, and the plan ends only when none could add to the last, or at 3,000 drops. Every ring that's tried is a candidate until it's picked, unless it hugs the line.
 - Proved: each of a plan's drops is timed for one picture, and credited once with each of that picture's marks that its ring covers at that moment, and with no others. Its ring isn't on the water at any other picture's moment, or when the shower begins or ends.
 - Only tested: placing the marks, the geometry of "covers" and "hugs", which rings are tried and that they're enough to draw the line, and that the page plays the plan for its drawings. A real plan of about 1,500 drops is also recounted from scratch. A drop is the best of the candidates that were tried, and not of every possible drop.
+
+**Moving or resizing changes only the selected pieces, and only their place and size. They stay whole, in proportion and on the water.**
+
+- Proved: a piece is always wholly on the water. Its lines are every point of the strokes that it arrived with, at one scale across and down, to the nearest unit. A move, a resize or a drag leaves the other pieces as they were, and keeps each selected one's strokes and text. A move or a resize scales the selected pieces and the distances between them by one factor, which is 1 for a move. A move goes all the way if there's room. A resize's factor never takes the selection's frame or any text's letters past their limits.
+- Proved: deleting keeps every piece that isn't selected, and typing keeps every piece but a text that's selected alone. A box selects just the pieces whose boxes are inside it.
+- Only tested: that a piece's box and the frame fit their lines closely, that a resize goes as far as it may and about the right place, where a retyped text goes, which piece or handle a press takes, that each button, key and drag asks for the right change, and what's one Undo. Random moves and resizes are compared with plain geometry.
+
+**The rain, a reload and a link get just the lines that were arranged. Frames and handles show only while you sketch.**
+
+- Proved: nothing is selected but with Arrange on, and that's only while a drawing is open. Asking for rain changes nothing while a text is refused.
+- Only tested: all the rest. The sketch, the rain and a link take their lines from the pieces by one function. Page tests compare the sketch with a link's lines and with a reload's, point for point, and with the rain by a screenshot.
 
 It's also proved that a lineup holds one to six drawings, of which only the one being sketched can be blank, and that adding, sketching on, moving or removing one keeps the others. So is that joining two tabs' lists loses no new drawing, though fitting the result into six and saving it are only tested. So is that a link's drawings are taken in only if they have at most 5,000 strokes, though the count itself is only tested. Sketching, lettering, playback, saving, the rest of links, how bright the light is and the painter's changes of resolution are only tested. The tests of slow frames and of a clipboard that refuses use fakes.
 
@@ -97,8 +108,9 @@ It's all in site/src, but for test/screen.sh and the reader of screenshots in te
 |-|-|
 | Planning | pond, rings, marks, cover, planner, schedule, shower, and the lemmas in proofs/cover |
 | Painting | waves, light, blur and water, which run as Wasm, painter, which lowers the resolution if frames are slow, and screen |
-| Other rules | lineup, timeline, packing, outline, lettering, figures |
+| Pieces | piece, collage (a drawing's pieces and its selection), drag |
+| Other rules | lineup, timeline, packing, saving, outline, lettering, figures |
 | State | studio, player, keys |
-| Views | app, puddle, tools, transport, weather, gallery, sharing, lines |
+| Views | app, puddle, tools, arranging, transport, weather, gallery, sharing, lines |
 
-The page uses Stet's look, icons, sortable list, undo, dialog, toasts, tooltips and shortcuts. It leaves out extra/zoomable, since a drag on the water has to draw, and widgets/range_slider, since each slider here has one thumb.
+The page uses Stet's look, icons, sortable list, undo, dialog, toasts, tooltips and shortcuts. It leaves out extra/zoomable, since a drag on the water has to draw or arrange, extra/gestures, which pans and pinches a whole picture and holds back the start of a drag, and widgets/range_slider, since each slider here has one thumb.

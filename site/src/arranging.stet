@@ -12,7 +12,7 @@ pub view ArrangeTools() {
     <div class="segmented" role="group" aria-label="Tool">
       <button
         aria-pressed={not studio.is_arranging}
-        data-tip="Draw"
+        data-tip="Draw by hand"
         data-tip-keys="D"
         on.click={studio.choose_draw()}
       >

@@ -77,6 +77,7 @@ pub type Piece {
 // A piece that lies just where its strokes are.
 pub fn Piece.of(take strokes: Sketch, take words: Words? = none) -> Piece {
   require not strokes.is_empty() and not strokes[0].is_empty()
+  claim result.shape.strokes == strokes and result.shape.words == words
 
   shape = Shape.of(strokes, words)
 

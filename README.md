@@ -26,8 +26,13 @@ It's written in Stet. Stet's pages are experimental, and this one has been tried
 - **Allow fewer drops,** and see how few the picture can survive on. Every number on the slider is a real limit, which stays the same when the drawings change. If they need fewer, the page says how many. **No limit** lifts it, and turning that off allows just the number that now falls.
   - The limit on your own drawings is kept in your browser, and every tab takes the one that was set last. If none was saved, or it can't be read, there's no limit. One that can't be saved holds until you reload, and the page says that it couldn't save.
   - The sample and each link open with no limit. One that you set on them lasts only while they're shown, and never touches your own.
+- **Keep sharp,** on any of your own drawings, gives it all of the drops that it gets with No limit. The others share the rest, in the order that their drops are picked.
+  - The limit still holds. If it's less than the sharp drawings need, they share all of it, the others get none, and the page says how many they need.
+  - Each picture is lit as it would be if a plain limit gave it those drops, and the light changes gradually from one picture's moment to the next.
+  - Toggling it in the rain holds that picture, once the drops are timed. Each toggle is one Undo.
+  - The choice stays with its drawing through edits, Clear, moves and reloads, and other tabs take it up. It's off in a new drawing, and in those that were saved before there was a choice. The sample and links have none.
 - **Line up** as many as six drawings. Pressing on the rain starts another, and the list lets you edit, move or remove them. They're kept in your browser, pieces and all. In those that were saved before there were pieces, each stroke is one. A tab that still has the page of that time can't read pieces, and has to be reloaded before it's drawn in. If two tabs change them at once, what each drew is kept, or left for Undo if that's more than six. A tab that says it couldn't save never writes over another's drawings, and may lose its own at a reload.
-- **Copy link** sends them to a friend, who sees each one first in the rain, and only then in the list. A press on a link's water only pauses or plays it. The link holds the drawings' lines, but not their pieces or your limit on drops. It can have up to 5,000 strokes in all, a dot being a stroke. With more it isn't copied or opened, and the page says that it holds too much to rain. Your own saved drawings are never refused.
+- **Copy link** sends them to a friend, who sees each one first in the rain, and only then in the list. A press on a link's water only pauses or plays it. The link holds the drawings' lines, but not their pieces, which are kept sharp, or your limit on drops. It can have up to 5,000 strokes in all, a dot being a stroke. With more it isn't copied or opened, and the page says that it holds too much to rain. Your own saved drawings are never refused.
 
 The water never shifts during a press, even on a phone that's scrolled down.
 
@@ -62,6 +67,8 @@ The water's height is the sum of all the rings, each a crest between two troughs
 
 - Proved: a shower never holds more drops than it was allowed, and no frame is given more rings than that. The drops are the plan's first picks, and as many of those as are allowed. Asking for a number of drops makes just that number the limit, and then that many fall, or the whole plan if it has fewer. Asking while the sample or a link is shown leaves your own limit as it was. The allowance is for all the drawings together. Each picture's counts of drops and of covered line are about just the drops that fall. A shower has a percentage of line drawn just when its marks have the usual spacing.
 - Only tested: that the slider and the switch ask for their numbers, that the limit outlasts a change to the drawings, a reload and a visit to a link, that the sample and links open with none, and adding up and showing the figures. On some zigzags, the percentage is compared with the line itself, to within two points.
+
+**A drawing's drops are always the first of those that it gets with No limit, in the same places and at the same times. With No limit, or with nothing kept sharp, they're just the plan's first drops, under one light.**
 
 **Each drop is picked for how much still uncovered line it supplies.**
 

@@ -21,6 +21,9 @@ pub fn moment_of(picture: Int) -> Int {
 // The same for claims, whose numbers can't overflow.
 pub spec fn exact_moment_of(picture: Int) -> Int { first_moment + picture * gap }
 
+// The picture that a drop is timed for, which is the next to form after it lands.
+pub fn picture_of(drop: Drop) -> Int { (drop.lands_at - first_moment).floor_div(gap) + 1 }
+
 // The water is still again by this time.
 pub fn duration_of(pictures: Int) -> Int { moment_of(pictures) }
 

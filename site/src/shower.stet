@@ -1,7 +1,9 @@
 // The drops that really fall, which are the best of a plan's, up to the number that's allowed.
+// The pictures that are kept sharp get theirs first.
 import ./cover { Candidate }
 import ./planner { Plan }
 import ./rings { Drop, Ring }
+import ./schedule { picture_of }
 
 // Rings overlap, so a plain line ends up to this many times as deep as its coats.
 const most_overlap = 1.125
@@ -9,9 +11,11 @@ const most_overlap = 1.125
 // How well one picture comes out. `layers` adds up the rings on all of its marks.
 pub data Coverage { drops: Size, marks: Size, touched: Size, layers: Int }
 
-// `coat` is the one that the last drop was picked for.
+// `sharp_need` is how many drops the sharp pictures get with no limit. `coat` is the one that the
+// last drop was picked for.
 pub type Shower {
   pub readonly allowed: Size,
+  pub readonly sharp_need: Size,
   pub readonly drops: List<Drop>,
   pub readonly pictures: List<Coverage>,
   coat: Int,
@@ -19,25 +23,73 @@ pub type Shower {
 }
   claim @drops.size <= @allowed
 
-pub fn Shower.new(plan: Plan, allowed: Size) -> Shower {
+// `sharp` has the numbers of the pictures that are kept sharp.
+pub fn Shower.new(plan: Plan, allowed: Size, sharp: [Int] = []) -> Shower {
+  spec due = due_picks(plan.picks, allowed, sharp)
+
   claim result.allowed == allowed and result.drops.size == min(allowed, plan.picks.size)
-  claim every i, drop in result.drops { drop == plan.picks[i].drop }
+  claim result.drops == due.map(pick => pick.drop)
   claim result.is_coarse == plan.is_coarse
+
+  // With no limit, or with nothing kept sharp, the drops are just the plan's first.
+  claim if sharp.is_empty() or allowed >= plan.picks.size {
+    every i, drop in result.drops { drop == plan.picks[i].drop }
+  }
 
   // The figures are about the drops that fall, and not the ones that were left out.
   claim result.pictures.size == plan.mark_counts.size
   claim every picture, coverage in result.pictures {
-    measures(coverage, picture, plan.picks[..result.drops.size], plan.mark_counts)
+    measures(coverage, picture, due, plan.mark_counts)
   }
 
-  picks = plan.picks[..min(allowed, plan.picks.size)]
+  sharp_need = plan.picks.count(pick => is_sharp(pick, sharp))
+  picks = share_out(plan.picks, allowed, sharp)
   Shower {
     allowed,
+    sharp_need,
     drops: picks.map(pick => pick.drop),
     pictures: coverages(picks, plan.mark_counts),
     coat: last_coat(picks),
     is_coarse: plan.is_coarse,
   }
+}
+
+fn is_sharp(pick: Candidate, sharp: [Int]) -> Bool { sharp.has(picture_of(pick.drop)) }
+
+// The picks queue for the drops that are allowed, with the sharp pictures' ahead of all the others.
+spec fn place_in_queue(picks: [Candidate], at: Int, sharp: [Int]) -> Int {
+  require 0 <= at < picks.size
+
+  if is_sharp(picks[at], sharp) {
+    picks[..at].count(pick => is_sharp(pick, sharp))
+  } else {
+    picks.count(pick => is_sharp(pick, sharp))
+      + picks[..at].count(pick => not is_sharp(pick, sharp))
+  }
+}
+
+spec fn due_picks(picks: [Candidate], allowed: Int, sharp: [Int]) -> [Candidate] {
+  range_list(0, picks.size)
+    .filter(at => place_in_queue(picks, at, sharp) < allowed)
+    .map(at => picks[at])
+}
+
+// The picks that fall, still in the plan's order.
+fn share_out(picks: [Candidate], allowed: Size, sharp: [Int]) -> List<Candidate> {
+  claim result == due_picks(picks, allowed, sharp)
+
+  var sharp_left = min(allowed, picks.count(pick => is_sharp(pick, sharp)))
+  var thin_left = allowed - sharp_left
+  var falling = List<Candidate>()
+  for pick in picks {
+    edit left = if is_sharp(pick, sharp) { sharp_left } else { thin_left }
+    if left > 0 {
+      left -= 1
+      falling.push(pick)
+    }
+  }
+
+  falling
 }
 
 // The last drop brought the barest of its marks up to its coat.

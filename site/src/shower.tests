@@ -1,3 +1,5 @@
+import ./figures { Figure }
+import ./lettering
 import ./pond { Point, Sketch }
 import ./schedule
 
@@ -81,4 +83,54 @@ test "six huge scribbles get 3,000 drops and no more, and each gets its share" {
 test "a dot by the edge gets all of its rings" {
   shower = Shower(planner.plan([[[at(150, 300)]]]), 3000)
   expect rings_through(shower, at(150, 300), 3600) == 8
+}
+
+fn sample_plan() -> Plan {
+  planner.plan([Figure.umbrella.sketch(), lettering.write("rain"), Figure.fish.sketch()])
+}
+
+fn counts(shower: Shower) -> List<Int> { shower.pictures.map(picture => Int(picture.drops)) }
+
+test "sharp pictures get all of their drops, and the others share the rest" {
+  plan = sample_plan()
+  expect counts(Shower(plan, 1549, [1])) == [438, 613, 498]
+  expect counts(Shower(plan, 800)) == [221, 322, 257]
+  expect counts(Shower(plan, 800, [1])) == [85, 613, 102]
+  expect counts(Shower(plan, 1200, [1])) == [272, 613, 315]
+  expect counts(Shower(plan, 1200, [1, 2])) == [89, 613, 498]
+}
+
+test "sharp pictures that need more than the limit share just that" {
+  plan = sample_plan()
+  expect counts(Shower(plan, 614, [1])).sum() == 614 and counts(Shower(plan, 614, [1]))[1] == 613
+  for allowed in [1, 612, 613] { expect counts(Shower(plan, allowed, [1])) == [0, allowed, 0] }
+  expect counts(Shower(plan, 579, [1, 2])) == [0, 322, 257]
+  expect Shower(plan, 579, [1, 2]).sharp_need == 1111
+  expect Shower(plan, 800, [0, 1, 2]).drops == Shower(plan, 800).drops
+}
+
+type Picture = Int where 0 <= it < 4
+type Few = Int where 0 <= it <= 40
+
+// Four pictures of one mark each, with a different drop for each of these.
+fn plan_of(pictures: [Picture]) -> Plan {
+  picks = List.filled_by(pictures.size, i => {
+    ring = Ring { center: at(i % 16_000, 0), radius: if i % 2 == 0 { 300 } else { 3400 } }
+    Candidate { drop: ring.drop_for(schedule.moment_of(pictures[i])), marks: [u32(pictures[i])] }
+  })
+
+  Plan { picks, mark_counts: [1, 1, 1, 1] }
+}
+
+test "the drops are those that a plain sort would put first" (
+  pictures: List<Picture>,
+  allowed: Few,
+  sharp: List<Picture>,
+) {
+  plan = plan_of(pictures)
+  queue = List.filled_by(pictures.size, i => Int(i)).sorted_by(i => not sharp.has(pictures[i]))
+  falling = queue[..min(allowed, queue.size)].sorted()
+  shower = Shower(plan, allowed, sharp.map(picture => Int(picture)))
+  expect shower.drops == falling.map(i => plan.picks[i].drop)
+  expect counts(shower) == [0, 1, 2, 3].map(picture => falling.count(i => pictures[i] == picture))
 }

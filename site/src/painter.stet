@@ -32,7 +32,7 @@ pub BrowserStopwatch is Stopwatch {
 // All that a picture of the water depends on.
 data Scene { on_water: List<Ring>, depth: F64, lamp: F64 }
 
-live scene = Scene { on_water: player.on_water, depth: player.rain.line_depth(), lamp: player.lamp }
+live scene = Scene { on_water: player.on_water, depth: player.rain.line_depth_at(player.time), lamp: player.lamp }
 
 pub fn keep_painted(canvas: HTMLCanvasElement) {
   // Every frame has the rings of the drops that are allowed, and no others.

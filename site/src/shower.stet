@@ -11,14 +11,14 @@ const most_overlap = 1.125
 // How well one picture comes out. `layers` adds up the rings on all of its marks.
 pub data Coverage { drops: Size, marks: Size, touched: Size, layers: Int }
 
-// `sharp_need` is how many drops the sharp pictures get with no limit. `coat` is the one that the
-// last drop was picked for.
+// `sharp_need` is how many drops the sharp pictures get with no limit. `line_depths` has what each
+// picture's light is set for.
 pub type Shower {
   pub readonly allowed: Size,
   pub readonly sharp_need: Size,
   pub readonly drops: List<Drop>,
   pub readonly pictures: List<Coverage>,
-  coat: Int,
+  line_depths: List<F64>,
   is_coarse: Bool,
 }
   claim @drops.size <= @allowed
@@ -44,12 +44,24 @@ pub fn Shower.new(plan: Plan, allowed: Size, sharp: [Int] = []) -> Shower {
 
   sharp_need = plan.picks.count(pick => is_sharp(pick, sharp))
   picks = share_out(plan.picks, allowed, sharp)
+
+  // A picture is lit as it would be if a plain limit gave it these drops.
+  (sharp_depth, thin_depth) = (
+    line_depth(plan, plain_limit(plan.picks, allowed, pick => is_sharp(pick, sharp))),
+    line_depth(
+      plan,
+      plain_limit(plan.picks, max(allowed - sharp_need, 0), pick => not is_sharp(pick, sharp)),
+    ),
+  )
+
   Shower {
     allowed,
     sharp_need,
     drops: picks.map(pick => pick.drop),
     pictures: coverages(picks, plan.mark_counts),
-    coat: last_coat(picks),
+    line_depths: List.filled_by(plan.mark_counts.size, picture => {
+      if sharp.has(picture) { sharp_depth } else { thin_depth }
+    }),
     is_coarse: plan.is_coarse,
   }
 }
@@ -92,15 +104,46 @@ fn share_out(picks: [Candidate], allowed: Size, sharp: [Int]) -> List<Candidate>
   falling
 }
 
+// The highest limit that, with nothing kept sharp, lets no more than `count` picks of a kind fall.
+fn plain_limit(picks: [Candidate], count: Size, is_of_kind: fn(Candidate) -> Bool) -> Size {
+  var found = 0
+  for at, pick in picks {
+    if is_of_kind(pick) { found += 1 }
+    if found > count { return at }
+  }
+
+  picks.size
+}
+
 // The last drop brought the barest of its marks up to its coat.
 fn last_coat(picks: [Candidate]) -> Int {
   last = picks.last() else return 0
   last.marks.map(mark => Int(picks.count(pick => pick.marks.has(mark)))).min() else 0
 }
 
-// How many rings can be expected along a line. They pile up far deeper on a blot, and light that
-// was set for those would leave the lines dark.
-pub fn Shower.line_depth(self) -> F64 { min(@overall().depth(), F64(@coat) * most_overlap) }
+// How many rings can be expected along a line, from the plan's first drops. They pile up far deeper
+// on a blot, and light that was set for those would leave the lines dark.
+fn line_depth(plan: Plan, limit: Size) -> F64 {
+  (picks, marks) = (plan.picks[..limit], plan.mark_counts.sum())
+  if marks == 0 { return 0.0 }
+  min(F64(picks.sum(pick => pick.marks.size)) / F64(marks), F64(last_coat(picks)) * most_overlap)
+}
+
+// The depth that the light is set for. It eases from each picture's to the next one's, between
+// their moments.
+pub fn Shower.line_depth_at(self, time: Int) -> F64 {
+  var depth = @line_depths.first() else return 0.0
+  for picture in 1..@line_depths.size {
+    if time >= schedule.moment_of(picture) {
+      depth = @line_depths[picture]
+    } else if time > schedule.moment_of(picture - 1) {
+      share = F64(time - schedule.moment_of(picture - 1)) / F64(schedule.gap)
+      depth += (@line_depths[picture] - depth) * share * share * (3.0 - 2.0 * share)
+    }
+  }
+
+  depth
+}
 
 // These are the rings that the plan's first drops make at this time, and there are no more of them
 // than the limit.

@@ -109,6 +109,32 @@ test "sharp pictures that need more than the limit share just that" {
   expect Shower(plan, 800, [0, 1, 2]).drops == Shower(plan, 800).drops
 }
 
+// The depth that the light is set for at each of three pictures' moments.
+fn lights(shower: Shower) -> List<F64> { [3600, 7500, 11_400].map(at => shower.line_depth_at(at)) }
+
+test "each picture is lit as it is when a plain limit gives it the same drops" {
+  plan = sample_plan()
+  (thin, full) = (lights(Shower(plan, 321))[0], lights(Shower(plan, 1549))[0])
+
+  // At 321, the line is getting its second coat.
+  expect counts(Shower(plan, 321)) == [85, 134, 102] and thin == 2.0 * most_overlap and full > 8.0
+  expect lights(Shower(plan, 800, [1])) == [thin, full, thin]
+
+  // That goes for sharp pictures too, if the limit cuts them short.
+  expect lights(Shower(plan, 800, [0, 1, 2])) == lights(Shower(plan, 800))
+  expect lights(Shower(plan, 579, [1, 2]))[1].is_near(lights(Shower(plan, 800))[1], 0.02)
+}
+
+test "the light never jumps, and is steady with no limit or nothing sharp" {
+  plan = sample_plan()
+  (mixed, plain, full) = (Shower(plan, 620, [1]), Shower(plan, 800), Shower(plan, 1549, [1]))
+  (plain_depth, full_depth) = (plain.overall().depth(), Shower(plan, 1549).line_depth_at(0))
+  for time in 0..schedule.duration_of(3) {
+    expect mixed.line_depth_at(time + 1).is_near(mixed.line_depth_at(time), 0.004)
+    expect plain.line_depth_at(time) == plain_depth and full.line_depth_at(time) == full_depth
+  }
+}
+
 type Picture = Int where 0 <= it < 4
 type Few = Int where 0 <= it <= 40
 

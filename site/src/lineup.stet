@@ -6,7 +6,10 @@ import ./schedule { max_pictures }
 
 // The newest piece is last.
 pub type Pieces = List<Piece>
-pub data Drawing { key id: Int, pieces: Pieces }
+pub data Drawing { key id: Int, pieces: Pieces, is_sharp: Bool = false }
+
+// All of a drawing but its id, which means nothing outside its tab.
+pub data Content { pieces: Pieces, is_sharp: Bool = false }
 
 pub type Tool = draw | arrange
 
@@ -31,23 +34,26 @@ pub fn Lineup.new() -> Lineup {
 }
 
 // Takes as many of the drawings as fit, ready to rain.
-pub fn Lineup.of(drawings: [Pieces]) -> Lineup {
+pub fn Lineup.of(drawings: [Content]) -> Lineup {
   var lineup = Lineup()
-  for pieces in drawings[..min(drawings.size, max_pictures)] {
+  for content in drawings[..min(drawings.size, max_pictures)] {
     lineup.add()
-    lineup.replace_pieces(pieces)
+    lineup.replace_pieces(content.pieces)
+    if lineup.open_id() is some(id) { lineup.keep_sharp(id, content.is_sharp) }
   }
 
   lineup.close()
   lineup
 }
 
-// The pieces of each drawing that has any.
-pub fn Lineup.contents(self) -> List<Pieces> {
-  @drawings.map(drawing => drawing.pieces).filter(pieces => not pieces.is_empty())
+// Each drawing that has any pieces.
+pub fn Lineup.contents(self) -> List<Content> {
+  @drawings
+    .filter(drawing => not drawing.pieces.is_empty())
+    .map(drawing => Content { pieces: drawing.pieces, is_sharp: drawing.is_sharp })
 }
 
-pub fn Lineup.sketches(self) -> List<Sketch> { @contents().map(pieces => piece.lines_of(pieces)) }
+pub fn Lineup.sketches(self) -> List<Sketch> { @contents().map(it => piece.lines_of(it.pieces)) }
 
 pub fn Lineup.open_pieces(self) -> Pieces {
   if @open is some(open) { @drawings[open].pieces } else { [] }
@@ -108,9 +114,21 @@ pub fn Lineup.replace_pieces(edit self, take pieces: Pieces) {
   if @open is some(open) { @drawings[open].pieces = pieces }
 }
 
+pub fn Lineup.keep_sharp(edit self, id: Int, is_sharp: Bool) {
+  claim @open == old @open and @tool == old @tool and @selected == old @selected
+  claim @drawings.size == old @drawings.size
+  claim every i, before in old @drawings {
+    @drawings[i] == if old @position_of(id) == i { Drawing { ..before, is_sharp } } else { before }
+  }
+
+  if @position_of(id) is some(position) { @drawings[position].is_sharp = is_sharp }
+}
+
+// Even the open drawing stays as sharp as it was.
 spec fn Lineup.only_changes_open(self, before: Lineup) -> Bool {
   @open == before.open
     and @drawings.size == before.drawings.size
+    and (every i, drawing in @drawings { drawing.is_sharp == before.drawings[i].is_sharp })
     and every i, drawing in @drawings { @open == i or drawing == before.drawings[i] }
 }
 
@@ -178,7 +196,7 @@ pub fn Lineup.position_of(self, id: Int) -> Int? {
 
 // Joins what two tabs have each made of the `known` drawings. If both have changed them, this tab's
 // new and edited ones go after the other's, and there may be more than a lineup can hold.
-pub fn merged(known: [Pieces], mine: [Pieces], theirs: [Pieces]) -> List<Pieces> {
+pub fn merged(known: [Content], mine: [Content], theirs: [Content]) -> List<Content> {
   // Nothing that either tab drew is lost.
   claim every drawing in mine { known.has(drawing) or result.has(drawing) }
   claim every drawing in theirs { known.has(drawing) or result.has(drawing) }

@@ -1,5 +1,8 @@
 fn dot(x: pond.X) -> Piece { Piece.of([[pond.Point { x, y: 0 }]]) }
 
+fn thin(x: pond.X) -> Content { Content { pieces: [dot(x)] } }
+fn sharp(x: pond.X) -> Content { Content { pieces: [dot(x)], is_sharp: true } }
+
 // Drawings with the ids 0, 1 and so on, each of which is a dot at its id. The last is open.
 fn lineup_of(count: Int) -> Lineup {
   var lineup = Lineup()
@@ -17,7 +20,7 @@ test "adding twice makes one blank, which is dropped if it stays blank" {
   var lineup = lineup_of(2)
   lineup.add()
   lineup.add()
-  expect ids(lineup) == [0, 1, 2] and lineup.contents() == [[dot(0)], [dot(1)]]
+  expect ids(lineup) == [0, 1, 2] and lineup.contents() == [thin(0), thin(1)]
   lineup.reopen(0)
   expect ids(lineup) == [0, 1] and lineup.open_pieces() == [dot(0)]
 }
@@ -47,6 +50,20 @@ test "removing the last drawing leaves still water to sketch on" {
   lineup.remove(0)
   lineup.close()
   expect lineup == Lineup()
+}
+
+test "a drawing stays sharp when it's cleared, redrawn and moved, and a new one isn't" {
+  var lineup = Lineup.of([thin(0), sharp(1)])
+  lineup.reopen(1)
+  lineup.replace_pieces([])
+  lineup.add_piece(dot(7))
+  lineup.move(1, 0)
+  lineup.add()
+  lineup.add_piece(dot(8))
+  expect lineup.contents() == [sharp(7), thin(0), thin(8)]
+  lineup.keep_sharp(1, false)
+  lineup.keep_sharp(0, true)
+  expect lineup.contents() == [thin(7), sharp(0), thin(8)]
 }
 
 type Id = Int where 0 <= it <= 3

@@ -1,32 +1,43 @@
 // Drawings as they're kept in the browser.
 import json { Json }
 import ./lettering { Words }
+import ./lineup { Content }
 import ./packing
 import ./piece { Piece }
 import ./schedule { max_pictures }
 
-// `strokes` are those that the piece arrived with, packed as for a link.
-pub data SavedPiece { strokes: Text, words: Words? = none, left: Int, top: Int, scale: Int }
+// `strokes` are those that the piece arrived with, packed as for a link. A drawing that's kept
+// sharp says so on each of its pieces, where a tab that still has an older page can read past it.
+pub data SavedPiece {
+  strokes: Text,
+  words: Words? = none,
+  left: Int,
+  top: Int,
+  scale: Int,
+  sharp: Bool? = none,
+}
+
 pub SavedPiece is Json
 
 pub type Saved = List<List<SavedPiece>>
 
-pub fn to_saved(drawings: [List<Piece>]) -> Saved {
-  drawings.map(pieces => {
-    pieces.map(it => SavedPiece {
+pub fn to_saved(drawings: [Content]) -> Saved {
+  drawings.map(drawing => {
+    drawing.pieces.map(it => SavedPiece {
       strokes: packing.pack([it.shape.strokes]),
       words: it.shape.words,
       left: it.left,
       top: it.top,
       scale: it.scale,
+      sharp: if drawing.is_sharp { true } else { none },
     })
   })
 }
 
 // This is none unless every piece is whole and on the water, and the drawings would fit a shower.
-pub fn from_saved(saved: Saved) -> List<List<Piece>>? {
+pub fn from_saved(saved: Saved) -> List<Content>? {
   if saved.size > max_pictures or saved.has([]) { return none }
-  var drawings = List<List<Piece>>()
+  var drawings = List<Content>()
   for drawing in saved {
     var pieces = List<Piece>()
     for it in drawing {
@@ -34,7 +45,7 @@ pub fn from_saved(saved: Saved) -> List<List<Piece>>? {
       pieces.push(try Piece.of(strokes, it.words).at(it.left, it.top, it.scale))
     }
 
-    drawings.push(pieces)
+    drawings.push(Content { pieces, is_sharp: drawing.any(it => it.sharp == true) })
   }
 
   drawings
@@ -50,5 +61,5 @@ pub fn read(text: Str) -> Saved? {
 fn read_lines(packed: Str) -> Saved? {
   if packed == packing.pack([]) { return some([]) }
   sketches = try packing.unpack(packed)
-  to_saved(sketches.map(sketch => sketch.map(stroke => Piece.of([stroke]))))
+  to_saved(sketches.map(sketch => Content { pieces: sketch.map(stroke => Piece.of([stroke])) }))
 }

@@ -6,7 +6,7 @@ import ./collage { Choice, Collage }
 import ./drag { Drag, Spot }
 import ./figures { Figure }
 import ./lettering { Refusal }
-import ./lineup { Lineup, Pieces }
+import ./lineup { Content, Lineup }
 import ./packing
 import ./piece { Piece }
 import ./pond { Sketch, Stroke }
@@ -110,14 +110,14 @@ live busy_pointer = if @pen is some(pen) { some(pen.pointer) } else { @hand?.poi
 
 pub live finished = @own.contents()
 
-fn restore(saved: Saved) -> List<Pieces> {
+fn restore(saved: Saved) -> List<Content> {
   saving.from_saved(saved) else panic("the slot holds only what can be read")
 }
 
-fn saved_drawings() -> List<Pieces> { restore(@saved.value) }
+fn saved_drawings() -> List<Content> { restore(@saved.value) }
 
 // The sample plays only for someone who has no drawings.
-fn sample_for(own: [Pieces]) -> Guest? {
+fn sample_for(own: [Content]) -> Guest? {
   if own.is_empty() { Guest { sketches: sample, is_link: false } } else { none }
 }
 
@@ -145,7 +145,7 @@ fn follow_other_tab() {
 
 // Shows both tabs' drawings in place of what this one had. The history is forgotten, or Undo would
 // erase what the other tab did.
-fn take_up(both: [Pieces], take before: Lineup) {
+fn take_up(both: [Content], take before: Lineup) {
   @own = Lineup.of(both)
   @hand = none
   end_typing()

@@ -194,22 +194,62 @@ pub fn Lineup.position_of(self, id: Int) -> Int? {
   @drawings.find_where(drawing => drawing.id == id)
 }
 
-// Joins what two tabs have each made of the `known` drawings. If both have changed them, this tab's
-// new and edited ones go after the other's, and there may be more than a lineup can hold.
+fn pieces_of(drawings: [Content]) -> List<Pieces> { drawings.map(drawing => drawing.pieces) }
+
+// Joins what two tabs have each made of the `known` drawings. If both have changed more than which
+// are sharp, this tab's new and edited ones go after the other's, and there may be more than a
+// lineup can hold.
 pub fn merged(known: [Content], mine: [Content], theirs: [Content]) -> List<Content> {
+  spec before = pieces_of(known)
+
   // Nothing that either tab drew is lost.
-  claim every drawing in mine { known.has(drawing) or result.has(drawing) }
-  claim every drawing in theirs { known.has(drawing) or result.has(drawing) }
+  claim every pieces in pieces_of(mine) { before.has(pieces) or pieces_of(result).has(pieces) }
+  claim every pieces in pieces_of(theirs) { before.has(pieces) or pieces_of(result).has(pieces) }
 
   // Nor is a drawing that neither of them removed.
-  claim every drawing in known {
-    if mine.has(drawing) and theirs.has(drawing) { result.has(drawing) }
+  claim every pieces in before {
+    if pieces_of(mine).has(pieces) and pieces_of(theirs).has(pieces) {
+      pieces_of(result).has(pieces)
+    }
   }
 
   // If only one tab has changed them, that's all that happens.
   claim if theirs == known { result == mine }
   claim if mine == known { result == theirs }
 
+  // Keeping a drawing sharp in one tab never doubles it, or undoes what the other did to the list.
+  claim if pieces_of(theirs) == before { pieces_of(result) == pieces_of(mine) }
+  claim if pieces_of(mine) == before { pieces_of(result) == pieces_of(theirs) }
+
   if theirs == known { return mine }
-  theirs + mine.filter(drawing => not known.has(drawing) and not theirs.has(drawing))
+  if mine == known { return theirs }
+  (known_pieces, their_pieces) = (pieces_of(known), pieces_of(theirs))
+  if their_pieces == known_pieces { return with_toggles(mine, known, theirs) }
+  with_toggles(theirs, known, mine)
+    + mine.filter(it => not known_pieces.has(it.pieces) and not their_pieces.has(it.pieces))
+}
+
+// One tab's drawings, with whichever of them the other tab has made sharp or thin since `known`.
+fn with_toggles(drawings: [Content], known: [Content], other: [Content]) -> List<Content> {
+  claim pieces_of(result) == pieces_of(drawings)
+
+  List.filled_by(drawings.size, at => Content {
+    pieces: drawings[at].pieces,
+    is_sharp: if counterpart(drawings, at, known) is some(was)
+        and counterpart(known, was, other) is some(now)
+        and other[now].is_sharp != known[was].is_sharp {
+      other[now].is_sharp
+    } else {
+      drawings[at].is_sharp
+    },
+  })
+}
+
+// Where one list's drawing is in another version of the list. Saved drawings have no ids, so it's
+// told by its pieces, or if it has been edited, by its place.
+fn counterpart(from: [Content], at: Int, to: [Content]) -> Int? {
+  pieces = from[at].pieces
+  if to.get(at) is some(there) and there.pieces == pieces { return at }
+  if to.find_where(it => it.pieces == pieces) is some(moved) { return moved }
+  if from.size == to.size and not from.any(it => it.pieces == to[at].pieces) { at } else { none }
 }

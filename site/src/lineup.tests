@@ -66,6 +66,28 @@ test "a drawing stays sharp when it's cleared, redrawn and moved, and a new one 
   expect lineup.contents() == [thin(7), sharp(0), thin(8)]
 }
 
+test "a toggle in one tab is kept with whatever the other did, and doubles nothing" {
+  (known, toggled) = ([sharp(0), thin(1), thin(2)], [thin(0), sharp(1), thin(2)])
+  cases: List<(List<Content>, List<Content>)> = [
+    ([sharp(0), thin(1), sharp(2)], [thin(0), sharp(1), sharp(2)]),
+    ([thin(0), sharp(1), thin(2)], [thin(0), sharp(1), thin(2)]),
+    ([sharp(0), thin(7), thin(2)], [thin(0), sharp(7), thin(2)]),
+    ([thin(2), sharp(0), thin(1)], [thin(2), thin(0), sharp(1)]),
+    ([sharp(0), thin(2)], [thin(0), thin(2)]),
+    ([sharp(0), thin(2), thin(7)], [thin(0), thin(2), thin(7)]),
+    ([sharp(0), thin(1), thin(2), sharp(7)], [thin(0), sharp(1), thin(2), sharp(7)]),
+  ]
+  for (changed, both) in cases {
+    expect merged(known, toggled, changed) == both and merged(known, changed, toggled) == both
+  }
+}
+
+test "a toggle on one of two drawings that are alike stays on that one" {
+  (known, toggled, added) = ([thin(0), thin(0)], [thin(0), sharp(0)], [thin(0), thin(0), thin(7)])
+  both: List<Content> = [thin(0), sharp(0), thin(7)]
+  expect merged(known, toggled, added) == both and merged(known, added, toggled) == both
+}
+
 type Id = Int where 0 <= it <= 3
 type Step = add | draw | clear | close | reopen(Id) | remove(Id) | move(Id, Int)
 

@@ -167,14 +167,17 @@ aside {
 }
 
 .drawing {
-  display: flex;
+  display: grid;
+  grid-template-columns: minmax(0, 1fr) auto auto;
   flex: 1;
   align-items: center;
   min-width: 0;
 
-  .preview { display: flex; flex: 1; align-items: center; justify-content: start; gap: 0.6rem }
+  .preview { display: flex; align-items: center; justify-content: start; gap: 0.6rem }
   .lines { width: 4rem; border-radius: 7px; background: #14354b; stroke-width: 320 }
   .share { color: var(--mist); font-size: 0.8rem; white-space: nowrap }
+  .sharp { grid-column: 1 / -1; justify-self: start; padding-block: 0.4rem 0.15rem; color: var(--mist); font-size: 0.8rem }
+  .sharp:has(:checked) { color: var(--lamp) }
   &.current .lines { stroke: var(--lamp) }
 }
 

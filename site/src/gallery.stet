@@ -91,6 +91,16 @@ view OwnDrawing(drawing: Drawing) {
     >
       <Icon name={icons.x}/>
     </button>
+    <label class="sharp">
+      <input
+        type="checkbox"
+        role="switch"
+        aria-label="Keep sharp, drawing {position + 1}"
+        checked={drawing.is_sharp}
+        on.change={player.keep_sharp(drawing.id, checked)}
+      />
+      "Keep sharp"
+    </label>
   </div>
 }
 

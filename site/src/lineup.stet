@@ -55,6 +55,12 @@ pub fn Lineup.contents(self) -> List<Content> {
 
 pub fn Lineup.sketches(self) -> List<Sketch> { @contents().map(it => piece.lines_of(it.pieces)) }
 
+// The positions, among the sketches, of those that are kept sharp.
+pub fn Lineup.sharp_pictures(self) -> List<Int> {
+  contents = @contents()
+  List.filled_by(contents.size, at => Int(at)).filter(at => contents[at].is_sharp)
+}
+
 pub fn Lineup.open_pieces(self) -> Pieces {
   if @open is some(open) { @drawings[open].pieces } else { [] }
 }

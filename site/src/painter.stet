@@ -32,12 +32,16 @@ pub BrowserStopwatch is Stopwatch {
 // All that a picture of the water depends on.
 data Scene { on_water: List<Ring>, depth: F64, lamp: F64 }
 
-live scene = Scene { on_water: player.on_water, depth: player.rain.line_depth_at(player.time), lamp: player.lamp }
+live scene = Scene {
+  on_water: player.on_water,
+  depth: player.rain.line_depth_at(player.time),
+  lamp: player.lamp,
+}
 
 pub fn keep_painted(canvas: HTMLCanvasElement) {
   // Every frame has the rings of the drops that are allowed, and no others.
   claim before paint(_, shown, _) {
-    shower.are_due(shown.on_water, player.plan, studio.limit, player.time)
+    shower.are_due(shown.on_water, player.plan, studio.limit, studio.sharp, player.time)
   }
 
   // The water never has more rings than the number that's shown beside the slider.

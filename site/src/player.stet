@@ -14,12 +14,15 @@ pub var position = 0.0
 // The pictures that have been seen in the rain.
 var seen = List<Int>()
 
+// A picture to hold once the drops have been timed.
+var awaited: Int? = none
+
 pub var is_playing = false
 pub var lingers = true
 
 pub live pictures = @plan.mark_counts.size
 pub live most_drops = @plan.picks.size
-pub live rain = Shower(@plan, studio.limit else @most_drops)
+pub live rain = Shower(@plan, studio.limit else @most_drops, studio.sharp)
 pub live time = timeline.time_at(@position, @pictures).round().to_int_clamped()
 pub live picture = timeline.picture_near(@position, @pictures)
 pub live lamp = if @lingers { timeline.lamp_at(@position, @pictures) } else { 1.0 }
@@ -33,12 +36,15 @@ task plan_shower {
   @is_playing = false
   @position = 0.0
   @seen = []
+  @awaited = none
   sketches = studio.sketches
   if sketches.is_empty() { return }
   planned = await worker.run(() => planner.plan(sketches))
   @plan = planned else planner.plan(sketches)
   @is_planning = false
-  if Window.matches_media("(prefers-reduced-motion: reduce)") {
+  if @awaited is some(number) {
+    hold(number)
+  } else if Window.matches_media("(prefers-reduced-motion: reduce)") {
     hold(studio.cue)
   } else {
     @position = F64(timeline.lead_in_to(studio.cue))
@@ -87,4 +93,12 @@ pub fn allow(drops: Limit?) {
 
   studio.set_limit(drops)
   hold(@picture)
+}
+
+// In the rain, the drawing's picture is held, so that the difference can be seen.
+pub fn keep_sharp(id: Int, is_sharp: Bool) {
+  studio.keep_sharp(id, is_sharp)
+  if studio.is_sketching { return }
+  number = studio.own.position_of(id) else return
+  if @is_planning { @awaited = number } else { hold(number) }
 }

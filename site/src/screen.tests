@@ -52,8 +52,12 @@ fn strays(
 ) -> List<(Int, Int)> {
   tab.screenshot("{name}-{layout.name}")
   seen = Screenshots.pixels("{name}-{layout.name}")
-  painted =
-    water.picture(rings.rings_at(shower.drops, time), layout.columns, shower.line_depth_at(time), 1.0)
+  painted = water.picture(
+    rings.rings_at(shower.drops, time),
+    layout.columns,
+    shower.line_depth_at(time),
+    1.0,
+  )
   box = tab.bounding_box(css(".puddle"))
   (left, top) = (box.x.round().to_int_clamped(), box.y.round().to_int_clamped())
   (columns, rows) = (Int(layout.columns), layout.columns * 10 / 16)

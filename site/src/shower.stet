@@ -145,12 +145,15 @@ pub fn Shower.line_depth_at(self, time: Int) -> F64 {
   depth
 }
 
-// These are the rings that the plan's first drops make at this time, and there are no more of them
-// than the limit.
-pub spec fn are_due(shown: [Ring], plan: Plan, limit: Size?, time: Int) -> Bool {
-  count = min(limit else plan.picks.size, plan.picks.size)
-  shown.size <= count
-    and if rings.rings_at(plan.picks[..count].map(pick => pick.drop), time) returns due {
+// These are the rings that the plan's allowed drops make at this time, and there are no more of
+// them than the limit.
+pub spec fn are_due(shown: [Ring], plan: Plan, limit: Size?, sharp: [Int], time: Int) -> Bool {
+  allowed = limit else plan.picks.size
+  shown.size <= min(allowed, plan.picks.size)
+    and if rings.rings_at(
+      due_picks(plan.picks, allowed, sharp).map(pick => pick.drop),
+      time,
+    ) returns due {
       shown == due
     }
 }

@@ -106,6 +106,9 @@ pub live sketches: List<Sketch> = if @is_sketching {
 // The limit on the drawings that are shown, if they have one.
 pub live limit: Limit? = if @guest is some(guest) { guest.limit } else { @own_limit }
 
+// The numbers of the pictures that are kept sharp. The sample and a link have none.
+pub live sharp: List<Int> = if @guest is none { @own.sharp_pictures() } else { [] }
+
 live busy_pointer = if @pen is some(pen) { some(pen.pointer) } else { @hand?.pointer }
 
 pub live finished = @own.contents()
@@ -285,6 +288,11 @@ pub fn remove(id: Int) {
 pub fn move(id: Int, to: Int) {
   finish_input()
   @history.change(edit @own, it => it.move(id, to))
+}
+
+pub fn keep_sharp(id: Int, is_sharp: Bool) {
+  finish_input()
+  @history.change(edit @own, it => it.keep_sharp(id, is_sharp))
 }
 
 // A refused text stops the rain, which would otherwise fall without it.

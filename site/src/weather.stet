@@ -37,6 +37,8 @@ pub view Weather() {
       </label>
       if not player.is_planning and @falling < player.rain.allowed {
         <p>"Only {@falling.with_noun("drop", "drops")} needed"</p>
+      } else if player.rain.allowed < player.rain.sharp_need {
+        <p>"Sharp needs {player.rain.sharp_need.with_noun("drop", "drops")}"</p>
       }
     </div>
     <dl>

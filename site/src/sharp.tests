@@ -1,0 +1,172 @@
+// Keeping some drawings sharp while the others thin.
+import test_tabs { BrowserTab, css, open_blank_tab }
+import ./helpers { figures, open_page, reading, settle }
+
+with test_tabs
+
+fn click_and_settle(tab: BrowserTab, target: Str) {
+  tab.click(target)
+  settle()
+}
+
+fn sketch_three(tab: BrowserTab) {
+  tab.click("Draw your own")
+  tab.click("Umbrella")
+  tab.click("Add a drawing")
+  tab.type("Word", "RAIN")
+  tab.click("Add a drawing")
+  tab.click("Fish")
+}
+
+fn open_with_three(limit: Int? = none) -> BrowserTab {
+  tab = open_page()
+  sketch_three(tab)
+  click_and_settle(tab, "Make it rain")
+  if limit is some(drops) { tab.type("Drops allowed", "{drops}") }
+  tab
+}
+
+fn switch(number: Int) -> Text { "Keep sharp, drawing {number}" }
+
+// The numbers of the drawings whose switches are on.
+fn sharp(tab: BrowserTab) -> List<Int> {
+  List.filled_by(tab.count(css(".preview")), i => i + 1).filter(it => tab.is_checked(switch(it)))
+}
+
+fn counts(tab: BrowserTab) -> List<Int> {
+  tab.texts(css(".share")).map(text => text.cut(' ').0.to_int() else panic("that's no number"))
+}
+
+fn holds(tab: BrowserTab, number: Int) -> Bool {
+  tab.is_visible("Play")
+    and reading(tab) == "Lined up"
+    and tab.attribute(css(".current .preview"), "aria-label") == "Show drawing {number}"
+}
+
+test "with no limit, keeping a drawing sharp changes no count, and holds its picture" {
+  set_time_limit(120s)
+  tab = open_with_three()
+  before = figures(tab)
+  expect counts(tab) == [438, 613, 498] and sharp(tab).is_empty() and tab.is_visible("Pause")
+  click_and_settle(tab, switch(2))
+  expect counts(tab) == [438, 613, 498] and figures(tab) == before
+  expect sharp(tab) == [2] and holds(tab, 2)
+}
+
+test "a sharp drawing gets all of its drops, and that's one Undo" {
+  set_time_limit(120s)
+  tab = open_with_three(limit: 800)
+  expect counts(tab) == [221, 322, 257]
+  click_and_settle(tab, switch(2))
+  expect counts(tab) == [85, 613, 102] and figures(tab) == ["800", "100%", "4.9"]
+  click_and_settle(tab, "Undo")
+  expect counts(tab) == [221, 322, 257] and sharp(tab).is_empty() and holds(tab, 2)
+  click_and_settle(tab, "Redo")
+  expect counts(tab) == [85, 613, 102] and sharp(tab) == [2]
+}
+
+test "any number of drawings can be sharp" {
+  set_time_limit(120s)
+  tab = open_with_three(limit: 1200)
+  tab.click(switch(2))
+  expect counts(tab) == [272, 613, 315]
+  tab.click(switch(3))
+  expect counts(tab) == [89, 613, 498] and sharp(tab) == [2, 3] and holds(tab, 3)
+  tab.click(switch(3))
+  tab.click(switch(2))
+  expect counts(tab) == [337, 481, 382] and holds(tab, 2)
+}
+
+test "the limit holds when sharp drawings need more, and the page says how many" {
+  set_time_limit(120s)
+  tab = open_with_three(limit: 613)
+  tab.click(switch(2))
+  expect counts(tab) == [0, 613, 0] and tab.texts(css(".weather p")).is_empty()
+  before = tab.bounding_box("No limit")
+  tab.type("Drops allowed", "579")
+  tab.click(switch(3))
+  expect counts(tab) == [0, 322, 257] and figures(tab)[0] == "579"
+  expect tab.texts(css(".weather p")) == ["Sharp needs 1,111 drops"]
+  expect tab.bounding_box("No limit") == before
+}
+
+test "a drawing stays sharp after a reload, in a second tab, and when it's moved" {
+  set_time_limit(120s)
+  tab = open_with_three(limit: 800)
+  tab.click(switch(2))
+  tab.reload()
+  settle()
+  second = open_page()
+  expect counts(tab) == [85, 613, 102] and counts(second) == [85, 613, 102]
+  tab.press_in("Move drawing 2", "space")
+  tab.press("up")
+  tab.press("space")
+  settle()
+  for it in [tab, second] { expect counts(it) == [613, 83, 104] and sharp(it) == [1] }
+  click_and_settle(second, switch(1))
+  expect sharp(tab).is_empty() and counts(tab) == counts(second) and counts(tab)[0] < 400
+}
+
+test "a drawing stays sharp when it's cleared and retyped, or removed and brought back" {
+  set_time_limit(120s)
+  tab = open_with_three(limit: 800)
+  tab.click(switch(2))
+  tab.click("Edit drawing 2")
+  tab.click("Clear")
+  tab.type("Word", "LOVE")
+  click_and_settle(tab, "Make it rain")
+  expect counts(tab) == [105, 573, 122]
+  click_and_settle(tab, "Remove drawing 2")
+  expect counts(tab) == [367, 433] and sharp(tab).is_empty()
+  click_and_settle(tab, "Undo")
+  expect counts(tab) == [105, 573, 122] and sharp(tab) == [2]
+}
+
+test "a link holds just lines, and neither it nor the sample has anything sharp" {
+  set_time_limit(120s)
+  tab = open_with_three(limit: 800)
+  tab.click("Copy link")
+  link = tab.copied() else panic("nothing was copied")
+  tab.click(switch(2))
+  tab.click("Copy link")
+  expect tab.copied() == link and tab.count(css(".sharp")) == 3
+
+  address = "/#{link.cut('#').1 else ""}"
+  friend = open_page(browser: "friend")
+  expect friend.count(css(".sharp")) == 0
+  for it in [friend, tab] {
+    it.visit(address)
+    settle()
+    expect figures(it)[0] == "1,549" and it.count(css(".sharp")) == 0
+    it.type("Drops allowed", "800")
+    expect counts(it) == [221, 322, 257]
+  }
+}
+
+// Umbrella, RAIN and Fish, as the page saved them before a drawing could be sharp.
+const saved_before = [
+  `[[{"strokes":"AAEPoBOIECIRDhEsDqwStgx6FLAKjhcGCPoZoQfNHGgHFB9ABtYiGAcUJN8HzSd6CPop0AqOK8oMei1U`,
+  `DqwuXhEOLuATiC3AErUseBIYKxcRuCmpEZcoPBG4Jt4SGCWeErUkhhOII2UStSIbEhggtBG4H0ARlx3MEbgcZRIYGxsStR`,
+  `n6E4gY4hK1F6ISGBZEEbgU1xGXE2kRuBIIEhgQwBK1D6ATiP_-H0ARlB9AHkYfMB72Hv8fnh6xIDoeRyDCHcYhMh0zIYUc`,
+  `lCG5G-4hyhtIIbkaqSGFGhYhMhmVIMIZKyA6GN0fnhisHvYYnB5G__4fQAbWH0AEfv_-__8","left":4000000000,"to`,
+  `p":1150000000,"scale":1000000}],[{"strokes":"AAEI8Bu8CPALVA3cC1QOwQtqD54LqhBpDBMRHAygEa4NTBIaD`,
+  `hASXQ7lEnQPwhJdEJ8SGhF0Ea4SOBEcEuQQaRNxD54T2g7BFBoN3BQwCPAUMP_-DYgUMBLIG7z__hcMG7wcygtUIogbvP_`,
+  `-GQQWUiCQFlL__ibMC1QmzBu8__4rEBu8KxALVDWQG7w1kAtU__7__w","words":{"text":"RAIN","letter_height`,
+  `":4200},"left":2288000000,"top":2900000000,"scale":1000000}],[{"strokes":"AAELuBOIDNwRoA5VD8sQ`,
+  `FA4bEggMoBQeC2kWQgqCGF4J9BpeCcQcXQoaHtgLGyG4DLok3w7qKC8RlCuIFJ4uxxfqMc4bWDHOC7guxw8mK4gScigvFX`,
+  `wk3xgmIbgaVh7YG_UcXRz2Gl4dTBheHRwWQhyOFB4bpxIIGnAQFBj1DlUXRQzcFXALuBOI__4Yag2sGRoO7RmdEFwZ7RHq`,
+  `GggTiBntFSYZnRa0GRoYIxhqGWT__hMkEJoS6RCgErEQsRJ9EM0SUBDyEisRHxIPEVMR_hGLEfgRxhH-EgESDxI5EisSbR`,
+  `JQEpoSfRK_ErES2xLpEuwTJBLyE18S7BOXEtsTyxK_E_gSmhQdEm0UORI5FEoSARRQEcYUShGLFDkRUxQdER8T-BDyE8sQ`,
+  `zROXELETXxCgEyQQmv_-__8","left":3000000000,"top":2500000000,"scale":1000000}]]`,
+].join("")
+
+test "drawings that were saved before there was a choice aren't sharp" {
+  tab = open_blank_tab()
+  tab.resize(900, 700)
+  tab.set_frame_rate(5)
+  tab.store(:local, "rain-that-draws", saved_before)
+  tab.store(:local, "rain-that-draws-limit", "800")
+  tab.visit("/")
+  settle()
+  expect counts(tab) == [221, 322, 257] and sharp(tab).is_empty()
+}

@@ -1,6 +1,6 @@
 // Keeping some drawings sharp while the others thin.
 import test_tabs { BrowserTab, css, open_blank_tab }
-import ./helpers { figures, open_page, reading, settle }
+import ./helpers { draw, figures, ink, is_arranging, open_page, point_to, reading, settle }
 
 with test_tabs
 
@@ -141,6 +141,113 @@ test "a link holds just lines, and neither it nor the sample has anything sharp"
     it.type("Drops allowed", "800")
     expect counts(it) == [221, 322, 257]
   }
+}
+
+// The colors at a grid of places, with the rain stopped at this position on the track.
+fn water_at(tab: BrowserTab, position: Int) -> List<(Int, Int, Int)> {
+  tab.type("Time", "{position}")
+  settle()
+  List.filled_by(300, i => {
+    color = tab.color_at(css("canvas"), 110.0 + 17.0 * F64(i % 20), 80.0 + 13.0 * F64(i / 20))
+    (color.r, color.g, color.b)
+  })
+}
+
+test "a sharp picture looks as it does with no limit, and a thin one as on so few drops" {
+  set_time_limit(120s)
+  tab = open_with_three()
+  word = water_at(tab, 10_380)
+  tab.type("Drops allowed", "321")
+  (umbrella, fish) = (water_at(tab, 4560), water_at(tab, 16_200))
+  for picture in [umbrella, word, fish] { expect picture.any(color => color.0 > 120) }
+  tab.type("Drops allowed", "800")
+  expect water_at(tab, 10_380) != word and water_at(tab, 4560) != umbrella
+  tab.click(switch(2))
+  expect water_at(tab, 10_380) == word
+  expect water_at(tab, 4560) == umbrella and water_at(tab, 16_200) == fish
+}
+
+test "the switch works by keyboard and by touch, and fits a phone" {
+  set_time_limit(120s)
+  tab = open_blank_tab()
+  tab.add_touch_screen()
+  tab.resize(340, 700)
+  tab.set_frame_rate(5)
+  tab.visit("/")
+  sketch_three(tab)
+  click_and_settle(tab, "Make it rain")
+  tab.press_in("Remove drawing 2", "tab")
+  tab.press("space")
+  expect sharp(tab) == [2] and holds(tab, 2) and tab.is_focused(switch(2))
+  tab.press("ctrl+z")
+  expect sharp(tab).is_empty()
+  tab.tap(css("li:last-child .sharp"))
+  expect sharp(tab) == [3] and not tab.overflows_horizontally(css("html"))
+  for box in tab.bounding_boxes(css(".sharp")) { expect box.height >= 24.0 }
+}
+
+test "a toggle while the drops are being timed holds its picture once they are, just that once" {
+  set_time_limit(120s)
+  tab = open_page()
+  sketch_three(tab)
+  tab.click("Make it rain")
+  tab.click(switch(2))
+  expect reading(tab) == "Timing drops…"
+  settle()
+  expect holds(tab, 2)
+  click_and_settle(tab, "Remove drawing 3")
+  expect tab.is_visible("Pause")
+}
+
+test "a toggle while sketching keeps the word and the tool, and is an Undo of its own" {
+  tab = open_page()
+  tab.click("Draw your own")
+  tab.type("Word", "I")
+  tab.click(switch(1))
+  expect tab.value("Word") == "I" and is_arranging(tab)
+  tab.type("Word", "HI")
+  expect sharp(tab) == [1]
+  tab.click("Undo")
+  expect sharp(tab) == [1] and tab.value("Word") == "I"
+  tab.click("Undo")
+  expect sharp(tab).is_empty() and tab.value("Word") == "I"
+  tab.click("Redo")
+  click_and_settle(tab, "Make it rain")
+  expect sharp(tab) == [1] and tab.is_visible("Pause")
+}
+
+test "one tab's toggle and another's stroke on the same drawing make one drawing with both" {
+  set_time_limit(120s)
+  first = open_page()
+  draw(first, (2000, 2000), (2000, 2000))
+  second = open_page()
+  second.click("Edit drawing 1")
+  point_to(second, (7000, 7000))
+  second.pointer_down()
+  first.click(switch(1))
+  second.pointer_up()
+  settle()
+  for tab in [first, second] {
+    tab.reload()
+    tab.click("Edit drawing 1")
+    expect tab.is_visible("1 of 6") and sharp(tab) == [1] and ink(tab) == [[(2, 2)], [(7, 7)]]
+  }
+}
+
+test "a toggle in a tab that missed another's save keeps that, and doubles nothing" {
+  tab = open_page()
+  draw(tab, (2000, 2000), (2000, 2000))
+  tab.click("Add a drawing")
+  draw(tab, (7000, 7000), (7000, 7000))
+  both = tab.stored(:local, "rain-that-draws") else panic("nothing is saved")
+  click_and_settle(tab, "Remove drawing 2")
+  tab.store(:local, "rain-that-draws", both, is_heard: false)
+  click_and_settle(tab, switch(1))
+
+  // The other tab's drawing makes it a new shower, which plays as any does.
+  expect tab.is_visible("2 of 6") and sharp(tab) == [1] and tab.is_visible("Pause")
+  tab.reload()
+  expect tab.is_visible("2 of 6") and sharp(tab) == [1]
 }
 
 // Umbrella, RAIN and Fish, as the page saved them before a drawing could be sharp.

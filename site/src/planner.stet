@@ -48,6 +48,12 @@ pub fn plan(sketches: [Sketch]) -> Plan {
     any picture in 0..sketches.size { draws(pick, picture, all_lines) }
   }
 
+  // The picture that a drop draws can be told from when it lands.
+  claim every pick in result.picks {
+    picture = schedule.picture_of(pick.drop)
+    0 <= picture < sketches.size and draws(pick, picture, all_lines)
+  }
+
   // No drop spoils another's picture, and the shower begins and ends with still water.
   claim every pick in result.picks { keeps_to_one_picture(pick.drop, sketches.size) }
 

@@ -30,6 +30,7 @@ pub fn Shower.new(plan: Plan, allowed: Size, sharp: [Int] = []) -> Shower {
   claim result.allowed == allowed and result.drops.size == min(allowed, plan.picks.size)
   claim result.drops == due.map(pick => pick.drop)
   claim result.is_coarse == plan.is_coarse
+  claim result.sharp_need == plan.picks.count(pick => is_sharp(pick, sharp))
 
   // With no limit, or with nothing kept sharp, the drops are just the plan's first.
   claim if sharp.is_empty() or allowed >= plan.picks.size {
@@ -68,6 +69,14 @@ pub fn Shower.new(plan: Plan, allowed: Size, sharp: [Int] = []) -> Shower {
 
 fn is_sharp(pick: Candidate, sharp: [Int]) -> Bool { sharp.has(picture_of(pick.drop)) }
 
+spec fn timed_for(picture: Int, picks: [Candidate]) -> [Candidate] {
+  picks.filter(pick => picture_of(pick.drop) == picture)
+}
+
+spec fn begins(first: [Candidate], all: [Candidate]) -> Bool {
+  first.size <= all.size and first == all[..first.size]
+}
+
 // The picks queue for the drops that are allowed, with the sharp pictures' ahead of all the others.
 spec fn place_in_queue(picks: [Candidate], at: Int, sharp: [Int]) -> Int {
   require 0 <= at < picks.size
@@ -88,12 +97,52 @@ spec fn due_picks(picks: [Candidate], allowed: Int, sharp: [Int]) -> [Candidate]
 
 // The picks that fall, still in the plan's order.
 fn share_out(picks: [Candidate], allowed: Size, sharp: [Int]) -> List<Candidate> {
-  claim result == due_picks(picks, allowed, sharp)
+  spec need = picks.count(pick => is_sharp(pick, sharp))
+
+  claim result == due_picks(picks, allowed, sharp) and result.size == min(allowed, picks.size)
+
+  // A picture's drops are the first of those that it gets with no limit.
+  claim every picture: Int {
+    begins(timed_for(picture, result), timed_for(picture, picks))
+  }
+
+  // A sharp picture gets all of them, if there's room for the sharp ones. If not, no other gets
+  // any.
+  claim if need <= allowed {
+    every picture in sharp { timed_for(picture, result) == timed_for(picture, picks) }
+  } else {
+    every pick in result { is_sharp(pick, sharp) }
+  }
+
+  // With no limit, or with nothing kept sharp, they're just the plan's first.
+  claim if sharp.is_empty() or allowed >= picks.size { begins(result, picks) }
 
   var sharp_left = min(allowed, picks.count(pick => is_sharp(pick, sharp)))
   var thin_left = allowed - sharp_left
   var falling = List<Candidate>()
-  for pick in picks {
+  for at, pick in picks {
+    invariant sharp_left
+      == max(min(allowed, need) - picks[..at].count(it => is_sharp(it, sharp)), 0)
+    invariant thin_left == max(allowed - need - picks[..at].count(it => not is_sharp(it, sharp)), 0)
+    invariant falling.size + sharp_left + thin_left == allowed
+    invariant falling
+      == range_list(0, at).filter(i => place_in_queue(picks, i, sharp) < allowed).map(i => picks[i])
+    invariant every picture: Int {
+      begins(timed_for(picture, falling), timed_for(picture, picks[..at]))
+    }
+
+    invariant every picture: Int {
+      if (if sharp.has(picture) { sharp_left > 0 or need <= allowed } else { thin_left > 0 }) {
+        timed_for(picture, falling) == timed_for(picture, picks[..at])
+      }
+    }
+
+    invariant if need > allowed {
+      every it in falling { is_sharp(it, sharp) }
+    }
+
+    invariant if sharp.is_empty() or allowed >= picks.size { falling == picks[..min(at, allowed)] }
+
     edit left = if is_sharp(pick, sharp) { sharp_left } else { thin_left }
     if left > 0 {
       left -= 1

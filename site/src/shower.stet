@@ -47,13 +47,10 @@ pub fn Shower.new(plan: Plan, allowed: Size, sharp: [Int] = []) -> Shower {
   picks = share_out(plan.picks, allowed, sharp)
 
   // A picture is lit as it would be if a plain limit gave it these drops.
-  (sharp_depth, thin_depth) = (
-    line_depth(plan, plain_limit(plan.picks, allowed, pick => is_sharp(pick, sharp))),
-    line_depth(
-      plan,
-      plain_limit(plan.picks, max(allowed - sharp_need, 0), pick => not is_sharp(pick, sharp)),
-    ),
-  )
+  rest = max(allowed - sharp_need, 0)
+  sharp_limit = plain_limit(plan.picks, allowed, pick => is_sharp(pick, sharp))
+  thin_limit = plain_limit(plan.picks, rest, pick => not is_sharp(pick, sharp))
+  (sharp_depth, thin_depth) = (line_depth(plan, sharp_limit), line_depth(plan, thin_limit))
 
   Shower {
     allowed,
@@ -153,12 +150,14 @@ fn share_out(picks: [Candidate], allowed: Size, sharp: [Int]) -> List<Candidate>
   falling
 }
 
-// The highest limit that, with nothing kept sharp, lets no more than `count` picks of a kind fall.
+// The lowest limit that lets `count` picks of a kind fall with nothing kept sharp. If that's all of
+// them, it's the whole plan, so that they look as they do with no limit.
 fn plain_limit(picks: [Candidate], count: Size, is_of_kind: fn(Candidate) -> Bool) -> Size {
+  if count >= picks.count(is_of_kind) { return picks.size }
   var found = 0
   for at, pick in picks {
+    if found == count { return at }
     if is_of_kind(pick) { found += 1 }
-    if found > count { return at }
   }
 
   picks.size

@@ -160,3 +160,13 @@ test "the drops are those that a plain sort would put first" (
   expect shower.drops == falling.map(i => plan.picks[i].drop)
   expect counts(shower) == [0, 1, 2, 3].map(picture => falling.count(i => pictures[i] == picture))
 }
+
+test "a small thin picture beside a large sharp one is lit for the rings that it has" {
+  plan = planner.plan([[[at(8000, 5000)]], lettering.write("rain")])
+  need = Shower(plan, 1, [1]).sharp_need
+  for count in 1..8 {
+    shower = Shower(plan, need + count, [1])
+    expect shower.pictures[0].depth() == F64(count)
+    expect F64(count) <= shower.line_depth_at(3600) <= F64(count) * most_overlap
+  }
+}

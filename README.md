@@ -31,8 +31,8 @@ It's written in Stet. Stet's pages are experimental, and this one has been tried
   - Each picture is lit as it would be if a plain limit gave it those drops, and the light changes gradually from one picture's moment to the next.
   - Toggling it in the rain holds that picture, once the drops are timed. Each toggle is one Undo.
   - The choice stays with its drawing through edits, Clear, moves and reloads, and other tabs take it up. It's off in a new drawing, and in those that were saved before there was a choice. The sample and links have none.
-- **Line up** as many as six drawings. Pressing on the rain starts another, and the list lets you edit, move or remove them. They're kept in your browser, pieces and all. In those that were saved before there were pieces, each stroke is one. A tab that still has the page of that time can't read pieces, and has to be reloaded before it's drawn in. If two tabs change them at once, what each drew is kept, or left for Undo if that's more than six. A tab that says it couldn't save never writes over another's drawings, and may lose its own at a reload.
-- **Copy link** sends them to a friend, who sees each one first in the rain, and only then in the list. A press on a link's water only pauses or plays it. The link holds the drawings' lines, but not their pieces, which are kept sharp, or your limit on drops. It can have up to 5,000 strokes in all, a dot being a stroke. With more it isn't copied or opened, and the page says that it holds too much to rain. Your own saved drawings are never refused.
+- **Line up** as many as six drawings. Pressing on the rain starts another, and the list lets you edit, move or remove them. They're kept in your browser, pieces and all. In those that were saved before there were pieces, each stroke is one. A tab that still has the page of that time can't read pieces, and has to be reloaded before it's drawn in. One that has the page from before Keep sharp reads them all, but turns the switches off if it saves. If two tabs change them at once, what each drew is kept, or left for Undo if that's more than six, and a toggle in one is joined to what the other did. A tab that says it couldn't save never writes over another's drawings, and may lose its own at a reload.
+- **Copy link** sends them to a friend, who sees each one first in the rain, and only then in the list. A press on a link's water only pauses or plays it. The link holds the drawings' lines, but not their pieces, your Keep sharp choices or your limit on drops. It can have up to 5,000 strokes in all, a dot being a stroke. With more it isn't copied or opened, and the page says that it holds too much to rain. Your own saved drawings are never refused.
 
 The water never shifts during a press, even on a phone that's scrolled down.
 
@@ -65,10 +65,14 @@ The water's height is the sum of all the rings, each a crest between two troughs
 
 **The shower uses no more than the allowed number of drops.**
 
-- Proved: a shower never holds more drops than it was allowed, and no frame is given more rings than that. The drops are the plan's first picks, and as many of those as are allowed. Asking for a number of drops makes just that number the limit, and then that many fall, or the whole plan if it has fewer. Asking while the sample or a link is shown leaves your own limit as it was. The allowance is for all the drawings together. Each picture's counts of drops and of covered line are about just the drops that fall. A shower has a percentage of line drawn just when its marks have the usual spacing.
+- Proved: a shower never holds more drops than it was allowed, and no frame is given more rings than that. The drops are the plan's first picks, those of sharp drawings ahead of the rest, and as many of those as are allowed. Asking for a number of drops makes just that number the limit, and then that many fall, or the whole plan if it has fewer. Asking while the sample or a link is shown leaves your own limit as it was. The allowance is for all the drawings together. Each picture's counts of drops and of covered line are about just the drops that fall. A shower has a percentage of line drawn just when its marks have the usual spacing.
 - Only tested: that the slider and the switch ask for their numbers, that the limit outlasts a change to the drawings, a reload and a visit to a link, that the sample and links open with none, and adding up and showing the figures. On some zigzags, the percentage is compared with the line itself, to within two points.
 
 **A drawing's drops are always the first of those that it gets with No limit, in the same places and at the same times. With No limit, or with nothing kept sharp, they're just the plan's first drops, under one light.**
+
+- Proved: each picture's drops are the first of the plan's for that picture, unchanged. A sharp one gets all of its own if the limit has room for the sharp ones, and otherwise no other gets any. With no limit, or with nothing sharp, the drops are the plan's first, in its order.
+- Proved: toggling changes nothing in the list but that drawing's choice. Sketching on a drawing, arranging, clearing or moving it keeps the choice. If one of two tabs has only toggled, joining their lists gives just the other's drawings.
+- Only tested: the light, that the switches that are on are the pictures that the shower keeps sharp, holding the picture, Undo, saving, and which drawing gets a toggle that crosses another tab's change.
 
 **Each drop is picked for how much still uncovered line it supplies.**
 
@@ -102,8 +106,9 @@ The owner has settled these.
 - **The clock slows and the lamp comes up for each picture,** which would otherwise last a twentieth of a second. Both apply to all the water alike. Turn off **Slow and light each picture** to see it at full speed under a steady lamp.
 - **Your own lines show only while you sketch,** on a layer above still water, and are gone before the first drop lands.
 
-Two more choices were made along the way.
+Three more choices were made along the way.
 
+- **The limit outranks Keep sharp,** since the shower may never use more drops than are allowed. A limit that's too low for the sharp drawings thins them too, and isn't raised.
 - **A great deal of line is measured more coarsely.** Past about 19 pond widths of it in all, not counting line that's gone over again, the marks of every drawing are spread out. The pictures get rougher, and counting marks would overstate how much line is drawn. So the page then gives no percentage, and says why.
 - **The light is set for lines,** so a colored-in blot glares and doesn't dim them.
 

@@ -50,7 +50,7 @@ The keys are N for a new drawing, R to make it rain, P to play or pause, and the
 
 ## How it works
 
-Line is measured in evenly spaced *marks*. For each mark, the planner tries a few rings of different sizes that just touch the line there. A ring's center says where its drop must land, and its size says how long before the moment. Drops are then picked one at a time.
+Line is measured in evenly spaced *marks*. For each mark, the planner tries a few rings of different sizes that just touch the line there. A ring's center says where its drop must land, and its size says how long before the moment. Drops are then picked one at a time from these *candidates*. The *plan* is all of the picks, in order, and is what falls with No limit.
 
 The water's height is the sum of all the rings, each a crest between two troughs. Jumbled rings mostly cancel, and rings that line up make a ridge that's high enough to catch the lamp.
 
@@ -65,18 +65,20 @@ The water's height is the sum of all the rings, each a crest between two troughs
 
 **The shower uses no more than the allowed number of drops.**
 
-- Proved: a shower never holds more drops than it was allowed, and no frame is given more rings than that. The drops are the plan's first picks, those of sharp drawings ahead of the rest, and as many of those as are allowed. Asking for a number of drops makes just that number the limit, and then that many fall, or the whole plan if it has fewer. Asking while the sample or a link is shown leaves your own limit as it was. The allowance is for all the drawings together. Each picture's counts of drops and of covered line are about just the drops that fall. A shower has a percentage of line drawn just when its marks have the usual spacing.
+- Proved: a shower never holds more drops than it was allowed, and no frame is given more rings than that. The limit is for all the drawings together. Sharp drawings get their drops first, and the rest go in the order that they were picked.
+- Proved: the number that you ask for becomes the limit, and that many drops fall, or all of them if fewer are needed. Asking while the sample or a link is shown leaves your own limit as it was.
+- Proved: each picture's counts of drops and of covered line are about just the drops that fall. A percentage of line drawn is given unless there's so much line that its marks were spread out.
 - Only tested: that the slider and the switch ask for their numbers, that the limit outlasts a change to the drawings, a reload and a visit to a link, that the sample and links open with none, and adding up and showing the figures. On some zigzags, the percentage is compared with the line itself, to within two points.
 
 **A drawing's drops are always the first of those that it gets with No limit, in the same places and at the same times. With No limit, or with nothing kept sharp, they're just the plan's first drops, under one light.**
 
-- Proved: each picture's drops are the first of the plan's for that picture, unchanged. A sharp one gets all of its own if the limit has room for the sharp ones, and otherwise no other gets any. With no limit, or with nothing sharp, the drops are the plan's first, in its order.
-- Proved: toggling changes nothing in the list but that drawing's choice. Sketching on a drawing, arranging, clearing or moving it keeps the choice. If one of two tabs has only toggled, joining their lists gives just the other's drawings.
-- Only tested: the light, that the switches that are on are the pictures that the shower keeps sharp, holding the picture, Undo, saving, and which drawing gets a toggle that crosses another tab's change.
+- Proved: each picture's drops are the first of the plan's for that picture, unchanged. If the limit has room for all the sharp drawings, each gets all of its drops. If it hasn't, the other drawings get none. With no limit, or with nothing sharp, the drops are the plan's first, in its order.
+- Proved: toggling changes nothing in the list but that drawing's choice. Sketching on a drawing, arranging, clearing or moving it keeps the choice. But a drawing that's left blank is dropped, and its choice goes with it.
+- Only tested: the light, that each switch makes the right picture sharp, holding the picture, Undo and saving.
 
 **Each drop is picked for how much still uncovered line it supplies.**
 
-- Proved, for a whole plan in the order that it's returned: each drop supplies some line that the drops before it left uncovered, and no candidate that's left supplies more. A new coat (see below) begins only when none could add to this one, and the plan ends only when none could add to the last, or at 3,000 drops. Every ring that's tried is a candidate until it's picked, unless it hugs the line.
+- Proved: each drop in a plan supplies some line that the drops before it left uncovered, and no candidate that's left supplies more. A new coat (see below) begins only when none could add to this one, and the plan ends only when none could add to the last, or at 3,000 drops. Every ring that's tried is a candidate until it's picked, unless it hugs the line.
 - Proved: each of a plan's drops is timed for one picture, and credited once with each of that picture's marks that its ring covers at that moment, and with no others. Its ring isn't on the water at any other picture's moment, or when the shower begins or ends.
 - Only tested: placing the marks, the geometry of "covers" and "hugs", which rings are tried and that they're enough to draw the line, and that the page plays the plan for its drawings. A real plan of about 1,500 drops is also recounted from scratch. A drop is the best of the candidates that were tried, and not of every possible drop.
 
@@ -91,7 +93,18 @@ The water's height is the sum of all the rings, each a crest between two troughs
 - Proved: nothing is selected but with Arrange on, and that's only while a drawing is open. Asking for rain changes nothing while a text is refused.
 - Only tested: all the rest. The sketch, the rain and a link take their lines from the pieces by one function. Page tests compare the sketch with a link's lines and with a reload's, point for point, and with the rain by a screenshot.
 
-It's also proved that a lineup holds one to six drawings, of which only the one being sketched can be blank, and that adding, sketching on, moving or removing one keeps the others. So is that joining two tabs' lists loses no new drawing, though fitting the result into six and saving it are only tested. So is that a link's drawings are taken in only if they have at most 5,000 strokes, though the count itself is only tested. Sketching, lettering, playback, saving, the rest of links, how bright the light is and the painter's changes of resolution are only tested. The tests of slow frames and of a clipboard that refuses use fakes.
+**Changing one drawing keeps the others, and two tabs keep each other's work.**
+
+- Proved: the list holds one to six drawings, and only the one being sketched can be blank. Adding, sketching on, moving or removing one keeps the others.
+- Proved: when two tabs' changes cross, joining their lists keeps each new drawing, unless it's an exact copy of another. If one tab has only toggled Keep sharp, the other's drawings are all kept, in their order, and none is doubled.
+- Only tested: fitting the joined list into six, saving it, and that the toggle reaches its drawing. An exact copy or a toggle can be lost, as REVIEWS.md shows. Any change from another tab also clears this tab's Undo, so what you had cleared or removed here can't then be brought back.
+
+**A link opens only if it has at most 5,000 strokes.**
+
+- Proved: a link's drawings are shown only if they pass that check. Nothing limits how long a stroke is, so a made-up link can still stall the page.
+- Only tested: counting the strokes, and all else about links.
+
+Sketching, lettering, playback, saving, how bright the light is and the painter's changes of resolution are only tested. The tests of slow frames and of a clipboard that refuses use fakes.
 
 The proofs are about calls that return, and don't rule out a panic. Those about frames and about asking for drops also rely on Stet's model of a page, which is experimental.
 

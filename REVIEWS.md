@@ -33,3 +33,32 @@ I drove the built page in headless Chromium, without a GPU. I tried:
 - **Should a link's points be limited, as its strokes are?** A made-up link of 800 KB, with one stroke through 150,000 random points, opened in 5 seconds. After Hold picture 1, the next screenshot took over three minutes. With 30,000 points it took 4 seconds. No hand would draw this: a wandering scribble of 36,000 points took half a second.
 - **Should N put away a friend's shower?** A press on its water is kept from doing so, but N starts a drawing and takes the link out of the address. Back doesn't return to it.
 - **Should Ctrl+Y redo?** README.md promises "the usual" keys, and only Ctrl+Shift+Z works.
+
+## 2027-01-09, a second look, at 91efaee
+
+I drove the released page in headless Chromium, without a GPU, and looked where the review above didn't. I didn't retry its findings. I tried:
+
+- Undo and Redo by key past both ends of the history, with and without the text field. This found the bug below.
+- Odd text, dead keys and Caps Lock. Both sliders by key, moving a drawing by pointer and by key, double taps, and strokes with a second button or off the window.
+- A press on the scrolled rain in 217 window sizes, by mouse or touch. The water never shifted.
+- Links with characters added or cut off, a refused clipboard, blocked storage, no worker and no network.
+- Six texts of three lines, circles, a grid and a spiral, and six drawings of 300 strokes each, which rained in about a second.
+- Tabs that still had the page from before pieces, or from before Keep sharp. Neither harmed the saved drawings, and each said that it couldn't save. README.md says that the second turns the switches off, but it didn't.
+
+### Bug
+
+**Pressing the key for Undo or Redo too often types a text into the drawing, and can lose the work that was undone.** The focus is outside the text field when this happens. Each input starts in a fresh browser, with Draw your own.
+
+- Input A: type `hi` in the field, and erase it with Backspace. Draw three strokes. Press Ctrl+Z four times.
+  - Right answer: the fourth press does nothing, and Redo brings back the strokes. The Undo button is disabled by then, and README.md says that a spell of typing that changes nothing is no Undo.
+  - What it did: the text HI appeared, the focus jumped to the field, and Redo was disabled. I pressed the Undo button to be rid of HI. Redo then brought back only HI, and the three strokes were gone for good. Erasing HI in the field instead does get Redo back.
+- Input B: type `anna`, and press Heart. Press Ctrl+Z four times, and Ctrl+Shift+Z three times.
+  - Right answer: ANNA and the heart, as they were, since there are only two steps to redo.
+  - What it did: the last press added a second text, AANNA, which nobody had typed. It was saved, and was there after a reload. Ctrl+Y, straight after the four undos, also writes AANNA, and disables Redo.
+- The same keys can garble a text from inside the field. Type `anna`, press Smaller, and add `s` at the end of the field. Ctrl+Z four times, and then Ctrl+Shift+Z, gives ANNAAANNA.
+
+### For the owner to decide
+
+- **Should a tab that can't save keep saying so?** With storage full, I added a Star and dismissed the notice. Then I made room by removing two drawings in a second tab, and added a Heart to the Star in the first. It didn't save that either, and gave no new notice. A reload lost both. README.md allows the loss, but someone who has made room would think that the trouble was over.
+- **Should holding an arrow use up Undo?** It keeps 200 steps, which README.md doesn't say, and each repeat of the key is one. I removed a drawing, then slid an umbrella to the left edge, the right and the left again. Undo could no longer reach the removed drawing.
+- **Should Keep sharp help when the shower is at its 3,000 drops?** HAPPY BIRTHDAY TO YOU MY gets 1,129 drops alone. Beside five more texts of that length it gets 424, sharp or not, since that's all that it gets with No limit. This follows the ticket, but the switch can't make a message crisp there.

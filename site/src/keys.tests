@@ -134,3 +134,59 @@ test "the arrows that move a drawing up the list leave its selection where it is
   settle()
   expect exact_ink(tab) == heart and strokes_in(tab, "[aria-label='Show drawing 1']").size == 1
 }
+
+fn press_times(tab: BrowserTab, key: Str, times: Int) {
+  for _ in 0..times { tab.press(key) }
+}
+
+test "the key for Undo does nothing once there's no more to undo" {
+  tab = open_blank_drawing()
+  tab.press_in("Word", "h")
+  press_all(tab, "i backspace backspace")
+  for y in [2000, 4000, 6000] { draw(tab, (2000, y), (6000, y)) }
+  strokes = exact_ink(tab)
+  press_times(tab, "ctrl+z", 6)
+  expect ink(tab).is_empty() and tab.value("Word") == ""
+  expect not tab.is_focused("Word") and tab.is_enabled("Redo")
+  press_times(tab, "ctrl+shift+z", 3)
+  expect exact_ink(tab) == strokes and strokes.size == 3
+}
+
+test "the keys for Redo do nothing once there's no more to redo" {
+  set_time_limit(120s)
+  tab = open_blank_drawing()
+  tab.press_in("Word", "a")
+  press_all(tab, "n n a")
+  tab.click("Heart")
+  both = exact_ink(tab)
+  (undo, redo) = each(("ctrl+z", "ctrl+shift+z"), ("ctrl+z", "ctrl+y"), ("meta+z", "meta+shift+z"))
+  press_times(tab, undo, 4)
+  expect ink(tab).is_empty()
+  press_times(tab, redo, 3)
+  expect exact_ink(tab) == both
+  tab.reload()
+  tab.click("Edit drawing 1")
+  expect exact_ink(tab) == both
+}
+
+test "in the field, the keys undo and redo the drawing, and not the letters" {
+  tab = open_blank_drawing()
+  tab.press_in("Word", "a")
+  press_all(tab, "n n a")
+  anna = exact_ink(tab)
+  tab.click("Smaller")
+  small = exact_ink(tab)
+  tab.press_in("Word", "end")
+  tab.press("s")
+  expect tab.value("Word") == "ANNAs"
+  for (key, lines, word) in [
+    ("ctrl+z", small, "ANNA"),
+    ("ctrl+z", anna, "ANNA"),
+    ("ctrl+z", [], ""),
+    ("ctrl+z", [], ""),
+    ("ctrl+shift+z", anna, "ANNA"),
+  ] {
+    tab.press(key)
+    expect exact_ink(tab) == lines and tab.value("Word") == word and tab.is_focused("Word")
+  }
+}

@@ -1,4 +1,5 @@
-import test_tabs { BrowserTab, css }
+import random
+import test_tabs { BrowserTab, css, role }
 import ./helpers {
   draw, exact_ink, ink, is_arranging, open_blank_drawing, open_page, point_to, settle, span_of,
   strokes_in,
@@ -189,4 +190,66 @@ test "in the field, the keys undo and redo the drawing, and not the letters" {
     tab.press(key)
     expect exact_ink(tab) == lines and tab.value("Word") == word and tab.is_focused("Word")
   }
+}
+
+type Work = type_a | backspace | type_refused | star | smaller | sharp | add | rain | edit_first
+
+fn do_work(tab: BrowserTab, work: Work) {
+  if not tab.is_visible("Word") { tab.click("Edit drawing 1") }
+  match work {
+    :type_a => tab.press_in("Word", "a")
+    :backspace => tab.press_in("Word", "backspace")
+    :type_refused => tab.press_in("Word", "=")
+    :star => tab.click("Star")
+    :smaller => tab.press_in("Star", "-")
+    :sharp => tab.click("Keep sharp, drawing 1")
+    :add => tab.press_in("Star", "n")
+    :rain => tab.press_in("Star", "r")
+    :edit_first => tab.click("Edit drawing 1")
+  }
+}
+
+fn can_press(tab: BrowserTab, button: Str) -> Bool { tab.is_enabled(role(:button, button)) }
+
+// All that Undo and Redo can change.
+fn state_of(tab: BrowserTab) -> (Text?, Text?, Int, Bool, Bool) {
+  word = if tab.is_visible("Word") { some(tab.value("Word")) } else { none }
+  saved = tab.stored(:local, "rain-that-draws")
+  (saved, word, tab.count(css(".preview")), can_press(tab, "Undo"), can_press(tab, "Redo"))
+}
+
+test "after any work, and wherever the focus is, the keys do just what Undo and Redo do" {
+  set_time_limit(120s)
+  (by_key, by_button) = (open_page(browser: "keys"), open_page(browser: "buttons"))
+  for tab in [by_key, by_button] { tab.click("Draw your own") }
+  var rng = random.new(each(1, 2, 3))
+  for _ in 0..8 {
+    for _ in 0..=rng.below(3) {
+      work = Work.all[rng.below(Work.all.size)]
+      for tab in [by_key, by_button] { do_work(tab, work) }
+    }
+
+    // These runs often go past an end of the history.
+    for (button, keys) in [
+      ("Undo", "ctrl+z meta+z"),
+      ("Redo", "ctrl+shift+z meta+shift+z ctrl+y"),
+    ] {
+      for _ in 0..rng.below(5) {
+        places = ["Word", "Star", "Time", "Keep sharp, drawing 1", "Move drawing 1"].filter(
+          it => by_key.is_visible(it)
+        )
+        chords = keys.words().list()
+        by_key.press_in(places[rng.below(places.size)], chords[rng.below(chords.size)])
+        if can_press(by_button, button) { by_button.press_in(role(:button, button), "enter") }
+        expect state_of(by_key) == state_of(by_button)
+      }
+    }
+  }
+}
+
+test "the keys undo and redo while a row of the list is lifted" {
+  tab = open_with_three_strokes()
+  tab.press_in("Move drawing 1", "space")
+  press_all(tab, "ctrl+z ctrl+z ctrl+y")
+  expect ink(tab).size == 2
 }

@@ -42,6 +42,21 @@ test "a link that can't be copied is shown instead" with Copier = RefusingCopier
   expect tab.is_visible(role(:dialog))
 }
 
+test "the keys undo and redo from the link's dialog too" with Copier = RefusingCopier {} {
+  tab = open_page()
+  draw(tab, (4000, 2000), (4000, 8000))
+  tab.click("Make it rain")
+  tab.click("Keep sharp, drawing 1")
+  tab.click("Copy link")
+  for (key, is_sharp) in [("ctrl+z", false), ("ctrl+shift+z", true)] {
+    tab.press_in(css("dialog input"), key)
+    expect tab.count(css(".sharp :checked")) == if is_sharp { 1 } else { 0 }
+  }
+
+  tab.press_in("Done", "n")
+  expect tab.count(css(".preview")) == 1
+}
+
 test "a link's drawing is a surprise until the rain makes it" {
   tab = open_page(link_to_a_line())
   expect tab.count(css(".preview")) == 1

@@ -36,7 +36,9 @@ It's written in Stet. Stet's pages are experimental, and this one has been tried
 
 The water never shifts during a press, even on a phone that's scrolled down.
 
-The keys are N for a new drawing, R to make it rain, P to play or pause, and the usual ones for undo and redo. In the text field, keys only edit the text, and Enter makes it rain. Elsewhere these arrange:
+Ctrl+Z does just what the **Undo** button does, and Ctrl+Shift+Z or Ctrl+Y what **Redo** does, wherever the focus is. While the button is disabled, they do nothing. ⌘ can stand in for Ctrl, and the Undo in the browser's own menus takes the same step.
+
+In the text field, other keys only edit the text, and Enter makes it rain. Elsewhere N starts a new drawing, R makes it rain, P plays or pauses, and these arrange:
 
 | Keys | What they do |
 |-|-|

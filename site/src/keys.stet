@@ -8,8 +8,6 @@ type Action =
   | play
   | rain
   | add
-  | undo
-  | redo
   | draw
   | arrange
   | select(Choice)
@@ -23,8 +21,6 @@ live commands = [
   Command { id: Action.play, label: "Play or pause", keys: "p" },
   Command { id: Action.rain, label: "Make it rain", keys: "r" },
   Command { id: Action.add, label: "Add a drawing", keys: "n" },
-  Command { id: Action.undo, label: "Undo", keys: "mod+z" },
-  Command { id: Action.redo, label: "Redo", keys: "mod+shift+z" },
   Command { id: Action.draw, label: "Draw", keys: "d" },
   Command { id: Action.arrange, label: "Arrange", keys: "a" },
   Command { id: Action.select(:next), label: "Select the next piece", keys: "s" },
@@ -51,12 +47,24 @@ fn applies(id: Action) -> Bool {
     :select(:nothing) | :nudge(_, _) | :resize(_) | :delete => studio.has_selection
     :rain | :draw | :arrange | :select(_) => studio.is_sketching
     :add => true
-    :undo => studio.can_undo
-    :redo => studio.can_redo
   }
 }
 
+// These keys are taken wherever the focus is, and even with no step to take. The listener would
+// leave them to the browser, whose own undo types old letters into the text field.
+pub fn undo_or_redo(key: KeyEvent) {
+  match shortcuts.keys_of(key) else "" {
+    "mod+z" => studio.step_back()
+    "mod+shift+z" | "mod+y" => studio.step_forward()
+    else => return
+  }
+
+  key.prevent_default()
+}
+
 pub fn press(key: KeyEvent) {
+  undo_or_redo(key)
+
   // The listener would take Escape even there.
   if key.in_text_field { return }
   id = @listener.press(key, @commands) else return
@@ -64,8 +72,6 @@ pub fn press(key: KeyEvent) {
     :play => player.toggle()
     :rain => studio.make_it_rain()
     :add => studio.add()
-    :undo => studio.step_back()
-    :redo => studio.step_forward()
     :draw => studio.choose_draw()
     :arrange => studio.choose_arrange()
     :select(choice) => studio.select(choice)

@@ -192,6 +192,9 @@ test "in the field, the keys undo and redo the drawing, and not the letters" {
   }
 }
 
+// A plain "Star" would match the button's tooltip too.
+fn star() -> Text { role(:button, "Star") }
+
 type Work = type_a | backspace | type_refused | star | smaller | sharp | add | rain | edit_first
 
 fn do_work(tab: BrowserTab, work: Work) {
@@ -200,11 +203,11 @@ fn do_work(tab: BrowserTab, work: Work) {
     :type_a => tab.press_in("Word", "a")
     :backspace => tab.press_in("Word", "backspace")
     :type_refused => tab.press_in("Word", "=")
-    :star => tab.click("Star")
-    :smaller => tab.press_in("Star", "-")
+    :star => tab.click(star())
+    :smaller => tab.press_in(star(), "-")
     :sharp => tab.click("Keep sharp, drawing 1")
-    :add => tab.press_in("Star", "n")
-    :rain => tab.press_in("Star", "r")
+    :add => tab.press_in(star(), "n")
+    :rain => tab.press_in(star(), "r")
     :edit_first => tab.click("Edit drawing 1")
   }
 }
@@ -235,9 +238,13 @@ test "after any work, and wherever the focus is, the keys do just what Undo and 
       ("Redo", "ctrl+shift+z meta+shift+z ctrl+y"),
     ] {
       for _ in 0..rng.below(5) {
-        places = ["Word", "Star", "Time", "Keep sharp, drawing 1", "Move drawing 1"].filter(
-          it => by_key.is_visible(it)
-        )
+        places: List<Text> = [
+          "Word",
+          star(),
+          "Time",
+          "Keep sharp, drawing 1",
+          "Move drawing 1",
+        ].filter(it => by_key.is_visible(it))
         chords = keys.words().list()
         by_key.press_in(places[rng.below(places.size)], chords[rng.below(chords.size)])
         if can_press(by_button, button) { by_button.press_in(role(:button, button), "enter") }

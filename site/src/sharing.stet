@@ -5,6 +5,7 @@ import icons { Icon }
 import router
 import widgets/dialog { Dialog }
 import widgets/toasts
+import ./keys
 import ./packing
 import ./studio
 
@@ -68,7 +69,7 @@ pub view ShareButton() {
     <Icon name={icons.link}/>"Copy link"
   </button>
   if @uncopied is some(link) {
-    <Dialog aria-label="Link" on.close={@uncopied = none}>
+    <Dialog aria-label="Link" on.close={@uncopied = none} on.keydown={keys.undo_or_redo(event)}>
       <label>
         "This browser wouldn't copy the link, so here it is." <input readonly value={link}/>
       </label>

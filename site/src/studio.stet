@@ -342,8 +342,13 @@ pub fn clear() {
   @history.change(edit @own, it => it.replace_pieces([]))
 }
 
-pub fn step_back() { step(is_back: true) }
-pub fn step_forward() { step(is_back: false) }
+pub fn step_back() {
+  if @can_undo { step(is_back: true) }
+}
+
+pub fn step_forward() {
+  if @can_redo { step(is_back: false) }
+}
 
 // A step brings back its tool and its selection, but a drawing that it opens has Draw like any
 // other.

@@ -1,4 +1,5 @@
 // The controls for sketching.
+import browser
 import icons { Icon }
 import ./figures { Figure }
 import ./lettering { Refusal }
@@ -42,10 +43,24 @@ view WordField() {
       spellcheck="false"
       aria-invalid={studio.word_refusal is not none}
       value={studio.word}
+      on.beforeinput={replace_browser_undo(event.handle)}
       on.input={studio.type_word(value)}
     />
     if studio.word_refusal is some(refusal) { <p role="alert">{explain(refusal)}</p> }
   </form>
+}
+
+// The browser's menus have an Undo and a Redo too. They know nothing of the texts that the page has
+// put in the field, and would garble them.
+fn replace_browser_undo(handle: EventHandle) {
+  input = browser.event_of(handle)?.as<InputEvent>() else return
+  match input.input_type {
+    "historyUndo" => studio.step_back()
+    "historyRedo" => studio.step_forward()
+    else => return
+  }
+
+  input.prevent_default()
 }
 
 fn explain(refusal: Refusal) -> Text {

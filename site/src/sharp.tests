@@ -37,10 +37,12 @@ fn counts(tab: BrowserTab) -> List<Int> {
   tab.texts(css(".share")).map(text => text.cut(' ').0.to_int() else panic("that's no number"))
 }
 
+fn is_current(tab: BrowserTab, number: Int) -> Bool {
+  tab.attribute(css(".current .preview"), "aria-label") == "Show drawing {number}"
+}
+
 fn holds(tab: BrowserTab, number: Int) -> Bool {
-  tab.is_visible("Play")
-    and reading(tab) == "Lined up"
-    and tab.attribute(css(".current .preview"), "aria-label") == "Show drawing {number}"
+  tab.is_visible("Play") and reading(tab) == "Lined up" and is_current(tab, number)
 }
 
 test "with no limit, keeping a drawing sharp changes no count, and holds its picture" {
@@ -120,6 +122,28 @@ test "a drawing stays sharp when it's cleared and retyped, or removed and brough
   expect counts(tab) == [367, 433] and sharp(tab).is_empty()
   click_and_settle(tab, "Undo")
   expect counts(tab) == [105, 573, 122] and sharp(tab) == [2]
+}
+
+test "asking to edit a blank drawing keeps it open, in its place and sharp" {
+  set_time_limit(120s)
+  tab = open_with_three(limit: 800)
+  tab.click(switch(2))
+  for target in ["Edit drawing 2", "Clear", "Edit drawing 2", "Show drawing 2"] {
+    tab.click(target)
+  }
+
+  expect tab.is_visible("3 of 6") and is_current(tab, 2)
+  expect ink(tab).is_empty() and sharp(tab) == [2]
+  tab.type("Word", "LOVE")
+  click_and_settle(tab, "Make it rain")
+  expect counts(tab) == [105, 573, 122]
+  tab.click("Add a drawing")
+  tab.click("Edit drawing 4")
+  expect tab.is_visible("4 of 6") and is_current(tab, 4) and tab.is_visible("Make it rain")
+
+  // Leaving it for another drawing still drops it.
+  tab.click("Edit drawing 1")
+  expect tab.is_visible("3 of 6") and is_current(tab, 1)
 }
 
 test "a link holds just lines, and neither it nor the sample has anything sharp" {

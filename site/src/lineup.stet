@@ -163,6 +163,11 @@ pub fn Lineup.reopen(edit self, id: Int) {
   claim @keeps_all(old self, none)
   claim @tool == :draw
 
+  // The drawing that's asked for is open and unchanged, even if it's blank.
+  claim if old @position_of(id) is some(position) {
+    @open is some(open) and @drawings[open] == (old @drawings)[position]
+  }
+
   @close()
   if @position_of(id) is some(position) { @open = position }
 }

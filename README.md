@@ -31,7 +31,7 @@ It's written in Stet. Stet's pages are experimental, and this one has been tried
   - Each picture is lit as it would be if a plain limit gave it those drops, and the light changes gradually from one picture's moment to the next.
   - Toggling it in the rain holds that picture, once the drops are timed. Each toggle is one Undo.
   - The choice stays with its drawing through edits, Clear, moves and reloads, and other tabs take it up. It's off in a new drawing, and in those that were saved before there was a choice. The sample and links have none.
-- **Line up** as many as six drawings. Pressing on the rain starts another, and the list lets you edit, move or remove them. They're kept in your browser, pieces and all. In those that were saved before there were pieces, each stroke is one. A tab that still has the page of that time can't read pieces, and has to be reloaded before it's drawn in. One that has the page from before Keep sharp reads them all, but turns the switches off if it saves. If two tabs change them at once, what each drew is kept, or left for Undo if that's more than six, and a toggle in one is joined to what the other did. A tab that says it couldn't save never writes over another's drawings, and may lose its own at a reload.
+- **Line up** as many as six drawings. Pressing on the rain starts another, and the list lets you edit, move or remove them. A blank drawing is dropped when you leave it for another or make it rain, but its own Edit or preview keeps it open. They're kept in your browser, pieces and all. In those that were saved before there were pieces, each stroke is one. A tab that still has the page of that time can't read pieces, and has to be reloaded before it's drawn in. One that has the page from before Keep sharp reads them all, but turns the switches off if it saves. If two tabs change them at once, what each drew is kept, or left for Undo if that's more than six, and a toggle in one is joined to what the other did. A tab that says it couldn't save never writes over another's drawings, and may lose its own at a reload.
 - **Copy link** sends them to a friend, who sees each one first in the rain, and only then in the list. A press on a link's water only pauses or plays it. The link holds the drawings' lines, but not their pieces, your Keep sharp choices or your limit on drops. It can have up to 5,000 strokes in all, a dot being a stroke. With more it isn't copied or opened, and the page says that it holds too much to rain. Your own saved drawings are never refused.
 
 The water never shifts during a press, even on a phone that's scrolled down.
@@ -98,6 +98,7 @@ The water's height is the sum of all the rings, each a crest between two troughs
 **Changing one drawing keeps the others, and two tabs keep each other's work.**
 
 - Proved: the list holds one to six drawings, and only the one being sketched can be blank. Adding, sketching on, moving or removing one keeps the others.
+- Proved: asking to edit a drawing leaves it open and unchanged, even if it's blank. That Edit and the preview ask for their own drawing is only tested.
 - Proved: when two tabs' changes cross, joining their lists keeps each new drawing, unless it's an exact copy of another. If one tab has only toggled Keep sharp, the other's drawings are all kept, in their order, and none is doubled.
 - Only tested: fitting the joined list into six, saving it, and that the toggle reaches its drawing. An exact copy or a toggle can be lost, as REVIEWS.md shows. Any change from another tab also clears this tab's Undo, so what you had cleared or removed here can't then be brought back.
 

@@ -168,6 +168,7 @@ pub fn Lineup.reopen(edit self, id: Int) {
     @open is some(open) and @drawings[open] == (old @drawings)[position]
   }
 
+  if @position_of(id) == @open { return @draw() }
   @close()
   if @position_of(id) is some(position) { @open = position }
 }

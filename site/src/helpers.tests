@@ -92,6 +92,15 @@ pub fn open_blank_drawing() -> BrowserTab {
   tab
 }
 
+pub fn sketch_three(tab: BrowserTab) {
+  tab.click("Draw your own")
+  tab.click("Umbrella")
+  tab.click("Add a drawing")
+  tab.type("Word", "RAIN")
+  tab.click("Add a drawing")
+  tab.click("Fish")
+}
+
 pub fn exact_ink(tab: BrowserTab) -> List<List<(Int, Int)>> { strokes_in(tab, ".ink", unit: 1) }
 
 pub data Span { left: Int, right: Int, top: Int, bottom: Int }

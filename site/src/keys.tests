@@ -1,8 +1,8 @@
 import random
 import test_tabs { BrowserTab, css, role }
 import ./helpers {
-  draw, exact_ink, ink, is_arranging, open_blank_drawing, open_page, point_to, settle, span_of,
-  strokes_in,
+  draw, exact_ink, ink, is_arranging, sketch_three, open_blank_drawing, open_page, point_to, settle,
+  span_of, strokes_in,
 }
 
 with test_tabs
@@ -259,4 +259,41 @@ test "the keys undo and redo while a row of the list is lifted" {
   tab.press_in("Move drawing 1", "space")
   press_all(tab, "ctrl+z ctrl+z ctrl+y")
   expect ink(tab).size == 2
+}
+
+fn repeat_key(tab: BrowserTab, key: Str, times: Int) {
+  for _ in 0..times { tab.key_repeat(key) }
+}
+
+fn hold(tab: BrowserTab, key: Str, repeats: Int) {
+  tab.key_down(key)
+  repeat_key(tab, key, repeats)
+  tab.key_up(key)
+}
+
+test "holding an arrow is one Undo, and so is each separate press" {
+  set_time_limit(120s)
+  tab = open_page()
+  sketch_three(tab)
+  tab.click("Make it rain")
+  tab.click("Remove drawing 2")
+  tab.click("Edit drawing 1")
+  tab.press("s")
+  middle = exact_ink(tab)
+  for (key, repeats) in [("left", 45), ("right", 85), ("left", 85)] { hold(tab, key, repeats) }
+  expect span_of(exact_ink(tab)).left == 0
+  tab.click("Undo")
+  expect span_of(exact_ink(tab)).right == 16_000
+  tab.click("Undo")
+  expect span_of(exact_ink(tab)).left == 0
+  tab.click("Undo")
+  expect exact_ink(tab) == middle and tab.is_visible("2 of 6")
+  press_times(tab, "left", 3)
+  for left in [3800, 3900, 4000] {
+    tab.click("Undo")
+    expect span_of(exact_ink(tab)).left == left
+  }
+
+  tab.click("Undo")
+  expect tab.is_visible("3 of 6")
 }

@@ -1,21 +1,14 @@
 // Keeping some drawings sharp while the others thin.
 import test_tabs { BrowserTab, css, open_blank_tab }
-import ./helpers { draw, figures, ink, is_arranging, open_page, point_to, reading, settle }
+import ./helpers {
+  draw, figures, ink, is_arranging, open_page, point_to, reading, settle, sketch_three,
+}
 
 with test_tabs
 
 fn click_and_settle(tab: BrowserTab, target: Str) {
   tab.click(target)
   settle()
-}
-
-fn sketch_three(tab: BrowserTab) {
-  tab.click("Draw your own")
-  tab.click("Umbrella")
-  tab.click("Add a drawing")
-  tab.type("Word", "RAIN")
-  tab.click("Add a drawing")
-  tab.click("Fish")
 }
 
 fn open_with_three(limit: Int? = none) -> BrowserTab {

@@ -297,3 +297,48 @@ test "holding an arrow is one Undo, and so is each separate press" {
   tab.click("Undo")
   expect tab.is_visible("3 of 6")
 }
+
+const changing_keys = ["left", "right", "up", "down", "-", "+", "="]
+
+type Sketched = List<List<(Int, Int)>>
+
+fn note_change(tab: BrowserTab, edit stops: List<Sketched>) {
+  if stops.last() != exact_ink(tab) { stops.push(exact_ink(tab)) }
+}
+
+test "Undo and Redo stop just where a key was let go, or something else came between" {
+  set_time_limit(120s)
+  tab = open_blank_drawing()
+  tab.click("Heart")
+  var stops: List<Sketched> = [[], exact_ink(tab)]
+  var rng = random.new(each(1, 2))
+  for key in changing_keys[..] + changing_keys {
+    tab.key_down(key)
+    repeat_key(tab, key, rng.below(6))
+    note_change(tab, edit stops)
+    if rng.below(2) == 0 {
+      others = changing_keys.filter(it => it != key)
+      if rng.below(2) == 0 {
+        tab.click("Smaller")
+      } else {
+        tab.press(others[rng.below(others.size)])
+      }
+
+      note_change(tab, edit stops)
+      repeat_key(tab, key, 3)
+      note_change(tab, edit stops)
+    }
+
+    tab.key_up(key)
+  }
+
+  for stop in reverse stops[..stops.size - 1] {
+    tab.press("ctrl+z")
+    expect exact_ink(tab) == stop
+  }
+
+  for stop in stops[1..] {
+    tab.press("ctrl+y")
+    expect exact_ink(tab) == stop
+  }
+}

@@ -18,7 +18,7 @@ It's written in Stet. Stet's pages are experimental, and this one has been tried
   - A press selects the piece whose line is nearest, within 20 pixels, and the newest in a tie. The selection stays if that piece is in it, or if no line is near and the press is inside its frame. Any other press deselects, and dragging from there selects the pieces that are wholly inside the box.
   - Dragging moves the selection as far as the water's edge. A corner handle resizes it from the opposite corner, and takes a press that's on it, or that's close by and nearer to it than to any line. **Smaller** and **Larger** scale it by 4/5 and 5/4 about its center. Growing past an edge pushes it inward, until it spans the water. A dot by itself has no size to change.
   - Shrinking stops when any text's letters are a tenth of the water's height, or the selection's longer side is a fifth of it. What's already smaller doesn't shrink.
-  - Each drag, resize, arrow, deletion or spell of typing is one Undo, unless it changes nothing. A spell of typing lasts until you do something else to the drawings. Undo brings back the tool and the selection too, unless it opens another drawing.
+  - Each drag, resize, arrow, deletion or spell of typing is one Undo, unless it changes nothing. Holding an arrow, - or + is one from press to release. A hold or a spell of typing ends when you do something else to the drawings. Undo keeps the last 200 steps. It brings back the tool and the selection too, unless it opens another drawing.
 - **Text** breaks at spaces into three centered lines at most, each with as many words as fit in twelve characters. It can have A to Z, ÀÁÂÃÄÅÇÈÉÊËÌÍÎÏÑÒÓÔÕÖÙÚÛÜÝ, digits and `! ? . , ' - +`, in either case.
   - Selecting one text alone puts it in the field to retype, and emptying that removes it. It keeps the center of its frame and the size of its letters. If it would leave the water it's pushed inward, and it's made smaller only if it can't fit anywhere. With anything else selected, or nothing, typing adds a new text.
   - Text that doesn't fit, or has an unknown character, is refused with the reason. Meanwhile the drawing is as it was before the typing, and can't be made to rain. Doing anything else to the drawings drops the refused text.

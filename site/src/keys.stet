@@ -75,8 +75,8 @@ pub fn press(key: KeyEvent) {
     :draw => studio.choose_draw()
     :arrange => studio.choose_arrange()
     :select(choice) => studio.select(choice)
-    :nudge(across, down) => studio.nudge(across, down)
-    :resize(factor) => studio.resize(factor)
+    :nudge(across, down) => studio.nudge(across, down, key)
+    :resize(factor) => studio.resize(factor, key)
     :delete => studio.delete()
   }
 }

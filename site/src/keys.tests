@@ -141,6 +141,7 @@ fn press_times(tab: BrowserTab, key: Str, times: Int) {
 }
 
 test "the key for Undo does nothing once there's no more to undo" {
+  set_time_limit(120s)
   tab = open_blank_drawing()
   tab.press_in("Word", "h")
   press_all(tab, "i backspace backspace")

@@ -63,6 +63,9 @@ var history = undo.History<Lineup>.new(max_steps: 200)
 var pen: Pen? = none
 var hand: Hand? = none
 
+// The key whose press made the newest step of Undo, until anything else is done.
+var stepping_key: Text? = none
+
 // The text that's being typed, and why it can't be written, if it can't.
 var typed = ""
 pub var word_refusal: Refusal? = none
@@ -219,6 +222,7 @@ pub fn type_word(text: Str) {
 // its own drawing.
 fn finish_input() {
   @cue = 0
+  @stepping_key = none
   if @before_word is some(before) and @shows_word { @history.record(before) }
   end_typing()
   if @hand.take() is some(hand) { keep(hand.drag.outcome()) }
@@ -317,18 +321,24 @@ pub fn choose_arrange() {
 pub fn add_figure(figure: Figure) { arrange(it => it.add(Piece.of(figure.sketch()))) }
 pub fn select(choice: Choice) { arrange(it => it.choose(choice)) }
 
-pub fn nudge(across: Int, down: Int) {
-  arrange(it => it.move(across * collage.nudge, down * collage.nudge))
+pub fn nudge(across: Int, down: Int, key: KeyEvent) {
+  arrange(it => it.move(across * collage.nudge, down * collage.nudge), key)
 }
 
-pub fn resize(factor: Int) { arrange(it => it.resize(factor, collage.center)) }
+pub fn resize(factor: Int, key: KeyEvent? = none) {
+  arrange(it => it.resize(factor, collage.center), key)
+}
+
 pub fn delete() { arrange(it => it.delete()) }
 
-fn arrange(change: fn(edit Collage)) {
+// The repeats of a key that's held join the step that it began, so that a hold is one Undo.
+fn arrange(change: fn(edit Collage), key: KeyEvent? = none) {
+  is_same_step = key is some(held) and held.repeat and @stepping_key == held.code
   finish_input()
   var arranged = @own.collage()
   change(edit arranged)
-  keep(arranged)
+  if is_same_step or arranged.pieces != @own.open_pieces() { @stepping_key = key?.code }
+  if is_same_step { @own.arrange(arranged) } else { keep(arranged) }
 }
 
 // This is one Undo, unless no more than the selection has changed.

@@ -129,3 +129,5 @@ pub fn click_times(tab: BrowserTab, target: Str, times: Int) {
 }
 
 pub fn is_arranging(tab: BrowserTab) -> Bool { tab.attribute("Arrange", "aria-pressed") == "true" }
+
+pub const unsaved_warning = "Your changes aren't saved. A reload will lose them."

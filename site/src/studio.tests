@@ -1,6 +1,9 @@
 // Keeping drawings from one visit to the next.
+import random
 import test_tabs { BrowserTab, css, open_blank_tab }
-import ./helpers { draw, exact_ink, ink, open_page, point_to, settle, span_of, strokes_in }
+import ./helpers {
+  draw, exact_ink, ink, open_page, point_to, settle, span_of, strokes_in, unsaved_warning,
+}
 
 with test_tabs
 
@@ -190,4 +193,41 @@ test "saved drawings that can't be read are set aside, and not erased" {
   tab.reload()
   draw(tab, (3000, 2000), (3000, 3000))
   expect tab.stored(:local, "rain-that-draws.unread") == damaged
+}
+
+test "whatever the storage and another tab do, work is either saved or said not to be" {
+  set_time_limit(120s)
+  tab = open_with_dots([1])
+  tab.click("Edit drawing 1")
+  var rng = random.new(each(1, 2, 3)), is_full = false
+  for turn in 0..24 {
+    if rng.below(3) == 0 { is_full = not is_full }
+    tab.set_storage_full(is_full)
+
+    // From halfway on, another tab sometimes adds or removes a drawing.
+    has_company = turn >= 12 and rng.below(3) == 0
+    if has_company {
+      save_elsewhere(tab, [turn - 10], is_heard: rng.below(2) == 0)
+    }
+
+    if not tab.is_visible("Clear") { tab.click("Edit drawing 1") }
+    if not has_company and rng.below(2) == 0 and tab.is_enabled("Undo") {
+      tab.press("ctrl+z")
+    } else {
+      draw(tab, (15_000, 300 * turn + 500), (15_000, 300 * turn + 500))
+    }
+
+    stored = saved_in(tab)
+    expect tab.is_visible(unsaved_warning) == (drawings_in(tab) != stored)
+    if has_company {
+      expect stored.has([turn - 10]) or stored.has([turn - 10, 15])
+    }
+  }
+}
+
+// What `drawings_in` would give after a reload.
+fn saved_in(tab: BrowserTab) -> List<List<Int>> {
+  text = tab.stored(:local, "rain-that-draws") else panic("nothing is saved")
+  restore(saving.read(text) else panic("that can't be read"))
+    .map(it => piece.lines_of(it.pieces).map(stroke => (stroke[0].x + 500) / 1000))
 }

@@ -1,10 +1,8 @@
 // Saying that the drawings aren't saved.
-import test_tabs { BrowserTab, css, wait }
-import ./helpers { ink, open_page, settle, sketch_three }
+import test_tabs { BoundingBox, BrowserTab, css, wait }
+import ./helpers { ink, open_blank_drawing, open_page, settle, sketch_three, unsaved_warning }
 
 with test_tabs
-
-const warning = "Your changes aren't saved. A reload will lose them."
 
 fn open_with_unsaved_star() -> BrowserTab {
   tab = open_page()
@@ -12,9 +10,9 @@ fn open_with_unsaved_star() -> BrowserTab {
   tab.click("Make it rain")
   tab.set_storage_full(true)
   tab.click("Edit drawing 1")
-  expect not tab.is_visible(warning)
+  expect not tab.is_visible(unsaved_warning)
   tab.click("Star")
-  expect tab.is_visible(warning)
+  expect tab.is_visible(unsaved_warning)
   tab
 }
 
@@ -22,16 +20,16 @@ test "the page says that changes aren't saved until they are" {
   set_time_limit(120s)
   tab = open_with_unsaved_star()
   wait(1m)
-  expect tab.is_visible(warning) and tab.count(css("[role='alert'] button")) == 0
+  expect tab.is_visible(unsaved_warning) and tab.count(css("[role='alert'] button")) == 0
   tab.click("Make it rain")
   settle()
-  expect tab.is_visible(warning)
+  expect tab.is_visible(unsaved_warning)
   tab.resize(390, 800)
-  expect tab.is_visible(warning)
+  expect tab.is_visible(unsaved_warning)
   tab.set_storage_full(false)
   tab.click("Edit drawing 1")
   tab.click("Heart")
-  expect not tab.is_visible(warning)
+  expect not tab.is_visible(unsaved_warning)
   tab.reload()
   tab.click("Edit drawing 1")
   expect ink(tab).size == 5
@@ -44,7 +42,56 @@ test "it goes on saying so after another tab has made room, and leaves that tab'
   open_page().click("Remove drawing 3")
   settle()
   tab.click("Heart")
-  expect tab.is_visible(warning) and ink(tab).size == 5
+  expect tab.is_visible(unsaved_warning) and ink(tab).size == 5
   tab.reload()
-  expect tab.is_visible("2 of 6") and not tab.is_visible(warning)
+  expect tab.is_visible("2 of 6") and not tab.is_visible(unsaved_warning)
+}
+
+fn overlaps(a: BoundingBox, b: BoundingBox) -> Bool {
+  a.x < b.x + b.width and b.x < a.x + a.width and a.y < b.y + b.height and b.y < a.y + a.height
+}
+
+test "however the page is sized or scrolled, the warning is in sight and clear of the water" {
+  set_time_limit(120s)
+  tab = open_blank_drawing()
+  (width, height) = each((320, 568), (390, 600), (667, 375), (800, 600), (932, 430), (1280, 800))
+  tab.resize(width, height)
+  tab.set_storage_full(true)
+  tab.click("Star")
+  if width < 800 { tab.click("Make it rain") }
+  tab.scroll_by(css("body"), 0.0, -2000.0)
+  for distance in [0.0, 25.0, 25.0, 25.0, 50.0, 100.0, 2000.0] {
+    tab.scroll_by(css("body"), 0.0, distance)
+    settle()
+    box = tab.bounding_box(css(".unsaved"))
+    expect 0.0 <= box.x and box.x + box.width <= F64(width)
+    expect 0.0 <= box.y and box.y + box.height <= F64(height)
+    expect not overlaps(box, tab.bounding_box(css(".puddle")))
+    expect tab.is_visible(unsaved_warning) and not tab.overflows_horizontally(css("html"))
+  }
+}
+
+test "the water stays put if the warning comes or goes during a press" {
+  set_time_limit(120s)
+  tab = open_blank_drawing()
+  tab.click("Star")
+  (width, height, distance) = each((390, 600, 0.0), (390, 600, 2000.0), (1280, 800, 0.0))
+  tab.resize(width, height)
+  for is_full in [true, false] {
+    tab.set_storage_full(is_full)
+    tab.scroll_by(css("body"), 0.0, distance)
+    settle()
+
+    // A step that named the water would first scroll all of it into view.
+    before = tab.bounding_box(css(".puddle"))
+    y = before.y - tab.bounding_box(css("body")).y + before.height - 10.0
+    tab.point_at(css("body"), before.x + 100.0, y)
+    tab.pointer_down()
+    tab.press("s")
+    tab.press("left")
+    settle()
+    expect tab.is_visible(unsaved_warning) == is_full
+    expect tab.bounding_box(css(".puddle")) == before
+    tab.pointer_up()
+  }
 }

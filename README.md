@@ -31,7 +31,9 @@ It's written in Stet. Stet's pages are experimental, and this one has been tried
   - Each picture is lit as it would be if a plain limit gave it those drops, and the light changes gradually from one picture's moment to the next.
   - Toggling it in the rain holds that picture, once the drops are timed. Each toggle is one Undo.
   - The choice stays with its drawing through edits, Clear, moves and reloads, and other tabs take it up. It's off in a new drawing, and in those that were saved before there was a choice. The sample and links have none.
-- **Line up** as many as six drawings. Pressing on the rain starts another, and the list lets you edit, move or remove them. A blank drawing is dropped when you leave it for another or make it rain, but its own Edit or preview keeps it open. They're kept in your browser, pieces and all. In those that were saved before there were pieces, each stroke is one. A tab that still has the page of that time can't read pieces, and has to be reloaded before it's drawn in. One that has the page from before Keep sharp reads them all, but turns the switches off if it saves. If two tabs change them at once, what each drew is kept, or left for Undo if that's more than six, and a toggle in one is joined to what the other did. A tab that says it couldn't save never writes over another's drawings, and may lose its own at a reload.
+- **Line up** as many as six drawings. Pressing on the rain starts another, and the list lets you edit, move or remove them. A blank drawing is dropped when you leave it for another or make it rain, but its own Edit or preview keeps it open. They're kept in your browser, pieces and all. In those that were saved before there were pieces, each stroke is one. A tab that still has the page of that time can't read pieces, and has to be reloaded before it's drawn in. One that has the page from before Keep sharp reads them all, but turns the switches off if it saves. If two tabs change them at once, what each drew is kept, or left for Undo if that's more than six, and a toggle in one is joined to what the other did.
+  - For as long as a tab has changes to its drawings that aren't saved, it says so, and that a reload will lose them. The warning is in the header, or at the window's edge once that's scrolled away, and can't be dismissed.
+  - Each later change tries again, and the warning goes when one is saved. But such a tab never writes over another's drawings, so if another tab has saved meanwhile, this one can't until it's reloaded. Copy link still takes its lines.
 - **Copy link** sends them to a friend, who sees each one first in the rain, and only then in the list. A press on a link's water only pauses or plays it. The link holds the drawings' lines, but not their pieces, your Keep sharp choices or your limit on drops. It can have up to 5,000 strokes in all, a dot being a stroke. With more it isn't copied or opened, and the page says that it holds too much to rain. Your own saved drawings are never refused.
 
 The water never shifts during a press, even on a phone that's scrolled down.
@@ -102,6 +104,14 @@ The water's height is the sum of all the rings, each a crest between two troughs
 - Proved: when two tabs' changes cross, joining their lists keeps each new drawing, unless it's an exact copy of another. If one tab has only toggled Keep sharp, the other's drawings are all kept, in their order, and none is doubled.
 - Only tested: fitting the joined list into six, saving it, and that the toggle reaches its drawing. An exact copy or a toggle can be lost, as REVIEWS.md shows. Any change from another tab also clears this tab's Undo, so what you had cleared or removed here can't then be brought back.
 
+**While your drawings have failed to save, the page says so.**
+
+- Only tested: in random sessions with full storage and another tab, the warning is up just when a reload would show other drawings. In six window sizes, scrolled or not, it's in sight and clear of the water.
+
+**Undo and Redo only bring back drawings that you had.**
+
+- Only tested: after random work, the keys do just what the buttons do, from the field and from other controls. The browser's own menus were only tried by hand.
+
 **A link opens only if it has at most 5,000 strokes.**
 
 - Proved: a link's drawings are shown only if they pass that check. Nothing limits how long a stroke is, so a made-up link can still stall the page.
@@ -139,6 +149,6 @@ It's all in site/src, but for test/screen.sh and the reader of screenshots in te
 | Pieces | piece, collage (a drawing's pieces and its selection), drag |
 | Other rules | lineup, timeline, packing, saving, outline, lettering, figures |
 | State | studio, player, keys |
-| Views | app, puddle, tools, arranging, transport, weather, gallery, sharing, lines |
+| Views | app, puddle, tools, arranging, transport, weather, gallery, sharing, unsaved, lines |
 
 The page uses Stet's look, icons, sortable list, undo, dialog, toasts, tooltips and shortcuts. It leaves out extra/zoomable, since a drag on the water has to draw or arrange, extra/gestures, which pans and pinches a whole picture and holds back the start of a drag, and widgets/range_slider, since each slider here has one thumb.

@@ -49,6 +49,25 @@ html, body { background: var(--night) }
   .actions { display: flex; gap: 0.25rem; align-self: center; margin-inline-start: auto }
 }
 
+.tagline { position: relative }
+.tagline:has(.unsaved) { visibility: hidden }
+
+.unsaved {
+  position: absolute;
+  inset: -0.15rem auto -0.15rem 0;
+  z-index: 1;
+  display: grid;
+  place-content: center;
+  padding-inline: 0.75rem;
+  border-radius: var(--radius);
+  background: #4a2320;
+  color: #ffd9d2;
+  font-weight: 600;
+  visibility: visible;
+
+  &.afloat { position: fixed; inset: 0.25rem 1.5rem auto auto; width: 17rem; padding-block: 0.3rem }
+}
+
 input[type="range"] { width: 100%; margin: 0; accent-color: var(--lamp) }
 
 /* The water */
@@ -218,6 +237,11 @@ aside {
   main { width: min(100%, max(20rem, (100dvh - 6rem) * 1.6)); margin-inline: auto }
   .puddle { border-radius: 1rem }
   .transport { gap: 0.6rem }
+
+  /* The water is at least 6rem shorter than the window, so with the header gone it's clear of this. */
+  .unsaved.afloat { inset: auto 0 0; width: auto; border-radius: 0 }
+  .page:has(.unsaved) { padding-bottom: 4rem }
+  html:has(.unsaved) { scroll-padding-bottom: 4rem }
 
   /* The drops and the pieces' controls are next to the water, so that it's in view as they're used. */
   aside:not(:has(.gallery > .primary)) .weather { order: -1 }

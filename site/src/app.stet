@@ -11,6 +11,7 @@ import ./sharing { BrowserCopier, Copier, ShareButton }
 import ./studio
 import ./tools { Tools, UndoButtons }
 import ./transport { Transport }
+import ./unsaved { Unsaved }
 import ./weather { Weather }
 
 const config = site.Config { base: "./", wasm: ["site/src/water"] }
@@ -21,7 +22,10 @@ view Page() {
   <div class="page dark" on.keydown={keys.press(event)}>
     <header>
       <h1>"Rain That Draws"</h1>
-      <p>"Draw on the puddle, and the rings of a shower will line up into your picture."</p>
+      <p class="tagline">
+        "Draw on the puddle, and the rings of a shower will line up into your picture."
+        if studio.is_unsaved { <Unsaved/> }
+      </p>
       <div class="actions">
         <UndoButtons/>
         <ShareButton/>

@@ -44,11 +44,14 @@ pub type Limit = Size where it >= 1
 // The sample, or a link's drawings. A limit that's set on them goes when they do.
 pub data Guest { sketches: List<Sketch>, is_link: Bool, limit: Limit? = none }
 
+const drawings_key = "rain-that-draws"
+
 // The slot keeps a copy of any text that it can't read.
 live saved = storage.slot<Saved>(
-  "rain-that-draws",
+  drawings_key,
   [],
   from_text: saving.read,
+  shows_notice: false,
   on.outside_change: follow_other_tab(),
 )
 
@@ -59,6 +62,7 @@ live saved_limit =
 var own_limit = @saved_limit.value
 
 pub var own = Lineup.of(saved_drawings())
+pub var is_unsaved = false
 var history = undo.History<Lineup>.new(max_steps: 200)
 var pen: Pen? = none
 var hand: Hand? = none
@@ -140,6 +144,9 @@ task save {
     both
   })
 
+  // A save can fail with nothing to lose, as when Undo has gone back to what's stored.
+  @is_unsaved =
+    @saved.has_failed and saving.read(Storage.get(:local, drawings_key) else "[]") != @saved.value
   if all != @own.contents() { take_up(all, before) }
 }
 

@@ -97,7 +97,7 @@ test "a tab whose save failed doesn't write over what another has saved since" {
   save_elsewhere(tab, [9])
   draw(tab, (3000, 3000), (5000, 3000))
   expect drawings_in(tab) == [[2, 3]]
-  expect tab.is_visible("Your changes couldn't be saved on this device.")
+  expect tab.is_visible(unsaved_warning)
   tab.reload()
   expect drawings_in(tab) == [[9]]
 }
@@ -204,7 +204,7 @@ test "whatever the storage and another tab do, work is either saved or said not 
     if rng.below(3) == 0 { is_full = not is_full }
     tab.set_storage_full(is_full)
 
-    // From halfway on, another tab sometimes adds or removes a drawing.
+    // From halfway on, another tab sometimes replaces the drawings with a dot.
     has_company = turn >= 12 and rng.below(3) == 0
     if has_company {
       save_elsewhere(tab, [turn - 10], is_heard: rng.below(2) == 0)
@@ -217,17 +217,22 @@ test "whatever the storage and another tab do, work is either saved or said not 
       draw(tab, (15_000, 300 * turn + 500), (15_000, 300 * turn + 500))
     }
 
-    stored = saved_in(tab)
-    expect tab.is_visible(unsaved_warning) == (drawings_in(tab) != stored)
+    stored = saved_lines(tab)
+    listed = List.filled_by(tab.count(css(".preview")), i => {
+      strokes_in(tab, "[aria-label='Show drawing {i + 1}']", unit: 1)
+    })
+
+    expect tab.is_visible(unsaved_warning) == (listed != stored)
     if has_company {
-      expect stored.has([turn - 10]) or stored.has([turn - 10, 15])
+      expect stored.any(lines => lines[0] == [(1000 * (turn - 10), 5000)])
     }
   }
 }
 
-// What `drawings_in` would give after a reload.
-fn saved_in(tab: BrowserTab) -> List<List<Int>> {
+// Each drawing's strokes, as a reload would show them.
+fn saved_lines(tab: BrowserTab) -> List<List<List<(Int, Int)>>> {
   text = tab.stored(:local, "rain-that-draws") else panic("nothing is saved")
-  restore(saving.read(text) else panic("that can't be read"))
-    .map(it => piece.lines_of(it.pieces).map(stroke => (stroke[0].x + 500) / 1000))
+  restore(saving.read(text) else panic("that can't be read")).map(
+    it => piece.lines_of(it.pieces).map(line => line.map(point => (Int(point.x), Int(point.y))))
+  )
 }

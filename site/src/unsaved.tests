@@ -69,6 +69,9 @@ test "however the page is sized or scrolled, the warning is in sight and clear o
     expect not overlaps(box, tab.bounding_box(css(".puddle")))
     expect tab.is_visible(unsaved_warning) and not tab.overflows_horizontally(css("html"))
   }
+
+  // The smaller windows did scroll.
+  expect (tab.bounding_box(css("header")).y < -50.0) == (height < 800)
 }
 
 test "the water stays put if the warning comes or goes during a press" {

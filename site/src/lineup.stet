@@ -208,37 +208,62 @@ pub fn Lineup.position_of(self, id: Int) -> Int? {
 
 fn pieces_of(drawings: [Content]) -> List<Pieces> { drawings.map(drawing => drawing.pieces) }
 
+// A toggle is lost if its drawing has gone, or if there's no telling which drawing that is.
+pub data Merger { drawings: List<Content>, has_lost_toggle: Bool = false }
+
+fn copies(drawings: [Content], pieces: Pieces) -> Int { drawings.count(it => it.pieces == pieces) }
+
 // Joins what two tabs have each made of the `known` drawings. If both have changed more than which
 // are sharp, this tab's new and edited ones go after the other's, and there may be more than a
 // lineup can hold.
-pub fn merged(known: [Content], mine: [Content], theirs: [Content]) -> List<Content> {
+pub fn merged(known: [Content], mine: [Content], theirs: [Content]) -> Merger {
   spec before = pieces_of(known)
+  spec after = pieces_of(result.drawings)
 
   // Nothing that either tab drew is lost.
-  claim every pieces in pieces_of(mine) { before.has(pieces) or pieces_of(result).has(pieces) }
-  claim every pieces in pieces_of(theirs) { before.has(pieces) or pieces_of(result).has(pieces) }
+  claim every pieces in pieces_of(mine) { before.has(pieces) or after.has(pieces) }
+  claim every pieces in pieces_of(theirs) { before.has(pieces) or after.has(pieces) }
 
-  // Nor is a drawing that neither of them removed.
+  // That goes for a drawing that's just like an old one. Each tab's new copies are there, as well
+  // as the old copies that the other tab kept.
+  claim every pieces: Pieces {
+    keeps_copies(
+      copies(known, pieces),
+      copies(mine, pieces),
+      copies(theirs, pieces),
+      copies(result.drawings, pieces),
+    )
+  }
+
+  // Nor is a drawing lost that neither of them removed.
   claim every pieces in before {
-    if pieces_of(mine).has(pieces) and pieces_of(theirs).has(pieces) {
-      pieces_of(result).has(pieces)
-    }
+    if pieces_of(mine).has(pieces) and pieces_of(theirs).has(pieces) { after.has(pieces) }
   }
 
   // If only one tab has changed them, that's all that happens.
-  claim if theirs == known { result == mine }
-  claim if mine == known { result == theirs }
+  claim if theirs == known { result == Merger { drawings: mine } }
+  claim if mine == known { result == Merger { drawings: theirs } }
 
   // Keeping a drawing sharp in one tab never doubles it, or undoes what the other did to the list.
-  claim if pieces_of(theirs) == before { pieces_of(result) == pieces_of(mine) }
-  claim if pieces_of(mine) == before { pieces_of(result) == pieces_of(theirs) }
+  claim if pieces_of(theirs) == before { after == pieces_of(mine) }
+  claim if pieces_of(mine) == before { after == pieces_of(theirs) }
 
-  if theirs == known { return mine }
-  if mine == known { return theirs }
+  if theirs == known { return Merger { drawings: mine } }
+  if mine == known { return Merger { drawings: theirs } }
   (known_pieces, their_pieces) = (pieces_of(known), pieces_of(theirs))
-  if their_pieces == known_pieces { return with_toggles(mine, known, theirs) }
-  with_toggles(theirs, known, mine)
-    + mine.filter(it => not known_pieces.has(it.pieces) and not their_pieces.has(it.pieces))
+  if their_pieces == known_pieces {
+    return Merger { drawings: with_toggles(mine, known, theirs) }
+  }
+
+  Merger {
+    drawings: with_toggles(theirs, known, mine)
+      + mine.filter(it => not known_pieces.has(it.pieces) and not their_pieces.has(it.pieces)),
+  }
+}
+
+spec fn keeps_copies(known: Int, mine: Int, theirs: Int, both: Int) -> Bool {
+  (if mine > known { both >= mine - known + min(known, theirs) })
+    and (if theirs > known { both >= theirs - known + min(known, mine) })
 }
 
 // One tab's drawings, with whichever of them the other tab has made sharp or thin since `known`.

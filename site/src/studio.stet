@@ -139,7 +139,7 @@ task save {
 
   // Another tab may have saved something that this one hasn't heard of.
   all = @saved.change(saved => {
-    both = lineup.merged(known, mine, restore(saved))
+    both = lineup.merged(known, mine, restore(saved)).drawings
     saved = saving.to_saved(both[..min(both.size, max_pictures)])
     both
   })
@@ -153,7 +153,7 @@ task save {
 fn follow_other_tab() {
   known = @own.contents()
   finish_input()
-  take_up(lineup.merged(known, @own.contents(), saved_drawings()), @own)
+  take_up(lineup.merged(known, @own.contents(), saved_drawings()).drawings, @own)
 }
 
 // Shows both tabs' drawings in place of what this one had. The history is forgotten, or Undo would

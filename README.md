@@ -31,7 +31,9 @@ It's written in Stet. Stet's pages are experimental, and this one has been tried
   - Each picture is lit as it would be if a plain limit gave it those drops, and the light changes gradually from one picture's moment to the next.
   - Toggling it in the rain holds that picture, once the drops are timed. Each toggle is one Undo.
   - The choice stays with its drawing through edits, Clear, moves and reloads, and other tabs take it up. It's off in a new drawing, and in those that were saved before there was a choice. The sample and links have none.
-- **Line up** as many as six drawings. Pressing on the rain starts another, and the list lets you edit, move or remove them. A blank drawing is dropped when you leave it for another or make it rain, but its own Edit or preview keeps it open. They're kept in your browser, pieces and all. In those that were saved before there were pieces, each stroke is one. A tab that still has the page of that time can't read pieces, and has to be reloaded before it's drawn in. One that has the page from before Keep sharp reads them all, but turns the switches off if it saves. If two tabs change them at once, what each drew is kept, or left for Undo if that's more than six, and a toggle in one is joined to what the other did.
+- **Line up** as many as six drawings. Pressing on the rain starts another, and the list lets you edit, move or remove them. A blank drawing is dropped when you leave it for another or make it rain, but its own Edit or preview keeps it open. They're kept in your browser, pieces and all. In those that were saved before there were pieces, each stroke is one. A tab that still has the page of that time can't read pieces, and has to be reloaded before it's drawn in. One that has the page from before Keep sharp reads them all, but turns the switches off if it saves.
+  - If two tabs change them at once, what each drew is kept, or left for Undo if that's more than six. That goes for a new drawing that's just like an old one, but if both add the very same drawing, there's one copy. If both did more than toggle, a drawing that the later one edited comes last, beside the other's version.
+  - A toggle in one tab then goes to its drawing in what the other did. Saved drawings have no names, so the page goes by their pieces and their order, and assumes that as little was done as possible. **It can't always tell.** The other tab may have removed one of two drawings that are alike, or left the last drawing with none of its pieces, as removing it and adding another would. Then, or if the drawing has gone, the page says that the toggle wasn't kept, until that's dismissed. A replacement that looks like an edit does get the toggle: one that shares a piece with the old drawing, or that was moved into its place.
   - For as long as a tab has changes to its drawings that aren't saved, it says so, and that a reload will lose them. The warning is in the header, or at the window's edge once that's scrolled away, and can't be dismissed.
   - Each later change tries again, and the warning goes when one is saved. But such a tab never writes over another's drawings, so if another tab has saved meanwhile, this one can't until it's reloaded. Copy link still takes its lines.
 - **Copy link** sends them to a friend, who sees each one first in the rain, and only then in the list. A press on a link's water only pauses or plays it. The link holds the drawings' lines, but not their pieces, your Keep sharp choices or your limit on drops. It can have up to 5,000 strokes in all, a dot being a stroke. With more it isn't copied or opened, and the page says that it holds too much to rain. Your own saved drawings are never refused.
@@ -101,8 +103,8 @@ The water's height is the sum of all the rings, each a crest between two troughs
 
 - Proved: the list holds one to six drawings, and only the one being sketched can be blank. Adding, sketching on, moving or removing one keeps the others.
 - Proved: asking to edit a drawing leaves it open and unchanged, even if it's blank. That Edit and the preview ask for their own drawing is only tested.
-- Proved: when two tabs' changes cross, joining their lists keeps each new drawing, unless it's an exact copy of another. If one tab has only toggled Keep sharp, the other's drawings are all kept, in their order, and none is doubled.
-- Only tested: fitting the joined list into six, saving it, and that the toggle reaches its drawing. An exact copy or a toggle can be lost, as REVIEWS.md shows. Any change from another tab also clears this tab's Undo, so what you had cleared or removed here can't then be brought back.
+- Proved: when two tabs' changes cross, joining their lists keeps each new drawing, even one that's just like an old one. One that both added may be there just once. If one tab has only toggled Keep sharp, the other's drawings are all kept, in their order, and none is doubled.
+- Only tested: fitting the joined list into six, saving it, and that a toggle reaches its drawing or is said not to be kept. That's tried after every two steps on up to four drawings that differ, and after every step on three that may be alike. Any change from another tab also clears this tab's Undo, so what you had cleared or removed here can't then be brought back.
 
 **While your drawings have failed to save, the page says so.**
 
@@ -147,7 +149,7 @@ It's all in site/src, but for test/screen.sh and the reader of screenshots in te
 | Planning | pond, rings, marks, cover, planner, schedule, shower, and the lemmas in proofs/cover |
 | Painting | waves, light, blur and water, which run as Wasm, painter, which lowers the resolution if frames are slow, and screen |
 | Pieces | piece, collage (a drawing's pieces and its selection), drag |
-| Other rules | lineup, timeline, packing, saving, outline, lettering, figures |
+| Other rules | lineup, tracing, timeline, packing, saving, outline, lettering, figures |
 | State | studio, player, keys |
 | Views | app, puddle, tools, arranging, transport, weather, gallery, sharing, unsaved, lines |
 

@@ -1,10 +1,11 @@
 // Changes in a tab that hasn't heard of another's save.
 import test_tabs { BrowserTab, css }
-import ./helpers { open_blank_drawing, open_page, settle, strokes_in }
+import ./helpers { draw, open_blank_drawing, open_page, point_to, settle, strokes_in }
 
 with test_tabs
 
-const lost_toggle = "A Keep sharp toggle wasn't kept, because its drawing was changed in another tab at the same time."
+const lost_toggle =
+  "A Keep sharp toggle wasn't kept, because two tabs changed the drawings at once."
 
 fn click_all(tab: BrowserTab, targets: [Str]) {
   for target in targets { tab.click(target) }
@@ -56,4 +57,27 @@ test "a toggle whose drawing can't be told goes to no other, and the page says s
   click_all(tab, ["Keep sharp, drawing 1"])
   expect tab.is_visible(lost_toggle)
   expect_kept(tab, ["3"])
+}
+
+test "the other tab's toggle reaches a text that this one retypes" {
+  set_time_limit(120s)
+  tab = open_blank_drawing()
+  tab.type("Word", "I")
+  thin = tab.stored(:local, "rain-that-draws") else panic("nothing is saved")
+  tab.store(:local, "rain-that-draws", thin.replace("}]]", `,"sharp":true}]]`), is_heard: false)
+  tab.paste("Word", "I")
+  expect not tab.is_visible(lost_toggle)
+  expect_kept(tab, ["2 sharp"])
+}
+
+test "a drawing that's made again as another tab removes it is saved" {
+  set_time_limit(120s)
+  tab = open_blank_drawing()
+  draw(tab, (2000, 2000), (2000, 2000))
+  tab.click("Add a drawing")
+  point_to(tab, (2000, 2000))
+  tab.pointer_down()
+  tab.store(:local, "rain-that-draws", "[]")
+  tab.pointer_up()
+  expect_kept(tab, ["1"])
 }

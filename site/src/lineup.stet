@@ -3,6 +3,7 @@ import ./collage { Collage }
 import ./piece { Piece }
 import ./pond { Sketch }
 import ./schedule { max_pictures }
+import ./tracing
 
 // The newest piece is last.
 pub type Pieces = List<Piece>
@@ -250,15 +251,23 @@ pub fn merged(known: [Content], mine: [Content], theirs: [Content]) -> Merger {
 
   if theirs == known { return Merger { drawings: mine } }
   if mine == known { return Merger { drawings: theirs } }
-  (known_pieces, their_pieces) = (pieces_of(known), pieces_of(theirs))
-  if their_pieces == known_pieces {
-    return Merger { drawings: with_toggles(mine, known, theirs) }
-  }
 
-  Merger {
-    drawings: with_toggles(theirs, known, mine)
-      + mine.filter(it => not known_pieces.has(it.pieces) and not their_pieces.has(it.pieces)),
-  }
+  // This tab saves after every step, but the other may have taken any number.
+  my_places = tracing.places(pieces_of(known), pieces_of(mine), is_one_step: true)
+  their_places = tracing.places(pieces_of(known), pieces_of(theirs), is_one_step: false)
+  if pieces_of(theirs) == pieces_of(known) { return with_toggles(mine, my_places, known, theirs) }
+  if pieces_of(mine) == pieces_of(known) { return with_toggles(theirs, their_places, known, mine) }
+  toggled = List.filled_by(known.size, was => Content {
+    pieces: known[was].pieces,
+    is_sharp: if my_places[was] is some(at) { mine[at].is_sharp } else { known[was].is_sharp },
+  })
+
+  var both = with_toggles(theirs, their_places, known, toggled)
+
+  // If both tabs have made the very same drawing, one copy will do.
+  my_new = without(without(mine, toggled), without(theirs, known), is_exact: true)
+  both.drawings.append(my_new)
+  both
 }
 
 spec fn keeps_copies(known: Int, mine: Int, theirs: Int, both: Int) -> Bool {
@@ -266,27 +275,50 @@ spec fn keeps_copies(known: Int, mine: Int, theirs: Int, both: Int) -> Bool {
     and (if theirs > known { both >= theirs - known + min(known, mine) })
 }
 
-// One tab's drawings, with whichever of them the other tab has made sharp or thin since `known`.
-fn with_toggles(drawings: [Content], known: [Content], other: [Content]) -> List<Content> {
-  claim pieces_of(result) == pieces_of(drawings)
+// What's left once a copy of each of the `others` is taken out. That's one that's just as sharp, or
+// failing that, and unless `is_exact`, any with the same pieces.
+fn without(drawings: [Content], others: [Content], is_exact: Bool = false) -> List<Content> {
+  claim every pieces: Pieces {
+    max(0, copies(drawings, pieces) - copies(others, pieces))
+      <= copies(result, pieces)
+      <= copies(drawings, pieces)
+  }
 
-  List.filled_by(drawings.size, at => Content {
-    pieces: drawings[at].pieces,
-    is_sharp: if counterpart(drawings, at, known) is some(was)
-        and counterpart(known, was, other) is some(now)
-        and other[now].is_sharp != known[was].is_sharp {
-      other[now].is_sharp
-    } else {
-      drawings[at].is_sharp
-    },
-  })
+  claim if not is_exact {
+    every pieces: Pieces {
+      copies(result, pieces) == max(0, copies(drawings, pieces) - copies(others, pieces))
+    }
+  }
+
+  var left = drawings.list()
+  for other in others {
+    at = left.find(other)
+      else left.find_where(it => not is_exact and it.pieces == other.pieces)
+      else continue
+    _ = left.remove(at)
+  }
+
+  left
 }
 
-// Where one list's drawing is in another version of the list. Saved drawings have no ids, so it's
-// told by its pieces, or if it has been edited, by its place.
-fn counterpart(from: [Content], at: Int, to: [Content]) -> Int? {
-  pieces = from[at].pieces
-  if to.get(at) is some(there) and there.pieces == pieces { return at }
-  if to.find_where(it => it.pieces == pieces) is some(moved) { return moved }
-  if from.size == to.size and not from.any(it => it.pieces == to[at].pieces) { at } else { none }
+// One tab's drawings, with whichever of the `known` ones the other tab has `toggled`. `places` says
+// where those are among the drawings.
+fn with_toggles(
+  drawings: [Content],
+  places: [Int?],
+  known: [Content],
+  toggled: [Content],
+) -> Merger {
+  claim pieces_of(result.drawings) == pieces_of(drawings)
+
+  var both = Merger { drawings }
+  for was, it in toggled {
+    if it.is_sharp == known[was].is_sharp { continue }
+    match places[was] {
+      some(at) => both.drawings[at].is_sharp = it.is_sharp
+      none => both.has_lost_toggle = true
+    }
+  }
+
+  both
 }

@@ -144,6 +144,22 @@ test "among drawings that are alike, a toggle reaches its own or a twin, or is s
   }
 }
 
+test "each tab's new drawings are kept, with one copy of any that both made" {
+  known = [thin(0)]
+  cases: List<(List<Content>, List<Content>, List<Content>)> = [
+    ([thin(0), thin(0)], [thin(0), thin(7)], [thin(0), thin(7), thin(0)]),
+    ([thin(0), thin(0)], [thin(7)], [thin(7), thin(0)]),
+    ([thin(0), thin(0)], [sharp(0)], [sharp(0), thin(0)]),
+    ([thin(0), sharp(0)], [thin(0), thin(7)], [thin(0), thin(7), sharp(0)]),
+    ([thin(0), thin(0)], [thin(0), thin(0)], [thin(0), thin(0)]),
+    ([thin(0), thin(7)], [thin(0), thin(7), thin(8)], [thin(0), thin(7), thin(8)]),
+    ([thin(0), sharp(7)], [thin(0), thin(7)], [thin(0), thin(7), sharp(7)]),
+  ]
+  for (mine, theirs, both) in cases {
+    expect merged(known, mine, theirs) == Merger { drawings: both }
+  }
+}
+
 type Id = Int where 0 <= it <= 3
 type Step = add | draw | clear | close | reopen(Id) | remove(Id) | move(Id, Int)
 
@@ -162,4 +178,11 @@ test "no two drawings ever have the same id" (steps: List<Step>) {
 
     expect Set.of(ids(lineup)).size == lineup.drawings.size
   }
+}
+
+test "six drawings that all share a piece are still told apart" {
+  known = List.filled_by(6, name => Named { name, dots: [0, name + 1] })
+  theirs = known[1..] + [Named { name: 8, dots: [0] }]
+  both = merged(contents_of(known), contents_of(known, 2), contents_of(theirs))
+  expect both == Merger { drawings: contents_of(theirs, 2) }
 }

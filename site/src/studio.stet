@@ -6,7 +6,7 @@ import ./collage { Choice, Collage }
 import ./drag { Drag, Spot }
 import ./figures { Figure }
 import ./lettering { Refusal }
-import ./lineup { Content, Lineup }
+import ./lineup { Content, Lineup, Merger }
 import ./packing
 import ./piece { Piece }
 import ./pond { Sketch, Stroke }
@@ -131,29 +131,48 @@ fn sample_for(own: [Content]) -> Guest? {
   if own.is_empty() { Guest { sketches: sample, is_link: false } } else { none }
 }
 
-task save {
+task save_changes {
   restart on @finished
 
+  save()
+}
+
+fn save() {
   (known, mine, before) = (saved_drawings(), @finished, @own)
   if mine == known { return }
 
   // Another tab may have saved something that this one hasn't heard of.
   all = @saved.change(saved => {
-    both = lineup.merged(known, mine, restore(saved)).drawings
-    saved = saving.to_saved(both[..min(both.size, max_pictures)])
+    both = lineup.merged(known, mine, restore(saved))
+    saved = saving.to_saved(both.drawings[..min(both.drawings.size, max_pictures)])
     both
   })
 
   // A save can fail with nothing to lose, as when Undo has gone back to what's stored.
   @is_unsaved =
     @saved.has_failed and saving.read(Storage.get(:local, drawings_key) else "[]") != @saved.value
-  if all != @own.contents() { take_up(all, before) }
+  if all.drawings != @own.contents() { take_up(all.drawings, before) }
+  report_lost_toggle(all)
 }
 
 fn follow_other_tab() {
   known = @own.contents()
   finish_input()
-  take_up(lineup.merged(known, @own.contents(), saved_drawings()).drawings, @own)
+  both = lineup.merged(known, @own.contents(), saved_drawings())
+  take_up(both.drawings, @own)
+  report_lost_toggle(both)
+
+  // The two tabs' changes may cancel out, and then the task would see nothing to save.
+  save()
+}
+
+fn report_lost_toggle(both: Merger) {
+  if not both.has_lost_toggle { return }
+  toasts.show(
+    "A Keep sharp toggle wasn't kept, because two tabs changed the drawings at once.",
+    kind: :warning,
+    duration: 0s,
+  )
 }
 
 // Shows both tabs' drawings in place of what this one had. The history is forgotten, or Undo would

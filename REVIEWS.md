@@ -1,5 +1,7 @@
 # Reviews
 
+The bugs in these two reviews have since been fixed, and their questions settled. README.md says what holds now.
+
 ## 2027-01-09, at 8ce551a
 
 I drove the built page in headless Chromium, without a GPU. I tried:

@@ -34,7 +34,7 @@ It's written in Stet. Stet's pages are experimental, and this one has been tried
 - **Line up** as many as six drawings. Pressing on the rain starts another, and the list lets you edit, move or remove them. A blank drawing is dropped when you leave it for another or make it rain, but its own Edit or preview keeps it open. They're kept in your browser, pieces and all. In those that were saved before there were pieces, each stroke is one. A tab that still has the page of that time can't read pieces, and has to be reloaded before it's drawn in. One that has the page from before Keep sharp reads them all, but can't save over a sharp one until it's reloaded, and says so.
   - If two tabs change them at once, what each drew is kept, or left for Undo if that's more than six. That goes for a new drawing that's just like an old one, but if both add the very same drawing, there's one copy. If both did more than toggle, a drawing that the later one edited comes last, beside the other's version.
   - A toggle in one tab then goes to its drawing in what the other did. Saved drawings have no names, so the page goes by their pieces and their order, and assumes that as little was done as possible. **It can't always tell.** The other tab may have removed one of two drawings that are alike, or left the last drawing with none of its pieces, as removing it and adding another would. Then, or if the drawing has gone, the page says that the toggle wasn't kept, until that's dismissed. A replacement that looks like an edit does get the toggle: one that shares a piece with the old drawing, or that was moved into its place.
-  - For as long as a tab has changes to its drawings that aren't saved, it says so, and that a reload will lose them. The warning is in the header, or at the window's edge once that's scrolled away, and can't be dismissed.
+  - For as long as a tab has changes to its drawings that aren't saved, it says so, and that a reload will lose them. The warning is in the header, or at the window's edge once that's scrolled away, and can't be dismissed. On a scrolled phone, a notice can lie over it, until that goes or is dismissed.
   - Each later change tries again, and the warning goes when one is saved. But such a tab never writes over another's drawings, so if another tab has saved meanwhile, this one can't until it's reloaded. Copy link still takes its lines.
 - **Copy link** sends them to a friend, who sees each one first in the rain, and only then in the list. A press on a link's water only pauses or plays it. The link holds the drawings' lines, but not their pieces, your Keep sharp choices or your limit on drops. It can have up to 5,000 strokes in all, a dot being a stroke. With more it isn't copied or opened, and the page says that it holds too much to rain. Your own saved drawings are never refused.
 

@@ -2,7 +2,7 @@
 import test_tabs { BrowserTab, css }
 import ./helpers {
   click_times, draw, exact_ink, figures, ink, is_arranging, open_blank_drawing, open_page,
-  on_screen, point_to, rain_and_hold, settle, shines, span_of,
+  on_screen, point_to, rain_and_hold, settle, shines, span_of, strokes_in,
 }
 import ./lettering
 import ./packing
@@ -216,4 +216,22 @@ test "a word that was saved before there were pieces rains as it did, and is sep
   draw(tab, the_i, the_i)
   tab.click("Delete")
   expect word[2].size == 2 and exact_ink(tab) == word[..2] + word[3..]
+}
+
+test "a dragged stroke keeps its place among the others, also after a reload" {
+  set_time_limit(120s)
+  tab = open_blank_drawing()
+  for y in [2000, 4000, 6000] { draw(tab, (2000, y), (6000, y)) }
+  before = exact_ink(tab)
+  tab.click("Arrange")
+  draw(tab, (4000, 6000), (9000, 8000))
+  after = exact_ink(tab)
+  expect after.size == 3 and after[..2] == before[..2]
+  expect span_of(after[2..]).is_across(7000, 11_000) and span_of(after[2..]).is_down(8000, 8000)
+  tab.press("escape")
+  tab.press("s")
+  expect strokes_in(tab, ".glow") == [[(2, 2), (6, 2)]]
+  tab.reload()
+  tab.click("Edit drawing 1")
+  expect exact_ink(tab) == after
 }

@@ -1,6 +1,9 @@
 // Lining up several drawings in one shower.
 import test_tabs { BrowserTab, css, wait }
-import ./helpers { draw, figures, ink, open_page, rain_and_hold, settle, shines, strokes_in }
+import ./helpers {
+  draw, figures, ink, open_blank_drawing, open_page, rain_and_hold, reading, settle, shines,
+  strokes_in,
+}
 
 with test_tabs
 
@@ -124,4 +127,24 @@ test "the rain starts with the drawing that was just sketched" {
   tab.click("Make it rain")
   wait(4800ms)
   expect shows_short(tab)
+}
+
+test "with reduced motion, the rain is held on the drawing that was just sketched" {
+  tab = open_blank_drawing()
+  tab.set_reduced_motion(true)
+  for target in ["Heart", "Add a drawing", "Fish", "Make it rain"] { tab.click(target) }
+  settle()
+  expect tab.is_visible("Play") and reading(tab) == "Lined up"
+  expect tab.attribute(css(".current .preview"), "aria-label") == "Show drawing 2"
+}
+
+test "a change to the list starts the rain from the first drawing, even while drops are timed" {
+  tab = open_with_two()
+  tab.click("Add a drawing")
+  tab.click("Heart")
+  tab.click("Make it rain")
+  if each(true, false) { settle() }
+  tab.click("Remove drawing 1")
+  settle()
+  expect tab.attribute(css(".current .preview"), "aria-label") == "Show drawing 1"
 }

@@ -343,3 +343,37 @@ test "Undo and Redo stop just where a key was let go, or something else came bet
     expect exact_ink(tab) == stop
   }
 }
+
+fn left_side(tab: BrowserTab) -> Int { span_of(exact_ink(tab)).left }
+
+test "Undo keeps the last 200 steps" {
+  set_time_limit(240s)
+  tab = open_blank_drawing()
+  tab.click("Heart")
+  expect left_side(tab) == 4427
+  for press in 0..205 {
+    tab.press(if press % 2 == 0 { "left" } else { "right" })
+  }
+
+  press_times(tab, "ctrl+z", 199)
+  expect tab.is_enabled("Undo")
+  tab.click("Undo")
+  expect tab.is_disabled("Undo") and left_side(tab) == 4327
+}
+
+test "an Undo in the middle of a hold ends it, and the rest of the hold is a step of its own" {
+  tab = open_blank_drawing()
+  tab.click("Heart")
+  tab.key_down("left")
+  repeat_key(tab, "left", 5)
+  expect left_side(tab) == 3827
+  tab.press("ctrl+z")
+  expect left_side(tab) == 4427
+  repeat_key(tab, "left", 5)
+  expect left_side(tab) == 3927
+  tab.key_up("left")
+  tab.click("Undo")
+  expect left_side(tab) == 4427
+  tab.click("Undo")
+  expect ink(tab).is_empty()
+}

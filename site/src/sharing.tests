@@ -1,5 +1,5 @@
 import test_tabs { BrowserTab, css, role, wait }
-import ./helpers { draw, ink, open_page, settle, shines, strokes_in }
+import ./helpers { draw, ink, open_blank_drawing, open_page, settle, shines, strokes_in }
 import ./lettering
 import ./pond { Point, Sketch }
 
@@ -228,4 +228,26 @@ test "any saved drawings rain, but only up to 5,000 strokes are copied or opened
   tab.visit("/#{packing.pack(sketches)}")
   settle()
   expect tab.is_visible("Hidden in this shower") == fits and tab.is_visible(refused_notice) != fits
+}
+
+test "Undo leaves a link's shower alone, and N puts it away" {
+  set_time_limit(120s)
+  link = "/#{packing.pack([lettering.write("LOVE")])}"
+  tab = open_blank_drawing()
+  tab.click("Heart")
+  tab.click("Make it rain")
+  tab.visit(link)
+  settle()
+  expect tab.is_disabled("Undo")
+  tab.press("ctrl+z")
+  settle()
+  expect tab.address() == link and tab.texts(css(".share")) == ["566 drops"]
+  expect tab.is_visible("Hidden in this shower") and tab.is_visible("Pause")
+  tab.press("n")
+  settle()
+  expect (tab.address().cut('#').1 else "").is_empty()
+  expect tab.is_visible("2 of 6") and ink(tab).is_empty()
+  tab.reload()
+  settle()
+  expect tab.is_visible("1 of 6") and tab.texts(css(".share")) == ["383 drops"]
 }

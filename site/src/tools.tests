@@ -166,3 +166,12 @@ test "retyping a text as it was is no Undo, and deselecting it makes way for ano
   tab.type("Word", "i")
   expect ink(tab) == [[(6, 3), (6, 7), (9, 7)], [(10, 3), (10, 7)], [(8, 3), (8, 7)]]
 }
+
+test "a refused text is nothing to undo, and goes when something else is done" {
+  tab = open_blank_drawing()
+  tab.type("Word", "€")
+  tab.press("ctrl+z")
+  expect tab.is_disabled("Undo") and tab.value("Word") == "€" and tab.has_text(role(:alert), "€")
+  tab.click("Heart")
+  expect tab.value("Word") == "" and tab.count(role(:alert)) == 0 and tab.is_enabled("Make it rain")
+}

@@ -1,6 +1,8 @@
 // Saying that the drawings aren't saved.
 import test_tabs { BoundingBox, BrowserTab, css, wait }
-import ./helpers { ink, open_blank_drawing, open_page, settle, sketch_three, unsaved_warning }
+import ./helpers {
+  ink, open_blank_drawing, open_page, settle, sketch_three, strokes_in, unsaved_warning,
+}
 
 with test_tabs
 
@@ -97,4 +99,24 @@ test "the water stays put if the warning comes or goes during a press" {
     expect tab.bounding_box(css(".puddle")) == before
     tab.pointer_up()
   }
+}
+
+test "the warning is up only while there's something to lose, and a link still takes that" {
+  set_time_limit(120s)
+  tab = open_blank_drawing()
+  tab.click("Heart")
+  tab.set_storage_full(true)
+  tab.click("Add a drawing")
+  expect not tab.is_visible(unsaved_warning)
+  tab.click("Fish")
+  tab.click("Make it rain")
+  expect tab.is_visible(unsaved_warning)
+  tab.click("Copy link")
+  friend = open_page("/#{(tab.copied() else "").cut('#').1 else ""}", browser: "friend")
+  expect friend.texts(css(".share")) == ["386 drops", "490 drops"]
+  tab.click("Undo")
+  expect ink(tab).is_empty() and not tab.is_visible(unsaved_warning)
+  tab.click("Redo")
+  expect strokes_in(tab, "[aria-label='Show drawing 2']").size == 3
+  expect tab.is_visible(unsaved_warning)
 }

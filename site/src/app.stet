@@ -2,6 +2,10 @@
 import site
 import widgets/toasts { ToastList }
 import widgets/tooltips { Tooltips }
+
+// Tasks run in the order of these imports. This one is first so that another tab's drawings are
+// joined in before the rain is planned.
+import ./syncing
 import ./arranging { ArrangeTools }
 import ./gallery { Gallery }
 import ./keys
@@ -24,7 +28,7 @@ view Page() {
       <h1>"Rain That Draws"</h1>
       <p class="tagline">
         "Draw on the puddle, and the rings of a shower will line up into your picture."
-        if studio.is_unsaved { <Unsaved/> }
+        if syncing.is_unsaved { <Unsaved/> }
       </p>
       <div class="actions">
         <UndoButtons/>

@@ -4,6 +4,7 @@ import extra/sortable { Sortable }
 import ./lettering
 import ./lines { Lines }
 import ./lineup { Drawing }
+import ./own
 import ./piece
 import ./player
 import ./pond { Sketch }
@@ -36,19 +37,19 @@ view Guest(sketches: List<Sketch>) {
   </ul>
   <button class="primary" on.click={studio.dismiss_guest()}>
     <Icon name={icons.pencil}/>
-    if studio.finished.is_empty() { "Draw your own" } else { "Back to your drawings" }
+    if own.drawn.is_empty() { "Draw your own" } else { "Back to your drawings" }
   </button>
 }
 
 view Own() {
   <div class="heading">
     <h2>"Your drawings"</h2>
-    <span class="muted">"{studio.own.drawings.size} of {max_pictures}"</span>
+    <span class="muted">"{own.lineup.drawings.size} of {max_pictures}"</span>
   </div>
   <Sortable
-    items={studio.own.drawings}
+    items={own.lineup.drawings}
     id={drawing => drawing.id}
-    name={drawing => "drawing {(studio.own.position_of(drawing.id) else 0) + 1}"}
+    name={drawing => "drawing {(own.lineup.position_of(drawing.id) else 0) + 1}"}
     label="Your drawings"
     on.move={studio.move(value.id, value.to.index)}
   >
@@ -57,7 +58,7 @@ view Own() {
   <button
     data-tip="Or just draw on the rain"
     data-tip-keys="N"
-    disabled={studio.own.is_full() or studio.own.has_blank()}
+    disabled={own.lineup.is_full() or own.lineup.has_blank()}
     on.click={studio.add()}
   >
     <Icon name={icons.plus}/>"Add a drawing"
@@ -65,9 +66,9 @@ view Own() {
 }
 
 view OwnDrawing(drawing: Drawing) {
-  position = studio.own.position_of(drawing.id) else return
+  position = own.lineup.position_of(drawing.id) else return
 
-  <div class="drawing" class.current={(studio.own.open else player.picture) == position}>
+  <div class="drawing" class.current={(own.lineup.open else player.picture) == position}>
     <Preview
       position={position}
       sketch={piece.lines_of(drawing.pieces)}

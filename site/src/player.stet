@@ -1,5 +1,6 @@
 // The shower that's falling, and how far through it we are.
 import worker
+import ./own
 import ./planner { Plan }
 import ./rings
 import ./shower { Shower }
@@ -99,6 +100,6 @@ pub fn allow(drops: Limit?) {
 pub fn keep_sharp(id: Int, is_sharp: Bool) {
   studio.keep_sharp(id, is_sharp)
   if studio.is_sketching { return }
-  number = studio.own.position_of(id) else return
+  number = own.lineup.position_of(id) else return
   if @is_planning { @awaited = number } else { hold(number) }
 }

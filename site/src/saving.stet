@@ -6,6 +6,8 @@ import ./packing
 import ./piece { Piece }
 import ./schedule { max_pictures }
 
+pub const drawings_key = "rain-that-draws"
+
 // `strokes` are those that the piece arrived with, packed as for a link. A drawing that's kept
 // sharp says so on each of its pieces, where a tab that still has an older page can read past it.
 pub data SavedPiece {
@@ -51,10 +53,23 @@ pub fn from_saved(saved: Saved) -> List<Content>? {
   drawings
 }
 
+// This is none unless the text holds drawings that can be opened.
 pub fn read(text: Str) -> Saved? {
-  if json.try_decode<Text>(text) is some(packed) { return read_lines(packed) }
-  saved = try json.try_decode<Saved>(text)
+  saved = try decode(text)
   if from_saved(saved) is none { none } else { saved }
+}
+
+pub fn stored_text() -> Text { Storage.get(:local, drawings_key) else "[]" }
+
+// What the page opens with. Text that can't be read counts as no drawings, and stays where it is.
+pub fn stored_drawings() -> List<Content> {
+  saved = decode(stored_text()) else return []
+  from_saved(saved) else []
+}
+
+fn decode(text: Str) -> Saved? {
+  if json.try_decode<Text>(text) is some(packed) { return read_lines(packed) }
+  json.try_decode<Saved>(text)
 }
 
 // Before there were pieces, drawings were saved as a link holds them. Each stroke becomes a piece.

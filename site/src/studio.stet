@@ -1,17 +1,15 @@
 // The drawings that the rain is to make, the sketching of them, and the limit on their drops.
 import storage
-import extra/undo
 import widgets/toasts
 import ./collage { Choice, Collage }
 import ./drag { Drag, Spot }
 import ./figures { Figure }
 import ./lettering { Refusal }
-import ./lineup { Content, Lineup, Merger }
+import ./lineup { Content, Lineup }
+import ./own
 import ./packing
 import ./piece { Piece }
 import ./pond { Sketch, Stroke }
-import ./saving { Saved }
-import ./schedule { max_pictures }
 
 const sample: List<Sketch> = [
   Figure.umbrella.sketch(), lettering.write("rain"), Figure.fish.sketch(),
@@ -44,26 +42,12 @@ pub type Limit = Size where it >= 1
 // The sample, or a link's drawings. A limit that's set on them goes when they do.
 pub data Guest { sketches: List<Sketch>, is_link: Bool, limit: Limit? = none }
 
-const drawings_key = "rain-that-draws"
-
-// The slot keeps a copy of any text that it can't read.
-live saved = storage.slot<Saved>(
-  drawings_key,
-  [],
-  from_text: saving.read,
-  shows_notice: false,
-  on.outside_change: follow_other_tab(),
-)
-
 // The limit is saved apart from the drawings, so that neither can harm the other.
 live saved_limit =
   storage.slot<Limit?>("rain-that-draws-limit", none, on.outside_change: follow_saved_limit())
 
 var own_limit = @saved_limit.value
 
-pub var own = Lineup.of(saved_drawings())
-pub var is_unsaved = false
-var history = undo.History<Lineup>.new(max_steps: 200)
 var pen: Pen? = none
 var hand: Hand? = none
 
@@ -78,22 +62,22 @@ pub var word_refusal: Refusal? = none
 var before_word: Lineup? = none
 
 // Drawings that are shown in place of the person's own, until they start to draw.
-pub var guest = sample_for(saved_drawings())
+pub var guest = sample_for(own.drawn)
 
 // The picture that the shower should start with, which is the one that was just sketched.
 pub var cue = 0
 
-live shows_word = @before_word is some(before) and before.drawings != @own.drawings
-live is_changing = @pen is not none or @shows_word or @pieces != @own.open_pieces()
-pub live can_undo = @guest is none and (@history.can_undo() or @is_changing)
-pub live can_redo = @guest is none and @history.can_redo() and not @shows_word
+live shows_word = @before_word is some(before) and before.drawings != own.lineup.drawings
+live is_changing = @pen is not none or @shows_word or @pieces != own.lineup.open_pieces()
+pub live can_undo = @guest is none and (own.has_step_back or @is_changing)
+pub live can_redo = @guest is none and own.has_step_forward and not @shows_word
 pub live is_on_link = @guest is some(guest) and guest.is_link
-pub live is_arranging = @is_sketching and @own.tool == :arrange
+pub live is_arranging = @is_sketching and own.lineup.tool == :arrange
 pub live has_selection = @is_sketching and not @shown.selected.is_empty()
-pub live is_sketching = @guest is none and @own.open is not none
+pub live is_sketching = @guest is none and own.lineup.open is not none
 
 // The open drawing, as it's shown.
-pub live shown = if @hand is some(hand) { hand.drag.outcome() } else { @own.collage() }
+pub live shown = if @hand is some(hand) { hand.drag.outcome() } else { own.lineup.collage() }
 pub live dragged_box = @hand?.drag.box()
 
 // What's in the text field.
@@ -107,85 +91,20 @@ pub live ink: Sketch = if @pen is some(pen) { @open_lines + [pen.line()] } else 
 pub live sketches: List<Sketch> = if @is_sketching {
   []
 } else {
-  @guest?.sketches else @own.sketches()
+  @guest?.sketches else own.lineup.sketches()
 }
 
 // The limit on the drawings that are shown, if they have one.
 pub live limit: Limit? = if @guest is some(guest) { guest.limit } else { @own_limit }
 
 // The numbers of the pictures that are kept sharp. The sample and a link have none.
-pub live sharp: List<Int> = if @guest is none { @own.sharp_pictures() } else { [] }
+pub live sharp: List<Int> = if @guest is none { own.lineup.sharp_pictures() } else { [] }
 
 live busy_pointer = if @pen is some(pen) { some(pen.pointer) } else { @hand?.pointer }
 
-pub live finished = @own.contents()
-
-fn restore(saved: Saved) -> List<Content> {
-  saving.from_saved(saved) else panic("the slot holds only what can be read")
-}
-
-fn saved_drawings() -> List<Content> { restore(@saved.value) }
-
 // The sample plays only for someone who has no drawings.
-fn sample_for(own: [Content]) -> Guest? {
-  if own.is_empty() { Guest { sketches: sample, is_link: false } } else { none }
-}
-
-task save_changes {
-  restart on @finished
-
-  save()
-}
-
-fn save() {
-  (known, mine, before) = (saved_drawings(), @finished, @own)
-  if mine == known { return }
-
-  // Another tab may have saved something that this one hasn't heard of.
-  all = @saved.change(saved => {
-    both = lineup.merged(known, mine, restore(saved))
-    saved = saving.to_saved(both.drawings[..min(both.drawings.size, max_pictures)])
-    both
-  })
-
-  // A save can fail with nothing to lose, as when Undo has gone back to what's stored.
-  @is_unsaved =
-    @saved.has_failed and saving.read(Storage.get(:local, drawings_key) else "[]") != @saved.value
-  if all.drawings != @own.contents() { take_up(all.drawings, before) }
-  report_lost_toggle(all)
-}
-
-fn follow_other_tab() {
-  known = @own.contents()
-  finish_input()
-  both = lineup.merged(known, @own.contents(), saved_drawings())
-  take_up(both.drawings, @own)
-  report_lost_toggle(both)
-
-  // The two tabs' changes may cancel out, and then the task would see nothing to save.
-  save()
-}
-
-fn report_lost_toggle(both: Merger) {
-  if not both.has_lost_toggle { return }
-  toasts.show(
-    "A Keep sharp toggle wasn't kept, because two tabs changed the drawings at once.",
-    kind: :warning,
-    duration: 0s,
-  )
-}
-
-// Shows both tabs' drawings in place of what this one had. The history is forgotten, or Undo would
-// erase what the other tab did.
-fn take_up(both: [Content], take before: Lineup) {
-  @own = Lineup.of(both)
-  @hand = none
-  end_typing()
-  @history.clear()
-  if both.size > max_pictures {
-    @history.record(before)
-    toasts.show("Another tab has filled the shower. Undo brings back what you drew here.")
-  }
+fn sample_for(drawn: [Content]) -> Guest? {
+  if drawn.is_empty() { Guest { sketches: sample, is_link: false } } else { none }
 }
 
 // Pressing on the rain starts a new drawing. Only one pointer draws or arranges at a time.
@@ -193,11 +112,11 @@ pub fn pen_down(pointer: Int, tip: Tip) {
   if @busy_pointer is some(other) and other != pointer { return }
   if @is_sketching { finish_input() } else { add() }
   if not @is_sketching { return }
-  match @own.tool {
+  match own.lineup.tool {
     :draw => @pen = Pen { pointer, stroke: [tip.spot.place()], tip }
     :arrange => {
-      drag = Drag(@own.collage(), tip.spot, tip.pixel)
-      @own.arrange(drag.start)
+      drag = Drag(own.lineup.collage(), tip.spot, tip.pixel)
+      own.adjust(it => it.arrange(drag.start))
       @hand = Hand { pointer, drag, in_window: tip.in_window }
     }
   }
@@ -229,9 +148,9 @@ pub fn end_stroke(pointer: Int) {
 // Each key starts again from the drawing as it was before the typing, which is undone all at once.
 pub fn type_word(text: Str) {
   if @before_word is none { finish_input() }
-  before = @before_word else @own
+  before = @before_word else own.lineup
   @before_word = before
-  @own = before
+  own.adjust(it => it = copy before)
   @typed = text
   @word_refusal = none
   (words, sketch) = lettering.lay_out(text) catch refusal {
@@ -241,19 +160,19 @@ pub fn type_word(text: Str) {
 
   var written = before.collage()
   written.type_text(words, sketch)
-  if written.pieces != before.open_pieces() { @own.arrange(written) }
+  if written.pieces != before.open_pieces() { own.adjust(it => it.arrange(written)) }
 }
 
 // Every command starts with this, so that a stroke, a drag or a word that it interrupts stays in
 // its own drawing.
-fn finish_input() {
+pub fn finish_input() {
   @cue = 0
   @stepping_key = none
-  if @before_word is some(before) and @shows_word { @history.record(before) }
+  if @before_word is some(before) and @shows_word { own.record(before) }
   end_typing()
-  if @hand.take() is some(hand) { keep(hand.drag.outcome()) }
+  if @hand.take() is some(hand) { own.arrange(hand.drag.outcome()) }
   stroke = @pen.take()?.line() else return
-  @history.change(edit @own, it => it.add_piece(Piece.of([stroke])))
+  own.change(it => it.add_piece(Piece.of([stroke])))
 }
 
 fn end_typing() {
@@ -265,7 +184,7 @@ fn end_typing() {
 pub fn add() {
   finish_input()
   @guest = none
-  @own.add()
+  own.adjust(it => it.add())
   if not @is_sketching {
     toasts.show("The shower is full. Edit a drawing, or remove one to make room.")
   }
@@ -280,8 +199,8 @@ pub fn welcome(sketches: List<Sketch>) {
 
 // Puts back what the page opens with when there's no link. A sample that stays keeps its limit.
 pub fn leave_link() {
-  if @guest is some(guest) and (guest.is_link or not @finished.is_empty()) {
-    @guest = sample_for(@finished)
+  if @guest is some(guest) and (guest.is_link or not own.drawn.is_empty()) {
+    @guest = sample_for(own.drawn)
   }
 }
 
@@ -307,37 +226,37 @@ fn follow_saved_limit() { @own_limit = @saved_limit.value }
 
 pub fn reopen(id: Int) {
   finish_input()
-  @own.reopen(id)
+  own.adjust(it => it.reopen(id))
 }
 
 pub fn remove(id: Int) {
   finish_input()
-  @history.change(edit @own, it => it.remove(id))
+  own.change(it => it.remove(id))
 }
 
 pub fn move(id: Int, to: Int) {
   finish_input()
-  @history.change(edit @own, it => it.move(id, to))
+  own.change(it => it.move(id, to))
 }
 
 pub fn keep_sharp(id: Int, is_sharp: Bool) {
   finish_input()
-  @history.change(edit @own, it => it.keep_sharp(id, is_sharp))
+  own.change(it => it.keep_sharp(id, is_sharp))
 }
 
 // A refused text stops the rain, which would otherwise fall without it.
 pub fn make_it_rain() {
-  claim if old @word_refusal is not none { @own == old @own }
+  claim if old @word_refusal is not none { own.lineup == old own.lineup }
 
   if @word_refusal is not none { return }
   finish_input()
-  if not @own.has_blank() { @cue = @own.open else 0 }
-  @own.close()
+  if not own.lineup.has_blank() { @cue = own.lineup.open else 0 }
+  own.adjust(it => it.close())
 }
 
 pub fn choose_draw() {
   finish_input()
-  @own.draw()
+  own.adjust(it => it.draw())
 }
 
 pub fn choose_arrange() {
@@ -361,36 +280,25 @@ pub fn delete() { arrange(it => it.delete()) }
 fn arrange(change: fn(edit Collage), key: KeyEvent? = none) {
   is_same_step = key is some(held) and held.repeat and @stepping_key == held.code
   finish_input()
-  var arranged = @own.collage()
+  var arranged = own.lineup.collage()
   change(edit arranged)
-  if is_same_step or arranged.pieces != @own.open_pieces() { @stepping_key = key?.code }
-  if is_same_step { @own.arrange(arranged) } else { keep(arranged) }
-}
-
-// This is one Undo, unless no more than the selection has changed.
-fn keep(take arranged: Collage) {
-  if arranged.pieces != @own.open_pieces() { @history.record(@own) }
-  @own.arrange(arranged)
+  if is_same_step or arranged.pieces != own.lineup.open_pieces() { @stepping_key = key?.code }
+  if is_same_step { own.adjust(it => it.arrange(arranged)) } else { own.arrange(arranged) }
 }
 
 pub fn clear() {
   finish_input()
-  @history.change(edit @own, it => it.replace_pieces([]))
+  own.change(it => it.replace_pieces([]))
 }
 
 pub fn step_back() {
-  if @can_undo { step(is_back: true) }
+  if not @can_undo { return }
+  finish_input()
+  own.step(is_back: true)
 }
 
 pub fn step_forward() {
-  if @can_redo { step(is_back: false) }
-}
-
-// A step brings back its tool and its selection, but a drawing that it opens has Draw like any
-// other.
-fn step(is_back: Bool) {
+  if not @can_redo { return }
   finish_input()
-  was_open = @own.open_id()
-  if is_back { @history.undo(edit @own) } else { @history.redo(edit @own) }
-  if @own.open_id() != was_open { @own.draw() }
+  own.step(is_back: false)
 }

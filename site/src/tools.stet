@@ -4,6 +4,7 @@ import icons { Icon }
 import ./figures { Figure }
 import ./lettering { Refusal }
 import ./lines { Lines }
+import ./own
 import ./studio
 
 pub view Tools() {
@@ -26,7 +27,7 @@ pub view Tools() {
       class="primary end"
       data-tip="Time the drops and watch"
       data-tip-keys="R"
-      disabled={studio.finished.is_empty() or studio.word_refusal is not none}
+      disabled={own.drawn.is_empty() or studio.word_refusal is not none}
       on.click={studio.make_it_rain()}
     >
       <Icon name={icons.cloud_rain}/>"Make it rain"

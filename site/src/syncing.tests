@@ -1,6 +1,9 @@
 // Keeping drawings from one visit to the next.
 import random
 import test_tabs { BrowserTab, css, open_blank_tab }
+import ./packing
+import ./piece
+import ./pond { Sketch }
 import ./helpers {
   draw, exact_ink, ink, open_page, point_to, settle, span_of, strokes_in, unsaved_warning,
 }

@@ -2,6 +2,7 @@
 import icons { Icon }
 import ./collage { Collage }
 import ./drag { Corner, frame_margin, handle_inset, handle_radius }
+import ./input
 import ./lines { Lines }
 import ./piece { Box, water_height, water_width }
 import ./pond
@@ -32,7 +33,7 @@ pub view ArrangeTools() {
         aria-label="Next piece"
         data-tip="Select the next piece"
         data-tip-keys="S"
-        disabled={studio.ink.is_empty()}
+        disabled={input.ink.is_empty()}
         on.click={studio.select(:next)}
       >
         "Next"
@@ -45,7 +46,7 @@ pub view ArrangeTools() {
       </button>
       <button disabled={not studio.has_selection} on.click={studio.delete()}>"Delete"</button>
     </div>
-    <p class="sr-only" role="status">{describe(studio.shown)}</p>
+    <p class="sr-only" role="status">{describe(input.shown)}</p>
     if studio.is_arranging {
       <p class="muted">
         "Press a line or drag a box to select. Then drag it, or one of its corners."
@@ -73,14 +74,14 @@ fn describe(shown: Collage) -> Text {
 // This goes under the ink, to show which of the lines in the frame are selected.
 pub view Glow() {
   if studio.has_selection {
-    <Lines class="glow" sketch={piece.lines_of(studio.shown.selection())}/>
+    <Lines class="glow" sketch={piece.lines_of(input.shown.selection())}/>
   }
 }
 
 pub view Frame() {
-  if studio.dragged_box is some(box) {
+  if input.dragged_box is some(box) {
     <Outline class="selecting" box={box} margin={0.0}/>
-  } else if studio.shown.frame() is some(frame) {
+  } else if input.shown.frame() is some(frame) {
     <Outline class="frame" box={frame} margin={frame_margin}/>
     for corner in drag.corners_of(frame) { <Handle frame={frame} corner={corner}/> }
   }

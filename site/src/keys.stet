@@ -1,6 +1,7 @@
 // The keyboard shortcuts.
 import widgets/shortcuts { Command, Listener }
-import ./collage { Choice }
+import ./collage { Choice, Collage }
+import ./input
 import ./player
 import ./studio
 
@@ -75,8 +76,12 @@ pub fn press(key: KeyEvent) {
     :draw => studio.choose_draw()
     :arrange => studio.choose_arrange()
     :select(choice) => studio.select(choice)
-    :nudge(across, down) => studio.nudge(across, down, key)
-    :resize(factor) => studio.resize(factor, key)
+    :nudge(across, down) => hold(key, it => it.move(across * collage.nudge, down * collage.nudge))
+    :resize(factor) => hold(key, it => it.resize(factor, collage.center))
     :delete => studio.delete()
   }
+}
+
+fn hold(key: KeyEvent, change: pure fn(edit Collage)) {
+  input.hold_key(key.code, key.repeat, change)
 }

@@ -266,7 +266,7 @@ fn repeat_key(tab: BrowserTab, key: Str, times: Int) {
   for _ in 0..times { tab.key_repeat(key) }
 }
 
-fn hold(tab: BrowserTab, key: Str, repeats: Int) {
+fn hold_down(tab: BrowserTab, key: Str, repeats: Int) {
   tab.key_down(key)
   repeat_key(tab, key, repeats)
   tab.key_up(key)
@@ -281,7 +281,7 @@ test "holding an arrow is one Undo, and so is each separate press" {
   tab.click("Edit drawing 1")
   tab.press("s")
   middle = exact_ink(tab)
-  for (key, repeats) in [("left", 45), ("right", 85), ("left", 85)] { hold(tab, key, repeats) }
+  for (key, repeats) in [("left", 45), ("right", 85), ("left", 85)] { hold_down(tab, key, repeats) }
   expect span_of(exact_ink(tab)).left == 0
   tab.click("Undo")
   expect span_of(exact_ink(tab)).right == 16_000

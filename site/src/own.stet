@@ -22,12 +22,25 @@ pub fn adjust(make_change: pure fn(edit Lineup)) { make_change(edit @lineup) }
 // Makes one Undo of all that has been adjusted since the drawings were like this.
 pub fn record(take before: Lineup) { @history.record(before) }
 
-// This is one Undo, and returns true, unless no more than the selection has changed.
-pub fn arrange(take arranged: Collage) -> ignorable Bool {
+// Changes the open drawing's pieces or selection. That's one Undo, and returns true, unless no more
+// than the selection has changed.
+pub fn arrange(make_change: pure fn(edit Collage)) -> ignorable Bool {
+  arranged = changed_by(make_change)
   is_step = arranged.pieces != @lineup.open_pieces()
   if is_step { @history.record(@lineup) }
   @lineup.arrange(arranged)
   is_step
+}
+
+// The same, but as part of the newest step.
+pub fn arrange_further(make_change: pure fn(edit Collage)) {
+  @lineup.arrange(changed_by(make_change))
+}
+
+fn changed_by(make_change: pure fn(edit Collage)) -> Collage {
+  var collage = @lineup.collage()
+  make_change(edit collage)
+  collage
 }
 
 // Shows these drawings in place of all that there were, with nothing to undo or redo.

@@ -3,11 +3,12 @@ import browser
 import page
 import ./arranging { Frame, Glow }
 import ./drag { Spot }
+import ./input { Tip }
 import ./lines { Lines }
 import ./painter
 import ./player
 import ./pond
-import ./studio { Tip }
+import ./studio
 
 // How far down the page could be scrolled, in pixels, when the water was last pressed. The page
 // gets shorter when sketching starts, and if it couldn't stay scrolled, the water would jump.
@@ -20,9 +21,9 @@ pub view Puddle() {
     class.watching={studio.is_on_link}
     class.pointing={studio.is_arranging}
     on.pointerdown={if event.button == 0 { press(event) }}
-    on.pointermove={studio.pen_move(event.id, tip_of(event))}
-    on.pointerup={studio.pen_up(event.id, tip_of(event))}
-    on.pointercancel={studio.end_stroke(event.id)}
+    on.pointermove={input.pointer_move(event.id, tip_of(event))}
+    on.pointerup={input.pointer_up(event.id, tip_of(event))}
+    on.pointercancel={input.release(event.id)}
   >
     <canvas
       role="img"
@@ -31,9 +32,9 @@ pub view Puddle() {
     ></canvas>
     if studio.is_sketching {
       <Glow/>
-      <Lines class="ink" sketch={studio.ink}/>
+      <Lines class="ink" sketch={input.ink}/>
       <Frame/>
-      if studio.ink.is_empty() {
+      if input.ink.is_empty() {
         <p class="invitation">
           if not studio.is_arranging {
             "Sketch a word or a small figure" <small>"Big, simple lines come out best."</small>
@@ -50,7 +51,11 @@ fn press(event: PointerEvent) {
   if page.rect(".page") is some(box) { @page_floor = max(box.height, F64(Window.size().1) - box.y) }
 
   // Starting a drawing would put a friend's shower away, and lose its link.
-  if studio.is_on_link { player.toggle() } else { studio.pen_down(event.id, tip_of(event)) }
+  if studio.is_on_link { return player.toggle() }
+
+  // Pressing on any other rain starts a new drawing, if there's room for one.
+  if not studio.is_sketching { studio.add() }
+  if studio.is_sketching { input.pointer_down(event.id, tip_of(event)) }
 }
 
 fn tip_of(event: PointerEvent) -> Tip {

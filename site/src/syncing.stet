@@ -48,7 +48,7 @@ fn save() {
 // All that this tab adds here is the input that was under way.
 fn follow_other_tab() {
   known = own.drawn
-  studio.finish_input()
+  studio.begin_command()
   take_up(lineup.merged(known, own.drawn, restore(@slot.value)), own.lineup)
 
   // The two tabs' changes may cancel out, and then the task would see nothing to save.

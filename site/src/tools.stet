@@ -2,6 +2,7 @@
 import browser
 import icons { Icon }
 import ./figures { Figure }
+import ./input
 import ./lettering { Refusal }
 import ./lines { Lines }
 import ./own
@@ -9,7 +10,7 @@ import ./studio
 
 pub view Tools() {
   <div class="bar tools">
-    <WordField/>
+    <TextField/>
     for figure in Figure.all {
       <button
         class="ghost figure"
@@ -20,14 +21,14 @@ pub view Tools() {
         <Lines sketch={figure.sketch()}/>
       </button>
     }
-    <button class="ghost" disabled={studio.ink.is_empty()} on.click={studio.clear()}>
+    <button class="ghost" disabled={input.ink.is_empty()} on.click={studio.clear()}>
       <Icon name={icons.eraser}/>"Clear"
     </button>
     <button
       class="primary end"
       data-tip="Time the drops and watch"
       data-tip-keys="R"
-      disabled={own.drawn.is_empty() or studio.word_refusal is not none}
+      disabled={own.drawn.is_empty() or input.refusal is not none}
       on.click={studio.make_it_rain()}
     >
       <Icon name={icons.cloud_rain}/>"Make it rain"
@@ -35,33 +36,33 @@ pub view Tools() {
   </div>
 }
 
-view WordField() {
+view TextField() {
   <form class="word" on.submit={studio.make_it_rain()}>
     <input
       aria-label="Word"
       placeholder="Or type a word"
       autocomplete="off"
       spellcheck="false"
-      aria-invalid={studio.word_refusal is not none}
-      value={studio.word}
+      aria-invalid={input.refusal is not none}
+      value={input.text}
       on.beforeinput={replace_browser_undo(event.handle)}
-      on.input={studio.type_word(value)}
+      on.input={input.type_text(value)}
     />
-    if studio.word_refusal is some(refusal) { <p role="alert">{explain(refusal)}</p> }
+    if input.refusal is some(refusal) { <p role="alert">{explain(refusal)}</p> }
   </form>
 }
 
 // The browser's menus have an Undo and a Redo too. They know nothing of the texts that the page has
 // put in the field, and would garble them.
 fn replace_browser_undo(handle: EventHandle) {
-  input = browser.event_of(handle)?.as<InputEvent>() else return
-  match input.input_type {
+  change = browser.event_of(handle)?.as<InputEvent>() else return
+  match change.input_type {
     "historyUndo" => studio.step_back()
     "historyRedo" => studio.step_forward()
     else => return
   }
 
-  input.prevent_default()
+  change.prevent_default()
 }
 
 fn explain(refusal: Refusal) -> Text {

@@ -1,6 +1,7 @@
 // The list of the drawings in the shower.
 import icons { Icon }
 import extra/sortable { Sortable }
+import ./guests
 import ./lettering
 import ./lines { Lines }
 import ./lineup { Drawing }
@@ -13,7 +14,7 @@ import ./studio
 
 pub view Gallery() {
   <section class="gallery">
-    if studio.guest is some(guest) { <Guest sketches={guest.sketches}/> } else { <Own/> }
+    if guests.current is some(guest) { <Guest sketches={guest.sketches}/> } else { <Own/> }
   </section>
 }
 
@@ -35,7 +36,7 @@ view Guest(sketches: List<Sketch>) {
       </li>
     }
   </ul>
-  <button class="primary" on.click={studio.dismiss_guest()}>
+  <button class="primary" on.click={guests.dismiss()}>
     <Icon name={icons.pencil}/>
     if own.drawn.is_empty() { "Draw your own" } else { "Back to your drawings" }
   </button>

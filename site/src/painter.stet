@@ -1,5 +1,6 @@
 // Keeps a canvas showing the rings that are on the water.
 import browser
+import ./allowance
 import ./player
 import ./rings { Ring }
 import ./screen { Screen }
@@ -41,7 +42,7 @@ live scene = Scene {
 pub fn keep_painted(canvas: HTMLCanvasElement) {
   // Every frame has the rings of the drops that are allowed, and no others.
   claim before paint(_, shown, _) {
-    shower.are_due(shown.on_water, player.plan, studio.limit, studio.sharp, player.time)
+    shower.are_due(shown.on_water, player.plan, allowance.limit, studio.sharp, player.time)
   }
 
   // The water never has more rings than the number that's shown beside the slider.

@@ -1,10 +1,11 @@
 // The shower that's falling, and how far through it we are.
 import worker
+import ./allowance
 import ./own
 import ./planner { Plan }
 import ./rings
-import ./shower { Shower }
-import ./studio { Limit }
+import ./shower { Limit, Shower }
+import ./studio
 import ./timeline
 
 pub var plan = Plan {}
@@ -23,7 +24,7 @@ pub var lingers = true
 
 pub live pictures = @plan.mark_counts.size
 pub live most_drops = @plan.picks.size
-pub live rain = Shower(@plan, studio.limit else @most_drops, studio.sharp)
+pub live rain = Shower(@plan, allowance.limit else @most_drops, studio.sharp)
 pub live time = timeline.time_at(@position, @pictures).round().to_int_clamped()
 pub live picture = timeline.picture_near(@position, @pictures)
 pub live lamp = if @lingers { timeline.lamp_at(@position, @pictures) } else { 1.0 }
@@ -90,9 +91,9 @@ pub fn hold(number: Int) { scrub_to(timeline.position_of(number)) }
 
 // Sets the limit, or lifts it. The nearest picture is held, so that the difference can be seen.
 pub fn allow(drops: Limit?) {
-  claim studio.limit == drops
+  claim allowance.limit == drops
 
-  studio.set_limit(drops)
+  allowance.set(drops)
   hold(@picture)
 }
 

@@ -3,6 +3,7 @@ import browser
 import page
 import ./arranging { Frame, Glow }
 import ./drag { Spot }
+import ./guests
 import ./input { Tip }
 import ./lines { Lines }
 import ./painter
@@ -18,7 +19,7 @@ pub view Puddle() {
   if studio.is_sketching { <div class="prop" style.height="{@page_floor}px"></div> }
   <div
     class="puddle"
-    class.watching={studio.is_on_link}
+    class.watching={guests.is_on_link}
     class.pointing={studio.is_arranging}
     on.pointerdown={if event.button == 0 { press(event) }}
     on.pointermove={input.pointer_move(event.id, tip_of(event))}
@@ -51,7 +52,7 @@ fn press(event: PointerEvent) {
   if page.rect(".page") is some(box) { @page_floor = max(box.height, F64(Window.size().1) - box.y) }
 
   // Starting a drawing would put a friend's shower away, and lose its link.
-  if studio.is_on_link { return player.toggle() }
+  if guests.is_on_link { return player.toggle() }
 
   // Pressing on any other rain starts a new drawing, if there's room for one.
   if not studio.is_sketching { studio.add() }

@@ -5,6 +5,7 @@ import icons { Icon }
 import router
 import widgets/dialog { Dialog }
 import widgets/toasts
+import ./guests
 import ./keys
 import ./packing
 import ./studio
@@ -29,7 +30,7 @@ live packed = router.fragment()
 task open_link {
   restart on @packed
 
-  studio.leave_link()
+  guests.leave_link()
   if @packed.is_empty() { return }
   match packing.unpack(@packed) {
     none => toasts.show("That link is damaged. It may have been cut short.", kind: :error)
@@ -38,7 +39,7 @@ task open_link {
       studio.welcome(sketches)
 
       // Once someone turns to their own drawings, a reload should bring back those.
-      await until studio.guest is none
+      await until guests.current is none
       router.replace("#")
     }
   }

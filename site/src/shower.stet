@@ -8,6 +8,9 @@ import ./schedule { picture_of }
 // Rings overlap, so a plain line ends up to this many times as deep as its coats.
 const most_overlap = 1.125
 
+// The most drops that may fall.
+pub type Limit = Size where it >= 1
+
 // How well one picture comes out. `layers` adds up the rings on all of its marks.
 pub data Coverage { drops: Size, marks: Size, touched: Size, layers: Int }
 

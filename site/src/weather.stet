@@ -1,6 +1,6 @@
 // The controls for how hard it rains, and the figures that say what that achieves.
+import ./allowance
 import ./player
-import ./studio
 
 pub view Weather() {
   live percent = player.rain.percent_drawn()
@@ -10,7 +10,7 @@ pub view Weather() {
     <div class="heading">
       <h2>"Drops allowed"</h2>
       <span class="allowed">
-        if studio.limit is none { "All" } else { {player.rain.allowed.with_commas()} }
+        if allowance.limit is none { "All" } else { {player.rain.allowed.with_commas()} }
       </span>
     </div>
     <input
@@ -29,8 +29,8 @@ pub view Weather() {
         <input
           type="checkbox"
           role="switch"
-          disabled={studio.limit is none and @falling == 0}
-          checked={studio.limit is none}
+          disabled={allowance.limit is none and @falling == 0}
+          checked={allowance.limit is none}
           on.change={player.allow(if checked { none } else { @falling })}
         />
         "No limit"

@@ -4,7 +4,7 @@ import extra/sortable { Sortable }
 import ./guests
 import ./lettering
 import ./lines { Lines }
-import ./lineup { Drawing }
+import ./lineup { DrawingWithId }
 import ./own
 import ./piece
 import ./player
@@ -66,7 +66,7 @@ view Own() {
   </button>
 }
 
-view OwnDrawing(drawing: Drawing) {
+view OwnDrawing(drawing: DrawingWithId) {
   position = own.lineup.position_of(drawing.id) else return
 
   <div class="drawing" class.current={(own.lineup.open else player.picture) == position}>

@@ -7,17 +7,18 @@ import ./tracing
 
 // The newest piece is last.
 pub type Pieces = List<Piece>
-pub data Drawing { key id: Int, pieces: Pieces, is_sharp: Bool = false }
+pub data Drawing { pieces: Pieces, is_sharp: Bool = false }
 
-// All of a drawing but its id, which means nothing outside its tab.
-pub data Content { pieces: Pieces, is_sharp: Bool = false }
+// The id follows a drawing as it's moved in the list. It means nothing outside its tab, so it isn't
+// saved.
+pub data DrawingWithId { key id: Int, pieces: Pieces, is_sharp: Bool = false }
 
 pub type Tool = draw | arrange
 
 // `open` is the position of the drawing that's being sketched, during which it doesn't rain.
 // `selected` has positions among its pieces.
 pub type Lineup {
-  pub readonly drawings: List<Drawing>,
+  pub readonly drawings: List<DrawingWithId>,
   pub readonly open: Int?,
   pub readonly tool: Tool = :draw,
   selected: Set<Int> = Set(),
@@ -31,16 +32,16 @@ pub type Lineup {
   claim if @tool == :draw { @selected.is_empty() } else { @open is not none }
 
 pub fn Lineup.new() -> Lineup {
-  Lineup { drawings: [Drawing { id: 0, pieces: [] }], open: 0 }
+  Lineup { drawings: [DrawingWithId { id: 0, pieces: [] }], open: 0 }
 }
 
 // Takes as many of the drawings as fit, ready to rain.
-pub fn Lineup.of(drawings: [Content]) -> Lineup {
+pub fn Lineup.of(drawings: [Drawing]) -> Lineup {
   var lineup = Lineup()
-  for content in drawings[..min(drawings.size, max_pictures)] {
+  for drawing in drawings[..min(drawings.size, max_pictures)] {
     lineup.add()
-    lineup.replace_pieces(content.pieces)
-    if lineup.open_id() is some(id) { lineup.keep_sharp(id, content.is_sharp) }
+    lineup.replace_pieces(drawing.pieces)
+    if lineup.open_id() is some(id) { lineup.keep_sharp(id, drawing.is_sharp) }
   }
 
   lineup.close()
@@ -48,18 +49,18 @@ pub fn Lineup.of(drawings: [Content]) -> Lineup {
 }
 
 // Each drawing that has any pieces.
-pub fn Lineup.contents(self) -> List<Content> {
+pub fn Lineup.drawn(self) -> List<Drawing> {
   @drawings
     .filter(drawing => not drawing.pieces.is_empty())
-    .map(drawing => Content { pieces: drawing.pieces, is_sharp: drawing.is_sharp })
+    .map(drawing => Drawing { pieces: drawing.pieces, is_sharp: drawing.is_sharp })
 }
 
-pub fn Lineup.sketches(self) -> List<Sketch> { @contents().map(it => piece.lines_of(it.pieces)) }
+pub fn Lineup.sketches(self) -> List<Sketch> { @drawn().map(it => piece.lines_of(it.pieces)) }
 
 // The positions, among the sketches, of those that are kept sharp.
 pub fn Lineup.sharp_pictures(self) -> List<Int> {
-  contents = @contents()
-  List.filled_by(contents.size, at => Int(at)).filter(at => contents[at].is_sharp)
+  drawn = @drawn()
+  List.filled_by(drawn.size, at => Int(at)).filter(at => drawn[at].is_sharp)
 }
 
 pub fn Lineup.open_pieces(self) -> Pieces {
@@ -99,7 +100,7 @@ pub fn Lineup.add(edit self) {
   @draw()
   if @has_blank() { return }
   id = (@drawings.map(drawing => drawing.id).max() else 0) + 1
-  @drawings.push(Drawing { id, pieces: [] })
+  @drawings.push(DrawingWithId { id, pieces: [] })
   @open = @drawings.size - 1
 }
 
@@ -125,7 +126,8 @@ pub fn Lineup.keep_sharp(edit self, id: Int, is_sharp: Bool) {
   claim @open == old @open and @tool == old @tool and @selected == old @selected
   claim @drawings.size == old @drawings.size
   claim every i, before in old @drawings {
-    @drawings[i] == if old @position_of(id) == i { Drawing { ..before, is_sharp } } else { before }
+    @drawings[i]
+      == if old @position_of(id) == i { DrawingWithId { ..before, is_sharp } } else { before }
   }
 
   if @position_of(id) is some(position) { @drawings[position].is_sharp = is_sharp }
@@ -207,17 +209,17 @@ pub fn Lineup.position_of(self, id: Int) -> Int? {
   @drawings.find_where(drawing => drawing.id == id)
 }
 
-fn pieces_of(drawings: [Content]) -> List<Pieces> { drawings.map(drawing => drawing.pieces) }
+fn pieces_of(drawings: [Drawing]) -> List<Pieces> { drawings.map(drawing => drawing.pieces) }
 
 // A toggle is lost if its drawing has gone, or if there's no telling which drawing that is.
-pub data Merger { drawings: List<Content>, has_lost_toggle: Bool = false }
+pub data Merger { drawings: List<Drawing>, has_lost_toggle: Bool = false }
 
-fn copies(drawings: [Content], pieces: Pieces) -> Int { drawings.count(it => it.pieces == pieces) }
+fn copies(drawings: [Drawing], pieces: Pieces) -> Int { drawings.count(it => it.pieces == pieces) }
 
 // Joins what two tabs have each made of the `known` drawings. If both have changed more than which
 // are sharp, this tab's new and edited ones go after the other's, and there may be more than a
 // lineup can hold.
-pub fn merged(known: [Content], mine: [Content], theirs: [Content]) -> Merger {
+pub fn merged(known: [Drawing], mine: [Drawing], theirs: [Drawing]) -> Merger {
   spec before = pieces_of(known)
   spec after = pieces_of(result.drawings)
 
@@ -257,7 +259,7 @@ pub fn merged(known: [Content], mine: [Content], theirs: [Content]) -> Merger {
   their_places = tracing.places(pieces_of(known), pieces_of(theirs), is_one_step: false)
   if pieces_of(theirs) == pieces_of(known) { return with_toggles(mine, my_places, known, theirs) }
   if pieces_of(mine) == pieces_of(known) { return with_toggles(theirs, their_places, known, mine) }
-  toggled = List.filled_by(known.size, was => Content {
+  toggled = List.filled_by(known.size, was => Drawing {
     pieces: known[was].pieces,
     is_sharp: if my_places[was] is some(at) { mine[at].is_sharp } else { known[was].is_sharp },
   })
@@ -277,7 +279,7 @@ spec fn keeps_copies(known: Int, mine: Int, theirs: Int, both: Int) -> Bool {
 
 // What's left once a copy of each of the `others` is taken out. That's one that's just as sharp, or
 // failing that, and unless `is_exact`, any with the same pieces.
-fn without(drawings: [Content], others: [Content], is_exact: Bool = false) -> List<Content> {
+fn without(drawings: [Drawing], others: [Drawing], is_exact: Bool = false) -> List<Drawing> {
   claim every pieces: Pieces {
     max(0, copies(drawings, pieces) - copies(others, pieces))
       <= copies(result, pieces)
@@ -304,10 +306,10 @@ fn without(drawings: [Content], others: [Content], is_exact: Bool = false) -> Li
 // One tab's drawings, with whichever of the `known` ones the other tab has `toggled`. `places` says
 // where those are among the drawings.
 fn with_toggles(
-  drawings: [Content],
+  drawings: [Drawing],
   places: [Int?],
-  known: [Content],
-  toggled: [Content],
+  known: [Drawing],
+  toggled: [Drawing],
 ) -> Merger {
   claim pieces_of(result.drawings) == pieces_of(drawings)
 

@@ -1,7 +1,7 @@
 fn dot(x: pond.X) -> Piece { Piece.of([[pond.Point { x, y: 0 }]]) }
 
-fn thin(x: pond.X) -> Content { Content { pieces: [dot(x)] } }
-fn sharp(x: pond.X) -> Content { Content { pieces: [dot(x)], is_sharp: true } }
+fn thin(x: pond.X) -> Drawing { Drawing { pieces: [dot(x)] } }
+fn sharp(x: pond.X) -> Drawing { Drawing { pieces: [dot(x)], is_sharp: true } }
 
 // Drawings with the ids 0, 1 and so on, each of which is a dot at its id. The last is open.
 fn lineup_of(count: Int) -> Lineup {
@@ -20,7 +20,7 @@ test "adding twice makes one blank, which is dropped if it stays blank" {
   var lineup = lineup_of(2)
   lineup.add()
   lineup.add()
-  expect ids(lineup) == [0, 1, 2] and lineup.contents() == [thin(0), thin(1)]
+  expect ids(lineup) == [0, 1, 2] and lineup.drawn() == [thin(0), thin(1)]
   lineup.reopen(0)
   expect ids(lineup) == [0, 1] and lineup.open_pieces() == [dot(0)]
 }
@@ -60,15 +60,15 @@ test "a drawing stays sharp when it's cleared, redrawn and moved, and a new one 
   lineup.move(1, 0)
   lineup.add()
   lineup.add_piece(dot(8))
-  expect lineup.contents() == [sharp(7), thin(0), thin(8)]
+  expect lineup.drawn() == [sharp(7), thin(0), thin(8)]
   lineup.keep_sharp(1, false)
   lineup.keep_sharp(0, true)
-  expect lineup.contents() == [thin(7), sharp(0), thin(8)]
+  expect lineup.drawn() == [thin(7), sharp(0), thin(8)]
 }
 
 test "a toggle in one tab is kept with whatever the other did, and doubles nothing" {
   (known, toggled) = ([sharp(0), thin(1), thin(2)], [thin(0), sharp(1), thin(2)])
-  cases: List<(List<Content>, List<Content>)> = [
+  cases: List<(List<Drawing>, List<Drawing>)> = [
     ([sharp(0), thin(1), sharp(2)], [thin(0), sharp(1), sharp(2)]),
     ([thin(0), sharp(1), thin(2)], [thin(0), sharp(1), thin(2)]),
     ([sharp(0), thin(7), thin(2)], [thin(0), sharp(7), thin(2)]),
@@ -85,7 +85,7 @@ test "a toggle in one tab is kept with whatever the other did, and doubles nothi
 
 test "a toggle on one of two drawings that are alike stays on that one" {
   (known, toggled, added) = ([thin(0), thin(0)], [thin(0), sharp(0)], [thin(0), thin(0), thin(7)])
-  both: List<Content> = [thin(0), sharp(0), thin(7)]
+  both: List<Drawing> = [thin(0), sharp(0), thin(7)]
   expect merged(known, toggled, added) == Merger { drawings: both }
   expect merged(known, added, toggled) == Merger { drawings: both }
 }
@@ -93,8 +93,8 @@ test "a toggle on one of two drawings that are alike stays on that one" {
 // A plain model of a tab's list, in which a drawing keeps its name whatever is done to it.
 data Named { name: Int, dots: List<Int> }
 
-fn contents_of(drawings: [Named], sharp_name: Int? = none) -> List<Content> {
-  drawings.map(it => Content { pieces: it.dots.map(x => dot(x)), is_sharp: sharp_name == it.name })
+fn drawings_of(drawings: [Named], sharp_name: Int? = none) -> List<Drawing> {
+  drawings.map(it => Drawing { pieces: it.dots.map(x => dot(x)), is_sharp: sharp_name == it.name })
 }
 
 // Each list that one step can make, if `x` is the dot that it draws.
@@ -117,9 +117,9 @@ test "after any two steps in another tab, a toggle reaches its drawing or is sai
   for halfway in one_step_from(known, 8, 8) {
     for theirs in one_step_from(halfway, 9, 9) {
       for it in known {
-        both = merged(contents_of(known), contents_of(known, it.name), contents_of(theirs))
+        both = merged(drawings_of(known), drawings_of(known, it.name), drawings_of(theirs))
         reached = if both.has_lost_toggle { none } else { some(it.name) }
-        expect both.drawings == contents_of(theirs, reached)
+        expect both.drawings == drawings_of(theirs, reached)
         if theirs.has(it) { expect not both.has_lost_toggle }
         if not theirs.any(other => other.name == it.name) { expect both.has_lost_toggle }
       }
@@ -133,9 +133,9 @@ test "among drawings that are alike, a toggle reaches its own or a twin, or is s
   for changed in one_step_from(known, 0, 8) + one_step_from(known, 1, 8) {
     for it in known {
       (before, toggled, after) =
-        (contents_of(known), contents_of(known, it.name), contents_of(changed))
+        (drawings_of(known), drawings_of(known, it.name), drawings_of(changed))
       for both in [merged(before, toggled, after), merged(before, after, toggled)] {
-        expected = if both.has_lost_toggle { after } else { contents_of(changed, it.name) }
+        expected = if both.has_lost_toggle { after } else { drawings_of(changed, it.name) }
         expect pieces_of(both.drawings) == pieces_of(after)
         expect both.drawings.filter(one => one.is_sharp) == expected.filter(one => one.is_sharp)
         expect both.has_lost_toggle or expected != after
@@ -146,7 +146,7 @@ test "among drawings that are alike, a toggle reaches its own or a twin, or is s
 
 test "each tab's new drawings are kept, with one copy of any that both made" {
   known = [thin(0)]
-  cases: List<(List<Content>, List<Content>, List<Content>)> = [
+  cases: List<(List<Drawing>, List<Drawing>, List<Drawing>)> = [
     ([thin(0), thin(0)], [thin(0), thin(7)], [thin(0), thin(7), thin(0)]),
     ([thin(0), thin(0)], [thin(7)], [thin(7), thin(0)]),
     ([thin(0), thin(0)], [sharp(0)], [sharp(0), thin(0)]),
@@ -183,6 +183,6 @@ test "no two drawings ever have the same id" (steps: List<Step>) {
 test "six drawings that all share a piece are still told apart" {
   known = List.filled_by(6, name => Named { name, dots: [0, name + 1] })
   theirs = known[1..] + [Named { name: 8, dots: [0] }]
-  both = merged(contents_of(known), contents_of(known, 2), contents_of(theirs))
-  expect both == Merger { drawings: contents_of(theirs, 2) }
+  both = merged(drawings_of(known), drawings_of(known, 2), drawings_of(theirs))
+  expect both == Merger { drawings: drawings_of(theirs, 2) }
 }

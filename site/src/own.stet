@@ -1,14 +1,14 @@
 // The person's own drawings, and the steps that Undo can take back.
 import extra/undo
 import ./collage { Collage }
-import ./lineup { Content, Lineup }
+import ./lineup { Drawing, Lineup }
 import ./saving
 
 pub var lineup = Lineup.of(saving.stored_drawings())
 var history = undo.History<Lineup>.new(max_steps: 200)
 
 // Each drawing that has anything in it, including the one that's being sketched.
-pub live drawn = @lineup.contents()
+pub live drawn = @lineup.drawn()
 
 pub live has_step_back = @history.can_undo()
 pub live has_step_forward = @history.can_redo()
@@ -44,7 +44,7 @@ fn changed_by(make_change: pure fn(edit Collage)) -> Collage {
 }
 
 // Shows these drawings in place of all that there were, with nothing to undo or redo.
-pub fn start_over(drawings: [Content]) {
+pub fn start_over(drawings: [Drawing]) {
   @lineup = Lineup.of(drawings)
   @history.clear()
 }

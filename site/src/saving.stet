@@ -1,7 +1,7 @@
 // Drawings as they're kept in the browser.
 import json { Json }
 import ./lettering { Words }
-import ./lineup { Content }
+import ./lineup { Drawing }
 import ./packing
 import ./piece { Piece }
 import ./schedule { max_pictures }
@@ -23,7 +23,7 @@ pub SavedPiece is Json
 
 pub type Saved = List<List<SavedPiece>>
 
-pub fn to_saved(drawings: [Content]) -> Saved {
+pub fn to_saved(drawings: [Drawing]) -> Saved {
   drawings.map(drawing => {
     drawing.pieces.map(it => SavedPiece {
       strokes: packing.pack([it.shape.strokes]),
@@ -37,9 +37,9 @@ pub fn to_saved(drawings: [Content]) -> Saved {
 }
 
 // This is none unless every piece is whole and on the water, and the drawings would fit a shower.
-pub fn from_saved(saved: Saved) -> List<Content>? {
+pub fn from_saved(saved: Saved) -> List<Drawing>? {
   if saved.size > max_pictures or saved.has([]) { return none }
-  var drawings = List<Content>()
+  var drawings = List<Drawing>()
   for drawing in saved {
     var pieces = List<Piece>()
     for it in drawing {
@@ -47,7 +47,7 @@ pub fn from_saved(saved: Saved) -> List<Content>? {
       pieces.push(try Piece.of(strokes, it.words).at(it.left, it.top, it.scale))
     }
 
-    drawings.push(Content { pieces, is_sharp: drawing.any(it => it.sharp == true) })
+    drawings.push(Drawing { pieces, is_sharp: drawing.any(it => it.sharp == true) })
   }
 
   drawings
@@ -62,7 +62,7 @@ pub fn read(text: Str) -> Saved? {
 pub fn stored_text() -> Text { Storage.get(:local, drawings_key) else "[]" }
 
 // What the page opens with. Text that can't be read counts as no drawings, and stays where it is.
-pub fn stored_drawings() -> List<Content> {
+pub fn stored_drawings() -> List<Drawing> {
   saved = decode(stored_text()) else return []
   from_saved(saved) else []
 }
@@ -76,5 +76,5 @@ fn decode(text: Str) -> Saved? {
 fn read_lines(packed: Str) -> Saved? {
   if packed == packing.pack([]) { return some([]) }
   sketches = try packing.unpack(packed)
-  to_saved(sketches.map(sketch => Content { pieces: sketch.map(stroke => Piece.of([stroke])) }))
+  to_saved(sketches.map(sketch => Drawing { pieces: sketch.map(stroke => Piece.of([stroke])) }))
 }

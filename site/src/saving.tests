@@ -1,7 +1,7 @@
 import ./figures { Figure }
 import ./pond { Point }
 
-fn reopened(text: Str) -> List<Content>? { from_saved(try read(text)) }
+fn reopened(text: Str) -> List<Drawing>? { from_saved(try read(text)) }
 
 const one_piece = `{"strokes":"AAEAZAH0AfQBLP_-__8","left":2000000,"top":3000000,"scale":2000000}`
 
@@ -12,12 +12,12 @@ test "pieces come back just as they were" (left: pond.X, top: pond.Y, scale: u16
     Piece.of(Figure.fish.sketch()),
     Piece.of([[Point { x: 7, y: 9 }]]),
   ].map(it => it.at(left * 999_999, top * 999_999, Int(scale) * 17) else it)
-  drawings: List<Content> = [Content { pieces, is_sharp }, Content { pieces: pieces[1..].list() }]
+  drawings: List<Drawing> = [Drawing { pieces, is_sharp }, Drawing { pieces: pieces[1..].list() }]
   expect reopened(json.encode(to_saved(drawings))) == drawings
 }
 
 test "the saved form never changes" {
-  [Content { pieces: [only], is_sharp: false }] = reopened("[[{one_piece}]]") else {
+  [Drawing { pieces: [only], is_sharp: false }] = reopened("[[{one_piece}]]") else {
     panic("there should be one piece, which isn't sharp")
   }
 

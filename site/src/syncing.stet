@@ -1,7 +1,7 @@
 // Keeps the person's own drawings saved, and in step with those of their other tabs.
 import storage
 import widgets/toasts
-import ./lineup { Content, Lineup, Merger }
+import ./lineup { Drawing, Lineup, Merger }
 import ./own
 import ./saving { Saved, drawings_key }
 import ./schedule { max_pictures }
@@ -18,7 +18,7 @@ live slot = storage.slot<Saved>(
 
 pub var is_unsaved = false
 
-fn restore(saved: Saved) -> List<Content> {
+fn restore(saved: Saved) -> List<Drawing> {
   saving.from_saved(saved) else panic("the slot holds only what can be read")
 }
 

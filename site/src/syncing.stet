@@ -1,7 +1,8 @@
 // Keeps the person's own drawings saved, and in step with those of their other tabs.
 import storage
 import widgets/toasts
-import ./lineup { Drawing, Lineup, Merger }
+import ./lineup { Drawing, Lineup }
+import ./merging { Merger }
 import ./own
 import ./saving { Saved, drawings_key }
 import ./schedule { max_pictures }
@@ -35,7 +36,7 @@ fn save() {
   // Another tab may have saved something that this one hasn't heard of. If so, the slot calls
   // `follow_other_tab` before it makes this change, and that leaves just the other tab's drawings.
   both = @slot.change(saved => {
-    joined = lineup.merged(known, mine, restore(saved))
+    joined = merging.merged(known, mine, restore(saved))
     saved = saving.to_saved(joined.drawings[..min(joined.drawings.size, max_pictures)])
     joined
   })
@@ -49,7 +50,7 @@ fn save() {
 fn follow_other_tab() {
   known = own.drawn
   studio.begin_command()
-  take_up(lineup.merged(known, own.drawn, restore(@slot.value)), own.lineup)
+  take_up(merging.merged(known, own.drawn, restore(@slot.value)), own.lineup)
 
   // The two tabs' changes may cancel out, and then the task would see nothing to save.
   save()

@@ -10,8 +10,8 @@ pub fn places(known: [Pieces], now: [Pieces], is_one_step: Bool) -> List<Int?> {
 
   accounts = shortest_accounts(known, now)
   List.filled_by(known.size, was => {
-    place = try accounts[0].find(was)
-    if accounts.all(account => account[place] == was) { Int(place) } else { none }
+    place = try accounts[0].origins.find(was)
+    if accounts.all(account => account.origins[place] == was) { Int(place) } else { none }
   })
 }
 
@@ -26,46 +26,66 @@ fn has_stayed_put(known: [Pieces], now: [Pieces], is_one_step: Bool) -> Bool {
   }
 }
 
-// For each drawing, the position that it had. A new one has the position after the last.
-type Account = List<Int>
+// One way that the known drawings could have become the new list. `origins` has the position that
+// each drawing had, or none if it was added. `edits` is how many of the others have changed.
+data Account { origins: List<Int?> = [], edits: Int = 0 }
 
-// The accounts that take the fewest edits, additions, removals and moves. A drawing can only have
-// come from one that had some of its pieces, wherever on the water those now are.
-fn shortest_accounts(known: [Pieces], now: [Pieces]) -> List<Account> {
-  new = Int(known.size)
+fn Account.followed_by(self, origin: Int?, is_edited: Bool = false) -> Account {
+  Account { origins: @origins + [origin], edits: if is_edited { @edits + 1 } else { @edits } }
+}
+
+// A drawing can only have come from one that had some of its pieces, wherever on the water those
+// now are.
+fn all_accounts(known: [Pieces], now: [Pieces]) -> List<Account> {
   known_shapes = known.map(pieces => Set.of(pieces.map(it => it.shape.strokes)))
-  var accounts: List<(Account, Int)> = [([], new)]
+  var accounts: List<Account> = [Account {}]
   for pieces in now {
-    var longer = accounts.map(((account, steps)) => (account + [new], steps + 1))
+    var longer = accounts.map(it => it.followed_by(none))
     for was, shapes in known_shapes {
       if not pieces.any(it => shapes.has(it.shape.strokes)) { continue }
-
-      // The count began with a removal for each known drawing, and this one wasn't removed.
-      change = if pieces == known[was] { -1 } else { 0 }
-      for (account, steps) in accounts {
-        if not account.has(was) { longer.push((account + [was], steps + change)) }
+      is_edited = pieces != known[was]
+      for it in accounts {
+        if not it.origins.has(was) { longer.push(it.followed_by(was, is_edited)) }
       }
     }
 
     accounts = longer
   }
 
-  for edit it in accounts { it.1 += moves(it.0) }
-  fewest = accounts.map(it => it.1).min()
-  accounts.filter(it => it.1 == fewest).map(it => it.0)
+  accounts
 }
 
-// All but the longest run of drawings that are still in order have been moved.
-fn moves(account: Account) -> Int {
+// The accounts that take the fewest steps.
+fn shortest_accounts(known: [Pieces], now: [Pieces]) -> List<Account> {
+  var shortest = List<Account>(), fewest = Int.max_value()
+  for account in take all_accounts(known, now) {
+    steps = account.steps(known.size)
+    if steps < fewest { (shortest, fewest) = ([], steps) }
+    if steps == fewest { shortest.push(account) }
+  }
+
+  shortest
+}
+
+fn Account.steps(self, known_count: Size) -> Int {
+  additions = @origins.count(origin => origin is none)
+  removals = known_count - (@origins.size - additions)
+
+  // A drawing is added at the end, after all of the known ones.
+  additions + removals + @edits + moves(@origins.map(origin => origin else known_count))
+}
+
+// All but the longest run of positions that are still in order have been moved.
+fn moves(positions: [Int]) -> Int {
   var runs = List<Int>()
-  for at, was in account {
+  for at, was in positions {
     var longest = 0
     for earlier in 0..at {
-      if account[earlier] <= was { longest = max(longest, runs[earlier]) }
+      if positions[earlier] <= was { longest = max(longest, runs[earlier]) }
     }
 
     runs.push(longest + 1)
   }
 
-  account.size - (runs.max() else 0)
+  positions.size - (runs.max() else 0)
 }

@@ -1,11 +1,12 @@
 // The two tools, and changing a selection by the buttons and the pointer.
 import test_tabs { BrowserTab, css }
 import ./helpers {
-  click_times, draw, exact_ink, figures, ink, is_arranging, open_blank_drawing, open_page,
-  on_screen, point_to, rain_and_hold, settle, shines, span_of, strokes_in,
+  click_times, draw, drawings_key, exact_ink, figures, ink, is_arranging, limit_key, on_screen,
+  open_blank_drawing, open_page, point_to, rain_and_hold, settle, shines, strokes_in,
 }
 import ./lettering
 import ./packing
+import ./sketches { pairs_of, span_of }
 
 with test_tabs
 
@@ -34,7 +35,7 @@ test "a name shrinks inside a heart, and the rain and a link get just those line
   tab.click("Copy link")
   packed = (tab.copied() else "").cut('#').1 else ""
   [sent] = packing.unpack(packed) else panic("the link should have one drawing")
-  expect sent.map(stroke => stroke.map(point => (Int(point.x), Int(point.y)))) == arranged
+  expect pairs_of(sent) == arranged
   friend = open_page("/#{packed}", browser: "friend")
   expect figures(friend) == figures(tab)
   tab.reload()
@@ -186,7 +187,7 @@ test "a second finger is ignored, and a drag that's interrupted is kept where it
   match interruption {
     :touch_canceled => tab.cancel_touch()
     :key_pressed => tab.press("r")
-    :other_tab => tab.store(:local, "rain-that-draws", "[]")
+    :other_tab => tab.store(:local, drawings_key, "[]")
   }
 
   if interruption != :touch_canceled {
@@ -202,8 +203,8 @@ test "a second finger is ignored, and a drag that's interrupted is kept where it
 test "a word that was saved before there were pieces rains as it did, and is separate strokes" {
   set_time_limit(120s)
   tab = open_page()
-  tab.store(:local, "rain-that-draws", "\"{packing.pack([lettering.write("BIRTHDAY")])}\"")
-  tab.store(:local, "rain-that-draws-limit", "400")
+  tab.store(:local, drawings_key, "\"{packing.pack([lettering.write("BIRTHDAY")])}\"")
+  tab.store(:local, limit_key, "400")
   tab.reload()
   settle()
   expect figures(tab)[0] == "400"

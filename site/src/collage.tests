@@ -1,5 +1,6 @@
 import ./figures { Figure }
 import ./pond { Point, X, Y }
+import ./sketches { Span, pairs_of, span_of }
 
 fn text(typed: Str) -> Piece {
   (words, sketch) = lettering.lay_out(typed)
@@ -12,22 +13,18 @@ fn all_of(pieces: [Piece]) -> Collage {
   Collage { pieces, selected: Set.of(List.filled_by(pieces.size, i => Int(i))) }
 }
 
-// The least and the most x of the selection's lines, and then the least and the most y.
-fn span(collage: Collage) -> (Int, Int, Int, Int) {
-  points = piece.lines_of(collage.selection()).flat_map(line => line)
-  xs = points.map(point => Int(point.x)).sorted()
-  ys = points.map(point => Int(point.y)).sorted()
-  (xs[0], xs[xs.size - 1], ys[0], ys[ys.size - 1])
+fn selected_span(collage: Collage) -> Span {
+  span_of(pairs_of(piece.lines_of(collage.selection())))
 }
 
-fn tall(collage: Collage) -> Int { span(collage).3 - span(collage).2 }
+fn tall(collage: Collage) -> Int { selected_span(collage).bottom - selected_span(collage).top }
 
 test "a heart stops at the edge, and is pushed inward as it grows, until it spans the water" {
   var heart = all_of([figure(:heart)])
   heart.move(8000, 0)
-  expect span(heart) == (8854, 16_000, 1750, 8500)
+  expect selected_span(heart) == Span(8854, 16_000, 1750, 8500)
   for _ in 0..2 { heart.resize(larger, center) }
-  expect span(heart) == (5413, 16_000, 0, 10_000)
+  expect selected_span(heart) == Span(5413, 16_000, 0, 10_000)
   before = heart
   heart.resize(larger, center)
   heart.move(100, each(100, -100))
@@ -42,7 +39,7 @@ test "shrinking stops at letters a tenth of the water's height, or a side that's
   }
 
   for _ in 0..9 { star.resize(smaller, center) }
-  expect span(star) == (7000, 9000, 3921, 5829)
+  expect selected_span(star) == Span(7000, 9000, 3921, 5829)
 }
 
 test "the smallest text stops a group from shrinking, and what's already smaller stays" {
@@ -77,7 +74,7 @@ test "a dot alone has no size to change, and two can be pulled apart any number 
   for _ in 0..20 {
     dots.selected = Set.of([0, 1])
     dots.resize(Int.max_value(), center)
-    expect span(dots) == (0, 16_000, 0, 0)
+    expect selected_span(dots) == Span(0, 16_000, 0, 0)
     dots.selected = Set.of([1])
     before = dots
     for factor in [larger, smaller, Int.max_value()] { dots.resize(factor, center) }
@@ -94,9 +91,11 @@ fn points_of(collage: Collage) -> List<(F64, F64)> {
   lines.flat_map(line => line.map(point => (F64(point.x), F64(point.y))))
 }
 
-// The ticket's rules, on plain numbers: where a frame's low side goes, and the factor.
+// Where the frame's left and top go, and its factor, by plain numbers. A resize stops when the
+// letters are 1,000 high, the longer side is 2,000 or the frame spans the water, and what's already
+// smaller doesn't shrink. The anchor stays put, and then the frame is pushed back onto the water.
 fn plain_step(collage: Collage, step: Step, letters: F64?) -> (F64, F64, F64) {
-  (left, right, top, bottom) = span(collage)
+  Span { left, right, top, bottom } = selected_span(collage)
   (width, height) = (F64(right - left), F64(bottom - top))
   var factor = 1.0, x = F64(left), y = F64(top)
   if step is :move(across, down) { (x, y) = (x + F64(across), y + F64(down)) }
@@ -133,7 +132,7 @@ test "any moves and resizes take every selected point where plain geometry does"
     (x, y, factor) = plain_step(before, step, letters)
     if step is :move(across, down) { collage.move(across, down) }
     if step is :resize(wanted, anchor) { collage.resize(wanted, anchor) }
-    (left, _, top, _) = span(before)
+    Span { left, top, .. } = selected_span(before)
     (from, to) = (points_of(before), points_of(collage))
     for i, point in from {
       expect to[i].0.is_near(x + (point.0 - F64(left)) * factor, 20.0)
@@ -157,13 +156,13 @@ test "a retyped text keeps its center and letters, is pushed in if need be, and 
   var word = all_of([text("LI")])
   word.resize(fine / 2, center)
   word.move(6000, -1000)
-  expect span(word) == (13_181, 14_819, 2950, 5050)
+  expect selected_span(word) == Span(13_181, 14_819, 2950, 5050)
 
   // An H is 6 wide and a gap is 2.6, and these letters have 210 units to each of those.
-  expect span(retyped(word, "H")) == (13_370, 14_630, 2950, 5050)
-  expect span(retyped(word, "HHH")) == (11_128, 16_000, 2950, 5050)
-  expect span(retyped(word, "HHHHHHHHHHHH")) == (0, 16_000, 3205, 4795)
-  expect span(retyped(word, "IIIIIII IIIIIII IIIIIII")) == (12_362, 15_638, 0, 8400)
+  expect selected_span(retyped(word, "H")) == Span(13_370, 14_630, 2950, 5050)
+  expect selected_span(retyped(word, "HHH")) == Span(11_128, 16_000, 2950, 5050)
+  expect selected_span(retyped(word, "HHHHHHHHHHHH")) == Span(0, 16_000, 3205, 4795)
+  expect selected_span(retyped(word, "IIIIIII IIIIIII IIIIIII")) == Span(12_362, 15_638, 0, 8400)
   expect retyped(word, " li ") == word and retyped(word, " ").pieces.is_empty()
 }
 

@@ -1,8 +1,8 @@
 // Lining up several drawings in one shower.
 import test_tabs { BrowserTab, css, wait }
 import ./helpers {
-  draw, figures, ink, open_blank_drawing, open_page, rain_and_hold, reading, settle, shines,
-  strokes_in,
+  click_and_settle, draw, figures, ink, is_current, open_blank_drawing, open_page, rain_and_hold,
+  reading, row_drops, settle, shines, stroke_starts, strokes_in,
 }
 
 with test_tabs
@@ -19,24 +19,11 @@ fn open_with_two() -> BrowserTab {
 fn shows_long(tab: BrowserTab) -> Bool { shines(tab, (3000, 1000), (3000, 9000)) }
 fn shows_short(tab: BrowserTab) -> Bool { shines(tab, (12_000, 4000), (12_000, 6000)) }
 
-// Where the first stroke of each preview starts.
-fn order(tab: BrowserTab) -> List<Int> {
-  List.filled_by(
-    tab.count(css(".preview")),
-    i => strokes_in(tab, "[aria-label='Show drawing {i + 1}']")[0][0].0,
-  )
-}
-
-fn show(tab: BrowserTab, number: Int) {
-  tab.click("Show drawing {number}")
-  settle()
-}
-
 test "each drawing forms in its turn" {
   tab = open_with_two()
   rain_and_hold(tab, 1)
-  expect order(tab) == [3, 12] and shows_long(tab) and not shows_short(tab)
-  show(tab, 2)
+  expect stroke_starts(tab) == [[3], [12]] and shows_long(tab) and not shows_short(tab)
+  click_and_settle(tab, "Show drawing 2")
   expect shows_short(tab) and not shows_long(tab)
   expect strokes_in(tab, ".current .lines") == [[(12, 4), (12, 6)]]
 }
@@ -45,7 +32,7 @@ test "the drawings share one allowance of drops, which outlasts a change to them
   tab = open_with_two()
   rain_and_hold(tab, 1)
   tab.type("Drops allowed", "40")
-  shares = tab.texts(css(".share")).map(text => text.cut(' ').0.to_int() else 0)
+  shares = row_drops(tab)
   expect shares.sum() == 40 and shares[0] > 2 * shares[1] > 0
   tab.click("Add a drawing")
   tab.click("Heart")
@@ -72,8 +59,8 @@ test "moving a drawing changes the order of the rain" {
   tab.press("up")
   tab.press("space")
   settle()
-  show(tab, 1)
-  expect order(tab) == [12, 3] and shows_short(tab)
+  click_and_settle(tab, "Show drawing 1")
+  expect stroke_starts(tab) == [[12], [3]] and shows_short(tab)
 }
 
 test "editing adds to that drawing alone" {
@@ -82,7 +69,7 @@ test "editing adds to that drawing alone" {
   tab.click("Edit drawing 1")
   draw(tab, (5000, 5000), (7000, 5000))
   expect ink(tab) == [[(3, 1), (3, 9)], [(5, 5), (7, 5)]]
-  show(tab, 2)
+  click_and_settle(tab, "Show drawing 2")
   expect ink(tab) == [[(12, 4), (12, 6)]]
 }
 
@@ -91,14 +78,14 @@ test "removing can be undone, and removing everything leaves still water" {
   rain_and_hold(tab, 1)
   tab.click("Remove drawing 1")
   settle()
-  show(tab, 1)
-  expect order(tab) == [12] and shows_short(tab)
+  click_and_settle(tab, "Show drawing 1")
+  expect stroke_starts(tab) == [[12]] and shows_short(tab)
   tab.click("Remove drawing 1")
   settle()
   expect tab.is_disabled("Make it rain") and not shows_short(tab)
   tab.click("Undo")
   tab.click("Undo")
-  expect order(tab) == [3, 12]
+  expect stroke_starts(tab) == [[3], [12]]
 }
 
 test "a drawing that's left blank isn't part of the shower" {
@@ -118,7 +105,7 @@ test "pressing on the rain starts a new drawing, until the shower is full" {
   }
 
   draw(tab, (9000, 5000), (9000, 8000))
-  expect order(tab) == [1, 2, 3, 4, 5, 6] and tab.is_disabled("Add a drawing")
+  expect stroke_starts(tab) == [[1], [2], [3], [4], [5], [6]] and tab.is_disabled("Add a drawing")
   expect tab.is_visible("The shower is full. Edit a drawing, or remove one to make room.")
 }
 
@@ -132,10 +119,9 @@ test "the rain starts with the drawing that was just sketched" {
 test "with reduced motion, the rain is held on the drawing that was just sketched" {
   tab = open_blank_drawing()
   tab.set_reduced_motion(true)
-  for target in ["Heart", "Add a drawing", "Fish", "Make it rain"] { tab.click(target) }
-  settle()
+  for target in ["Heart", "Add a drawing", "Fish", "Make it rain"] { click_and_settle(tab, target) }
   expect tab.is_visible("Play") and reading(tab) == "Lined up"
-  expect tab.attribute(css(".current .preview"), "aria-label") == "Show drawing 2"
+  expect is_current(tab, 2)
 }
 
 test "a change to the list starts the rain from the first drawing, even while drops are timed" {
@@ -146,5 +132,5 @@ test "a change to the list starts the rain from the first drawing, even while dr
   if each(true, false) { settle() }
   tab.click("Remove drawing 1")
   settle()
-  expect tab.attribute(css(".current .preview"), "aria-label") == "Show drawing 1"
+  expect is_current(tab, 1)
 }

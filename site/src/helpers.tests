@@ -2,14 +2,23 @@
 import test_tabs { BrowserTab, css, open_blank_tab, wait }
 import ./packing
 import ./pond { Sketch }
+import ./sketches { Pairs }
+
+// These are spelled out apart from the page's, so that changing one there fails the tests.
+pub const drawings_key = "rain-that-draws"
+pub const limit_key = "rain-that-draws-limit"
 
 // Painting the water is the slow part of a test, so the tab has few frames and a small window.
-pub fn open_page(address: Str = "/", browser: Str = "tab") -> BrowserTab {
+pub fn open_small_tab(browser: Str = "tab") -> BrowserTab {
   tab = open_blank_tab(browser)
   tab.resize(900, 700)
   tab.set_frame_rate(5)
-  tab.visit(address)
-  settle()
+  tab
+}
+
+pub fn open_page(address: Str = "/", browser: Str = "tab") -> BrowserTab {
+  tab = open_small_tab(browser)
+  visit(tab, address)
   tab
 }
 
@@ -17,6 +26,16 @@ pub fn open_with(sketches: [Sketch]) -> BrowserTab { open_page("/#{packing.pack(
 
 // Waits for the plan and the next frame.
 pub fn settle() { wait(250ms) }
+
+pub fn visit(tab: BrowserTab, address: Str) {
+  tab.visit(address)
+  settle()
+}
+
+pub fn click_and_settle(tab: BrowserTab, target: Str) {
+  tab.click(target)
+  settle()
+}
 
 pub fn reading(tab: BrowserTab) -> Text { tab.texts(css(".reading")).join("") }
 pub fn figures(tab: BrowserTab) -> List<Text> { tab.texts(css(".weather dd")) }
@@ -63,7 +82,7 @@ pub fn draw(tab: BrowserTab, from: (Int, Int), to: (Int, Int)) {
 }
 
 // The strokes of an SVG path, to the nearest thousand units unless another unit is given.
-pub fn strokes_in(tab: BrowserTab, selector: Str, unit: Int = 1000) -> List<List<(Int, Int)>> {
+pub fn strokes_in(tab: BrowserTab, selector: Str, unit: Int = 1000) -> Pairs {
   path = tab.attribute(css("{selector} path"), "d") else ""
   path.replace("h0", "").split('M').list()[1..].map(stroke => {
     stroke.split('L').list().map(point => {
@@ -77,13 +96,37 @@ fn rounded(number: Str, unit: Int) -> Int {
   ((number.to_int() else panic("that's no number")) + unit / 2) / unit
 }
 
-pub fn ink(tab: BrowserTab) -> List<List<(Int, Int)>> { strokes_in(tab, ".ink") }
+pub fn ink(tab: BrowserTab) -> Pairs { strokes_in(tab, ".ink") }
+
+// The strokes of each preview in the list.
+pub fn previews(tab: BrowserTab, unit: Int = 1000) -> List<Pairs> {
+  List.filled_by(tab.count(css(".preview")), i => {
+    strokes_in(tab, "[aria-label='Show drawing {i + 1}']", unit)
+  })
+}
+
+// For each preview, how many thousands across each of its strokes starts.
+pub fn stroke_starts(tab: BrowserTab) -> List<List<Int>> {
+  previews(tab).map(strokes => strokes.map(stroke => stroke[0].0))
+}
+
+// How many drops each row of the list says that it gets.
+pub fn row_drops(tab: BrowserTab) -> List<Int> {
+  tab.texts(css(".share")).map(text => text.cut(' ').0.to_int() else panic("that's no number"))
+}
+
+// Whether this is the drawing that's open, or that the rain is nearest to.
+pub fn is_current(tab: BrowserTab, number: Int) -> Bool {
+  tab.attribute(css(".current .preview"), "aria-label") == "Show drawing {number}"
+}
+
+pub fn saved_text(tab: BrowserTab) -> Text {
+  tab.stored(:local, drawings_key) else panic("nothing is saved")
+}
 
 pub fn rain_and_hold(tab: BrowserTab, picture: Int) {
-  tab.click("Make it rain")
-  settle()
-  tab.click("Hold picture {picture}")
-  settle()
+  click_and_settle(tab, "Make it rain")
+  click_and_settle(tab, "Hold picture {picture}")
 }
 
 pub fn open_blank_drawing() -> BrowserTab {
@@ -101,28 +144,7 @@ pub fn sketch_three(tab: BrowserTab) {
   tab.click("Fish")
 }
 
-pub fn exact_ink(tab: BrowserTab) -> List<List<(Int, Int)>> { strokes_in(tab, ".ink", unit: 1) }
-
-pub data Span { left: Int, right: Int, top: Int, bottom: Int }
-
-pub fn span_of(strokes: [List<(Int, Int)>]) -> Span {
-  points = strokes.flat_map(stroke => stroke)
-  (xs, ys) = (points.map(point => point.0).sorted(), points.map(point => point.1).sorted())
-  Span { left: xs[0], right: xs[xs.size - 1], top: ys[0], bottom: ys[ys.size - 1] }
-}
-
-// Places and sizes have to be right to within 20 units.
-pub fn is_about(found: Int, expected: Int) -> Bool { (found - expected).abs() <= 20 }
-
-pub fn Span.is_across(self, left: Int, right: Int) -> Bool {
-  is_about(@left, left) and is_about(@right, right)
-}
-
-pub fn Span.is_down(self, top: Int, bottom: Int) -> Bool {
-  is_about(@top, top) and is_about(@bottom, bottom)
-}
-
-pub fn Span.is_tall(self, height: Int) -> Bool { is_about(@bottom - @top, height) }
+pub fn exact_ink(tab: BrowserTab) -> Pairs { strokes_in(tab, ".ink", unit: 1) }
 
 pub fn click_times(tab: BrowserTab, target: Str, times: Int) {
   for _ in 0..times { tab.click(target) }

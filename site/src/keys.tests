@@ -1,9 +1,10 @@
 import random
 import test_tabs { BrowserTab, css, role }
 import ./helpers {
-  draw, exact_ink, ink, is_arranging, sketch_three, open_blank_drawing, open_page, point_to, settle,
-  span_of, strokes_in,
+  draw, drawings_key, exact_ink, ink, is_arranging, open_blank_drawing, open_page, point_to,
+  previews, settle, sketch_three, strokes_in,
 }
+import ./sketches { Pairs, span_of }
 
 with test_tabs
 
@@ -133,7 +134,7 @@ test "the arrows that move a drawing up the list leave its selection where it is
   tab.press_in("Move drawing 2", "space")
   press_all(tab, "up left space")
   settle()
-  expect exact_ink(tab) == heart and strokes_in(tab, "[aria-label='Show drawing 1']").size == 1
+  expect exact_ink(tab) == heart and previews(tab)[0].size == 1
 }
 
 fn press_times(tab: BrowserTab, key: Str, times: Int) {
@@ -218,7 +219,7 @@ fn can_press(tab: BrowserTab, button: Str) -> Bool { tab.is_enabled(role(:button
 // All that Undo and Redo can change.
 fn state_of(tab: BrowserTab) -> (Text?, Text?, Int, Bool, Bool) {
   word = if tab.is_visible("Word") { some(tab.value("Word")) } else { none }
-  saved = tab.stored(:local, "rain-that-draws")
+  saved = tab.stored(:local, drawings_key)
   (saved, word, tab.count(css(".preview")), can_press(tab, "Undo"), can_press(tab, "Redo"))
 }
 
@@ -301,9 +302,7 @@ test "holding an arrow is one Undo, and so is each separate press" {
 
 const changing_keys = ["left", "right", "up", "down", "-", "+", "="]
 
-type Sketched = List<List<(Int, Int)>>
-
-fn note_change(tab: BrowserTab, edit stops: List<Sketched>) {
+fn note_change(tab: BrowserTab, edit stops: List<Pairs>) {
   if stops.last() != exact_ink(tab) { stops.push(exact_ink(tab)) }
 }
 
@@ -311,7 +310,7 @@ test "Undo and Redo stop just where a key was let go, or something else came bet
   set_time_limit(120s)
   tab = open_blank_drawing()
   tab.click("Heart")
-  var stops: List<Sketched> = [[], exact_ink(tab)]
+  var stops: List<Pairs> = [[], exact_ink(tab)]
   var rng = random.new(each(1, 2))
   for key in changing_keys[..] + changing_keys {
     tab.key_down(key)

@@ -1,19 +1,12 @@
 import ./packing
+import ./sketches { Span, pairs_of, span_of }
 
 const plain = "ABCDEFGHIJKLMNOPQRSTUVWXYZ0123456789!?.,'’-+"
 const with_accents = "ÀÁÂÃÄÅÇÈÉÊËÌÍÎÏÑÒÓÔÕÖÙÚÛÜÝ"
 
-// The least and the most x, and then the least and the most y.
-fn span(strokes: [pond.Stroke]) -> (Int, Int, Int, Int) {
-  points = strokes.flat_map(stroke => stroke)
-  (xs, ys) =
-    (points.map(point => Int(point.x)).sorted(), points.map(point => Int(point.y)).sorted())
-  (xs[0], xs[xs.size - 1], ys[0], ys[ys.size - 1])
-}
-
 test "a word is centered, whatever its case and the spaces round it" {
   // An L is 5.2 wide and an I has no width, so with the gap they're 7.8 × 420 units.
-  expect write(" Li ").map(stroke => stroke.map(point => (Int(point.x), Int(point.y))))
+  expect pairs_of(write(" Li "))
     == [[(6362, 2900), (6362, 7100), (8546, 7100)], [(9638, 2900), (9638, 7100)]]
 }
 
@@ -56,7 +49,7 @@ test "lines of any letters are centered, one size and apart, and keep the side m
     var start = 0, foot = 0
     for text in typed.words() {
       end = start + write(text).size
-      (left, right, top, bottom) = span(sketch[start..end])
+      Span { left, right, top, bottom } = span_of(pairs_of(sketch[start..end]))
       expect 1200 <= left and right <= 14_800 and (left + right - 16_000).abs() <= 1
       expect top > foot + words.letter_height / 3 and 1200 <= top and bottom <= 8800
       if text == "I" { expect (bottom - top - words.letter_height).abs() <= 1 }
@@ -77,12 +70,13 @@ test "an accent is added to its letter, in either case, and stays clear of the n
     var at = 0
     for one in letter.chars {
       (pair, bare) = (write("{one}{one}"), write("{Char(base[at])}"))
-      half = pair.size / 2
-      expect half > bare.size and span(pair[..half]).1 + 1000 < span(pair[half..]).0
+      (strokes, half) = (pairs_of(pair), pair.size / 2)
+      expect half > bare.size
+        and span_of(strokes[..half]).right + 1000 < span_of(strokes[half..]).left
       expect pair[..bare.size].map(stroke => stroke.map(point => point.y))
         == bare.map(stroke => stroke.map(point => point.y))
-      (_, _, top, bottom) = span(pair[bare.size..half])
-      expect if one == 'Ç' { top >= 7100 } else { bottom < 2600 }
+      accent = span_of(strokes[bare.size..half])
+      expect if one == 'Ç' { accent.top >= 7100 } else { accent.bottom < 2600 }
       seen.add(packing.pack([pair]))
       at += 1
     }

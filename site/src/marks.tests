@@ -1,4 +1,4 @@
-fn at(x: pond.X, y: pond.Y) -> Point { Point { x, y } }
+import ./sketches { at }
 
 test "marks are evenly spaced, however the pen's points were" {
   marks = marks_of([[at(0, 0), at(30, 0), at(30, 0), at(35, 0), at(210, 0)]], 50.0)

@@ -1,10 +1,5 @@
-import ./figures { Figure }
+import ./sketches { sample }
 import ./lettering
-
-// These need well over a thousand drops, and every coat.
-const real_sketches: List<Sketch> = [
-  Figure.umbrella.sketch(), lettering.write("rain"), Figure.fish.sketch(),
-]
 
 // Counts every candidate again, with no ceilings.
 fn most_supplied(left: [Candidate], depths: [Int], coat: Int) -> Int {
@@ -16,9 +11,10 @@ fn most_supplied(left: [Candidate], depths: [Int], coat: Int) -> Int {
   most
 }
 
+// The sample needs well over a thousand drops, and every coat.
 test "every drop of a real plan is the best that's left, by a plain recount" {
-  planned = plan(real_sketches)
-  var left = candidates_for(lines_of(real_sketches, 50.0))
+  planned = plan(sample)
+  var left = candidates_for(lines_of(sample, 50.0))
   var depths = List.filled(planned.mark_counts.sum(), 0), coat = 1
   for pick in planned.picks {
     while coat < 8 and most_supplied(left, depths, coat) == 0 { coat += 1 }
@@ -42,12 +38,12 @@ fn miss_and_angle(drop: rings.Drop, time: Int, mark: Mark) -> (F64, F64) {
 
 test "each drop of a real plan is credited with the line that its ring lies along, and no other" {
   var timed_marks = List<(Int, Mark)>()
-  for picture, sketch in real_sketches {
+  for picture, sketch in sample {
     moment = [3600, 7500, 11_400][picture]
     for mark in marks.marks_of(sketch, 50.0) { timed_marks.push((moment, mark)) }
   }
 
-  for pick in plan(real_sketches).picks {
+  for pick in plan(sample).picks {
     for number, (moment, mark) in timed_marks {
       (miss, angle) = miss_and_angle(pick.drop, moment, mark)
       is_on_water = 0 <= moment - pick.drop.lands_at < 4200

@@ -1,9 +1,12 @@
 // What's on the canvas, against the drops that are allowed.
 import random
 import test_tabs { BrowserTab, css }
-import ./helpers { brightness, draw, figures, open_page, open_with, rain_and_hold, settle }
+import ./helpers {
+  brightness, draw, figures, open_page, open_with, rain_and_hold, row_drops, settle,
+}
 import ./pond { Point, Sketch }
 import ./rings { Drop, Ring }
+import ./sketches { at }
 import ./water
 import ./waves { Columns }
 
@@ -44,8 +47,6 @@ fn plain_rings(drops: [Drop], time: Int) -> List<Ring> {
     .filter(drop => 0 <= time - drop.lands_at < 4200)
     .map(drop => { Ring { center: drop.place, radius: time - drop.lands_at } })
 }
-
-fn at(x: pond.X, y: pond.Y) -> Point { Point { x, y } }
 
 const zigzag: Sketch = [List.filled_by(9, i => at(2000 + 12_000 * (i % 2), 1000 + 1000 * i))]
 
@@ -108,7 +109,7 @@ test "the limit holds for all the drawings together, and outlasts a change to th
   tab.type("Drops allowed", "4")
   draw(tab, (2000, 8000), (9000, 8000))
   rain_and_hold(tab, 2)
-  shares = tab.texts(css(".share")).map(text => text.cut(' ').0.to_int() else 0)
+  shares = row_drops(tab)
   expect figures(tab)[0] == "4" and shares.size == 2 and shares.sum() == 4
 }
 

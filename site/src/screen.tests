@@ -3,11 +3,11 @@
 import test_tabs { BrowserTab, browser_only, css, wait }
 import ./figures { Figure }
 import ./helpers { click_times, draw, exact_ink, open_page, rain_and_hold }
-import ./lettering
 import ./planner
 import ./pond { Sketch }
 import ./rings
 import ./shower { Shower }
+import ./sketches { sample }
 import ./water
 import ./waves { Columns }
 
@@ -85,16 +85,16 @@ test "the screen shows nothing on the sample's water but its rings" {
   browser_only()
   set_time_limit(120s)
   layout = each(Layout.all)
-  sample = shower_of([Figure.umbrella.sketch(), lettering.write("rain"), Figure.fish.sketch()])
+  rain = shower_of(sample)
   tab = open_in(layout)
   tab.click("Hold picture 2")
   sharpen()
-  expect strays(tab, layout, "held", sample, 7500).size == 0
+  expect strays(tab, layout, "held", rain, 7500).size == 0
 
   // The page's clock stands still until the test waits.
   tab.click("Play")
   tab.hover(css(".puddle"))
-  expect strays(tab, layout, "playing", sample, 7500).size == 0
+  expect strays(tab, layout, "playing", rain, 7500).size == 0
 }
 
 test "the screen shows one's own line while sketching, and then only rings" {

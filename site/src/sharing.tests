@@ -1,5 +1,7 @@
 import test_tabs { BrowserTab, css, role, wait }
-import ./helpers { draw, ink, open_blank_drawing, open_page, settle, shines, strokes_in }
+import ./helpers {
+  draw, drawings_key, ink, open_blank_drawing, open_page, previews, row_drops, settle, shines,
+}
 import ./lettering
 import ./pond { Point, Sketch }
 
@@ -62,10 +64,10 @@ test "a link's drawing is a surprise until the rain makes it" {
   expect tab.count(css(".preview")) == 1
 
   // This is where a question mark's dot is.
-  expect strokes_in(tab, ".preview").last() == some([(8, 7), (8, 7)])
+  expect previews(tab)[0].last() == some([(8, 7), (8, 7)])
   wait(4600ms)
   expect shines(tab, (4000, 2000), (4000, 8000))
-  expect strokes_in(tab, ".preview") == [[(4, 2), (4, 8)]]
+  expect previews(tab)[0] == [[(4, 2), (4, 8)]]
 }
 
 test "opening a link leaves one's own drawings alone" {
@@ -90,7 +92,7 @@ test "a tap on a friend's shower only pauses or plays it, even if the finger sli
     tab.finger_up()
     settle()
     expect tab.is_visible(button) and tab.address() == link and tab.is_visible("Draw your own")
-    expect tab.stored(:local, "rain-that-draws") is none
+    expect tab.stored(:local, drawings_key) is none
   }
 }
 
@@ -103,9 +105,8 @@ test "a damaged link says so, and the sample plays" {
 
 // Which of the sample's previews show their drawing, in place of a question mark.
 fn revealed(tab: BrowserTab) -> List<Int> {
-  [1, 2, 3].filter(number => {
-    strokes_in(tab, "[aria-label='Show drawing {number}']").last() != some([(8, 7), (8, 7)])
-  })
+  shown = previews(tab)
+  [1, 2, 3].filter(number => shown[number - 1].last() != some([(8, 7), (8, 7)]))
 }
 
 test "skipping to the last picture doesn't give away the others" {
@@ -198,7 +199,7 @@ test "a link of 5,000 dots plays, and with one more it's refused" {
   tab.visit("/#{packing.pack([separate_dots(2500), separate_dots(2501)])}")
   settle()
   expect tab.texts(css(".gallery")) == before and tab.is_visible(refused_notice)
-  if has_own { expect strokes_in(tab, ".preview") == [[(9, 9), (12, 9)]] }
+  if has_own { expect previews(tab)[0] == [[(9, 9), (12, 9)]] }
 }
 
 test "any saved drawings rain, but only up to 5,000 strokes are copied or opened as a link" {
@@ -213,7 +214,7 @@ test "any saved drawings rain, but only up to 5,000 strokes are copied or opened
   dash = [Point { x: 4000, y: 2000 }, Point { x: 4060, y: 2000 }]
   sketches: List<Sketch> = counts.map(count => List.filled_by(count, i => dash[..1 + i % 2].list()))
   tab = open_page()
-  tab.store(:local, "rain-that-draws", "\"{packing.pack(sketches)}\"")
+  tab.store(:local, drawings_key, "\"{packing.pack(sketches)}\"")
   tab.reload()
   settle()
   expect tab.is_visible("{counts.size} of 6") and tab.is_visible("Pause")
@@ -241,7 +242,7 @@ test "Undo leaves a link's shower alone, and N puts it away" {
   expect tab.is_disabled("Undo")
   tab.press("ctrl+z")
   settle()
-  expect tab.address() == link and tab.texts(css(".share")) == ["566 drops"]
+  expect tab.address() == link and row_drops(tab) == [566]
   expect tab.is_visible("Hidden in this shower") and tab.is_visible("Pause")
   tab.press("n")
   settle()
@@ -249,5 +250,5 @@ test "Undo leaves a link's shower alone, and N puts it away" {
   expect tab.is_visible("2 of 6") and ink(tab).is_empty()
   tab.reload()
   settle()
-  expect tab.is_visible("1 of 6") and tab.texts(css(".share")) == ["383 drops"]
+  expect tab.is_visible("1 of 6") and row_drops(tab) == [383]
 }

@@ -1,15 +1,11 @@
 // Keeping some drawings sharp while the others thin.
-import test_tabs { BrowserTab, css, open_blank_tab }
+import test_tabs { BrowserTab, css }
 import ./helpers {
-  draw, figures, ink, is_arranging, open_page, point_to, reading, settle, sketch_three,
+  click_and_settle, draw, drawings_key, figures, ink, is_arranging, is_current, limit_key,
+  open_page, open_small_tab, point_to, reading, row_drops, saved_text, settle, sketch_three, visit,
 }
 
 with test_tabs
-
-fn click_and_settle(tab: BrowserTab, target: Str) {
-  tab.click(target)
-  settle()
-}
 
 fn open_with_three(limit: Int? = none) -> BrowserTab {
   tab = open_page()
@@ -26,14 +22,6 @@ fn sharp(tab: BrowserTab) -> List<Int> {
   List.filled_by(tab.count(css(".preview")), i => i + 1).filter(it => tab.is_checked(switch(it)))
 }
 
-fn counts(tab: BrowserTab) -> List<Int> {
-  tab.texts(css(".share")).map(text => text.cut(' ').0.to_int() else panic("that's no number"))
-}
-
-fn is_current(tab: BrowserTab, number: Int) -> Bool {
-  tab.attribute(css(".current .preview"), "aria-label") == "Show drawing {number}"
-}
-
 fn holds(tab: BrowserTab, number: Int) -> Bool {
   tab.is_visible("Play") and reading(tab) == "Lined up" and is_current(tab, number)
 }
@@ -42,45 +30,45 @@ test "with no limit, keeping a drawing sharp changes no count, and holds its pic
   set_time_limit(120s)
   tab = open_with_three()
   before = figures(tab)
-  expect counts(tab) == [438, 613, 498] and sharp(tab).is_empty() and tab.is_visible("Pause")
+  expect row_drops(tab) == [438, 613, 498] and sharp(tab).is_empty() and tab.is_visible("Pause")
   click_and_settle(tab, switch(2))
-  expect counts(tab) == [438, 613, 498] and figures(tab) == before
+  expect row_drops(tab) == [438, 613, 498] and figures(tab) == before
   expect sharp(tab) == [2] and holds(tab, 2)
 }
 
 test "a sharp drawing gets all of its drops, and that's one Undo" {
   set_time_limit(120s)
   tab = open_with_three(limit: 800)
-  expect counts(tab) == [221, 322, 257]
+  expect row_drops(tab) == [221, 322, 257]
   click_and_settle(tab, switch(2))
-  expect counts(tab) == [85, 613, 102] and figures(tab) == ["800", "100%", "4.9"]
+  expect row_drops(tab) == [85, 613, 102] and figures(tab) == ["800", "100%", "4.9"]
   click_and_settle(tab, "Undo")
-  expect counts(tab) == [221, 322, 257] and sharp(tab).is_empty() and holds(tab, 2)
+  expect row_drops(tab) == [221, 322, 257] and sharp(tab).is_empty() and holds(tab, 2)
   click_and_settle(tab, "Redo")
-  expect counts(tab) == [85, 613, 102] and sharp(tab) == [2]
+  expect row_drops(tab) == [85, 613, 102] and sharp(tab) == [2]
 }
 
 test "any number of drawings can be sharp" {
   set_time_limit(120s)
   tab = open_with_three(limit: 1200)
   tab.click(switch(2))
-  expect counts(tab) == [272, 613, 315]
+  expect row_drops(tab) == [272, 613, 315]
   tab.click(switch(3))
-  expect counts(tab) == [89, 613, 498] and sharp(tab) == [2, 3] and holds(tab, 3)
+  expect row_drops(tab) == [89, 613, 498] and sharp(tab) == [2, 3] and holds(tab, 3)
   tab.click(switch(3))
   tab.click(switch(2))
-  expect counts(tab) == [337, 481, 382] and holds(tab, 2)
+  expect row_drops(tab) == [337, 481, 382] and holds(tab, 2)
 }
 
 test "the limit holds when sharp drawings need more, and the page says how many" {
   set_time_limit(120s)
   tab = open_with_three(limit: 613)
   tab.click(switch(2))
-  expect counts(tab) == [0, 613, 0] and tab.texts(css(".weather p")).is_empty()
+  expect row_drops(tab) == [0, 613, 0] and tab.texts(css(".weather p")).is_empty()
   before = tab.bounding_box("No limit")
   tab.type("Drops allowed", "579")
   tab.click(switch(3))
-  expect counts(tab) == [0, 322, 257] and figures(tab)[0] == "579"
+  expect row_drops(tab) == [0, 322, 257] and figures(tab)[0] == "579"
   expect tab.texts(css(".weather p")) == ["Sharp needs 1,111 drops"]
   expect tab.bounding_box("No limit") == before
 }
@@ -92,14 +80,14 @@ test "a drawing stays sharp after a reload, in a second tab, and when it's moved
   tab.reload()
   settle()
   second = open_page()
-  expect counts(tab) == [85, 613, 102] and counts(second) == [85, 613, 102]
+  expect row_drops(tab) == [85, 613, 102] and row_drops(second) == [85, 613, 102]
   tab.press_in("Move drawing 2", "space")
   tab.press("up")
   tab.press("space")
   settle()
-  for it in [tab, second] { expect counts(it) == [613, 83, 104] and sharp(it) == [1] }
+  for it in [tab, second] { expect row_drops(it) == [613, 83, 104] and sharp(it) == [1] }
   click_and_settle(second, switch(1))
-  expect sharp(tab).is_empty() and counts(tab) == counts(second) and counts(tab)[0] < 400
+  expect sharp(tab).is_empty() and row_drops(tab) == row_drops(second) and row_drops(tab)[0] < 400
 }
 
 test "a drawing stays sharp when it's cleared and retyped, or removed and brought back" {
@@ -110,11 +98,11 @@ test "a drawing stays sharp when it's cleared and retyped, or removed and brough
   tab.click("Clear")
   tab.type("Word", "LOVE")
   click_and_settle(tab, "Make it rain")
-  expect counts(tab) == [105, 573, 122]
+  expect row_drops(tab) == [105, 573, 122]
   click_and_settle(tab, "Remove drawing 2")
-  expect counts(tab) == [367, 433] and sharp(tab).is_empty()
+  expect row_drops(tab) == [367, 433] and sharp(tab).is_empty()
   click_and_settle(tab, "Undo")
-  expect counts(tab) == [105, 573, 122] and sharp(tab) == [2]
+  expect row_drops(tab) == [105, 573, 122] and sharp(tab) == [2]
 }
 
 test "asking to edit a blank drawing keeps it open, in its place and sharp" {
@@ -129,7 +117,7 @@ test "asking to edit a blank drawing keeps it open, in its place and sharp" {
   expect ink(tab).is_empty() and sharp(tab) == [2]
   tab.type("Word", "LOVE")
   click_and_settle(tab, "Make it rain")
-  expect counts(tab) == [105, 573, 122]
+  expect row_drops(tab) == [105, 573, 122]
   tab.click("Add a drawing")
   tab.click("Edit drawing 4")
   expect tab.is_visible("4 of 6") and is_current(tab, 4) and tab.is_visible("Make it rain")
@@ -152,11 +140,10 @@ test "a link holds just lines, and neither it nor the sample has anything sharp"
   friend = open_page(browser: "friend")
   expect friend.count(css(".sharp")) == 0
   for it in [friend, tab] {
-    it.visit(address)
-    settle()
+    visit(it, address)
     expect figures(it)[0] == "1,549" and it.count(css(".sharp")) == 0
     it.type("Drops allowed", "800")
-    expect counts(it) == [221, 322, 257]
+    expect row_drops(it) == [221, 322, 257]
   }
 }
 
@@ -186,10 +173,9 @@ test "a sharp picture looks as it does with no limit, and a thin one as on so fe
 
 test "the switch works by keyboard and by touch, and fits a phone" {
   set_time_limit(120s)
-  tab = open_blank_tab()
+  tab = open_small_tab()
   tab.add_touch_screen()
   tab.resize(340, 700)
-  tab.set_frame_rate(5)
   tab.visit("/")
   sketch_three(tab)
   click_and_settle(tab, "Make it rain")
@@ -256,9 +242,9 @@ test "a toggle in a tab that missed another's save keeps that, and doubles nothi
   draw(tab, (2000, 2000), (2000, 2000))
   tab.click("Add a drawing")
   draw(tab, (7000, 7000), (7000, 7000))
-  both = tab.stored(:local, "rain-that-draws") else panic("nothing is saved")
+  both = saved_text(tab)
   click_and_settle(tab, "Remove drawing 2")
-  tab.store(:local, "rain-that-draws", both, is_heard: false)
+  tab.store(:local, drawings_key, both, is_heard: false)
   click_and_settle(tab, switch(1))
 
   // The other tab's drawing makes it a new shower, which plays as any does.
@@ -285,12 +271,9 @@ const saved_before = [
 ].join("")
 
 test "drawings that were saved before there was a choice aren't sharp" {
-  tab = open_blank_tab()
-  tab.resize(900, 700)
-  tab.set_frame_rate(5)
-  tab.store(:local, "rain-that-draws", saved_before)
-  tab.store(:local, "rain-that-draws-limit", "800")
-  tab.visit("/")
-  settle()
-  expect counts(tab) == [221, 322, 257] and sharp(tab).is_empty()
+  tab = open_small_tab()
+  tab.store(:local, drawings_key, saved_before)
+  tab.store(:local, limit_key, "800")
+  visit(tab, "/")
+  expect row_drops(tab) == [221, 322, 257] and sharp(tab).is_empty()
 }

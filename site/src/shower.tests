@@ -1,9 +1,7 @@
-import ./figures { Figure }
 import ./lettering
 import ./pond { Point, Sketch }
 import ./schedule
-
-fn at(x: pond.X, y: pond.Y) -> Point { Point { x, y } }
+import ./sketches { at, sample }
 
 const corner: Sketch = [[at(5000, 3000), at(5000, 6000), at(8000, 6000)]]
 const slash: Sketch = [[at(9000, 7000), at(12_000, 3000)], [at(3000, 3000)]]
@@ -85,14 +83,10 @@ test "a dot by the edge gets all of its rings" {
   expect rings_through(shower, at(150, 300), 3600) == 8
 }
 
-fn sample_plan() -> Plan {
-  planner.plan([Figure.umbrella.sketch(), lettering.write("rain"), Figure.fish.sketch()])
-}
-
 fn counts(shower: Shower) -> List<Int> { shower.pictures.map(picture => Int(picture.drops)) }
 
 test "sharp pictures get all of their drops, and the others share the rest" {
-  plan = sample_plan()
+  plan = planner.plan(sample)
   expect counts(Shower(plan, 1549, [1])) == [438, 613, 498]
   expect counts(Shower(plan, 800)) == [221, 322, 257]
   expect counts(Shower(plan, 800, [1])) == [85, 613, 102]
@@ -101,7 +95,7 @@ test "sharp pictures get all of their drops, and the others share the rest" {
 }
 
 test "sharp pictures that need more than the limit share just that" {
-  plan = sample_plan()
+  plan = planner.plan(sample)
   expect counts(Shower(plan, 614, [1])).sum() == 614 and counts(Shower(plan, 614, [1]))[1] == 613
   for allowed in [1, 612, 613] { expect counts(Shower(plan, allowed, [1])) == [0, allowed, 0] }
   expect counts(Shower(plan, 579, [1, 2])) == [0, 322, 257]
@@ -113,7 +107,7 @@ test "sharp pictures that need more than the limit share just that" {
 fn lights(shower: Shower) -> List<F64> { [3600, 7500, 11_400].map(at => shower.line_depth_at(at)) }
 
 test "each picture is lit as it is when a plain limit gives it the same drops" {
-  plan = sample_plan()
+  plan = planner.plan(sample)
   (thin, full) = (lights(Shower(plan, 321))[0], lights(Shower(plan, 1549))[0])
 
   // At 321, the line is getting its second coat.
@@ -126,7 +120,7 @@ test "each picture is lit as it is when a plain limit gives it the same drops" {
 }
 
 test "the light never jumps, and is steady with no limit or nothing sharp" {
-  plan = sample_plan()
+  plan = planner.plan(sample)
   (mixed, plain, full) = (Shower(plan, 620, [1]), Shower(plan, 800), Shower(plan, 1549, [1]))
   (plain_depth, full_depth) = (plain.overall().depth(), Shower(plan, 1549).line_depth_at(0))
   for time in 0..schedule.duration_of(3) {

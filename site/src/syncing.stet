@@ -4,13 +4,13 @@ import widgets/toasts
 import ./lineup { Drawing, Lineup }
 import ./merging { Merger }
 import ./own
-import ./saving { Saved, drawings_key }
+import ./saving { Saved }
 import ./schedule { max_pictures }
 import ./studio
 
 // The slot keeps a copy of any text that it can't read.
 live slot = storage.slot<Saved>(
-  drawings_key,
+  saving.drawings_key,
   [],
   from_text: saving.read,
   shows_notice: false,

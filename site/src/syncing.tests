@@ -1,12 +1,14 @@
 // Keeping drawings from one visit to the next.
 import random
-import test_tabs { BrowserTab, css, open_blank_tab }
+import test_tabs { BrowserTab, css }
+import ./helpers {
+  draw, drawings_key, exact_ink, ink, open_page, open_small_tab, point_to, previews, saved_text,
+  settle, stroke_starts, unsaved_warning, visit,
+}
 import ./packing
 import ./piece
 import ./pond { Sketch }
-import ./helpers {
-  draw, exact_ink, ink, open_page, point_to, settle, span_of, strokes_in, unsaved_warning,
-}
+import ./sketches { Pairs, pairs_of, span_of }
 
 with test_tabs
 
@@ -38,8 +40,8 @@ test "two tabs add to the same drawings, and neither can undo the other's work" 
   draw(second, (7000, 7000), (7000, 9000))
   settle()
   expect first.count(css(".preview")) == 2 and first.is_disabled("Undo")
-  expect strokes_in(first, "[aria-label='Show drawing 2']") == [[(7, 7), (7, 9)]]
-  expect strokes_in(second, "[aria-label='Show drawing 1']") == [[(2, 2), (5, 2)]]
+  expect previews(first)[1] == [[(7, 7), (7, 9)]]
+  expect previews(second)[0] == [[(2, 2), (5, 2)]]
 }
 
 test "two tabs that arrange at once keep each other's pieces, whole and ready to retype" {
@@ -62,7 +64,7 @@ test "two tabs that arrange at once keep each other's pieces, whole and ready to
   settle()
   for tab in [first, second] {
     tab.reload()
-    expect drawings_in(tab) == [[6, 10], [8], [10, 14]]
+    expect stroke_starts(tab) == [[6, 10], [8], [10, 14]]
     tab.click("Edit drawing 2")
     expect span_of(exact_ink(tab)).is_across(4960, 11_040)
     tab.click("Edit drawing 3")
@@ -79,17 +81,10 @@ test "sketching goes on when nothing can be saved" {
   expect ink(tab) == [[(2, 2), (5, 2)]]
 }
 
-// For each drawing, where each of its strokes starts.
-fn drawings_in(tab: BrowserTab) -> List<List<Int>> {
-  List.filled_by(tab.count(css(".preview")), i => {
-    strokes_in(tab, "[aria-label='Show drawing {i + 1}']").map(stroke => stroke[0].0)
-  })
-}
-
 // Saves drawings that are each one dot, as another tab would.
 fn save_elsewhere(tab: BrowserTab, dots: [Int], is_heard: Bool = true) {
   theirs: List<Sketch> = dots.map(x => [[pond.Point { x: 1000 * x, y: 5000 }]])
-  tab.store(:local, "rain-that-draws", "\"{packing.pack(theirs)}\"", is_heard: is_heard)
+  tab.store(:local, drawings_key, "\"{packing.pack(theirs)}\"", is_heard: is_heard)
 }
 
 test "a tab whose save failed doesn't write over what another has saved since" {
@@ -99,10 +94,10 @@ test "a tab whose save failed doesn't write over what another has saved since" {
   tab.set_storage_full(false)
   save_elsewhere(tab, [9])
   draw(tab, (3000, 3000), (5000, 3000))
-  expect drawings_in(tab) == [[2, 3]]
+  expect stroke_starts(tab) == [[2, 3]]
   expect tab.is_visible(unsaved_warning)
   tab.reload()
-  expect drawings_in(tab) == [[9]]
+  expect stroke_starts(tab) == [[9]]
 }
 
 test "a tab that missed another's save doesn't write over it" {
@@ -110,16 +105,13 @@ test "a tab that missed another's save doesn't write over it" {
   save_elsewhere(tab, [9], is_heard: false)
   draw(tab, (2000, 2000), (5000, 2000))
   tab.reload()
-  expect drawings_in(tab) == [[9], [2]]
+  expect stroke_starts(tab) == [[9], [2]]
 }
 
 fn open_with_dots(dots: [Int]) -> BrowserTab {
-  tab = open_blank_tab()
-  tab.resize(900, 700)
-  tab.set_frame_rate(5)
+  tab = open_small_tab()
   save_elsewhere(tab, dots)
-  tab.visit("/")
-  settle()
+  visit(tab, "/")
   tab
 }
 
@@ -137,9 +129,9 @@ test "when two tabs' changes cross, what each of them drew is kept and saved" {
 
   var expected: List<List<Int>> = theirs.map(x => [x])
   expected.push(if is_edit { [1, 5] } else { [5] })
-  expect drawings_in(tab) == expected
+  expect stroke_starts(tab) == expected
   tab.reload()
-  expect drawings_in(tab) == expected
+  expect stroke_starts(tab) == expected
 }
 
 test "if there's no room for both tabs' drawings, Undo brings back this tab's" {
@@ -149,12 +141,12 @@ test "if there's no room for both tabs' drawings, Undo brings back this tab's" {
   save_elsewhere(tab, [1, 2, 3, 4, 5, 6], is_heard: each(true, false))
   tab.pointer_up()
   settle()
-  expect drawings_in(tab) == [[1], [2], [3], [4], [5], [6]]
+  expect stroke_starts(tab) == [[1], [2], [3], [4], [5], [6]]
   expect tab.is_visible("Another tab has filled the shower. Undo brings back what you drew here.")
   tab.click("Undo")
-  expect drawings_in(tab) == [[1], [9]]
+  expect stroke_starts(tab) == [[1], [9]]
   tab.click("Redo")
-  expect drawings_in(tab) == [[1], [2], [3], [4], [5], [6]]
+  expect stroke_starts(tab) == [[1], [2], [3], [4], [5], [6]]
 }
 
 test "a drawing that another tab removes is gone here too" {
@@ -162,7 +154,7 @@ test "a drawing that another tab removes is gone here too" {
   draw(tab, (9000, 2000), (9000, 3000))
   save_elsewhere(tab, [1])
   settle()
-  expect drawings_in(tab) == [[1]]
+  expect stroke_starts(tab) == [[1]]
 }
 
 test "a save that failed doesn't undo or double the changes that follow it" {
@@ -175,7 +167,7 @@ test "a save that failed doesn't undo or double the changes that follow it" {
   draw(tab, (5000, 2000), (5000, 3000))
   expect ink(tab).size == 4 and tab.is_enabled("Undo")
   tab.reload()
-  expect drawings_in(tab) == [[1, 3, 4, 5]]
+  expect stroke_starts(tab) == [[1, 3, 4, 5]]
 }
 
 test "typing in a tab that missed another's save loses neither's work, even after Undo" {
@@ -185,17 +177,17 @@ test "typing in a tab that missed another's save loses neither's work, even afte
   tab.type("Word", "i")
   tab.press("ctrl+z")
   tab.reload()
-  expect drawings_in(tab) == [[1], [9], [1, 8]]
+  expect stroke_starts(tab) == [[1], [9], [1, 8]]
 }
 
 test "saved drawings that can't be read are set aside, and not erased" {
   tab = open_with_dots([1, 2])
-  whole = tab.stored(:local, "rain-that-draws") else panic("nothing is saved")
+  whole = saved_text(tab)
   damaged = whole.replace("AAI", "AAM")
-  tab.store(:local, "rain-that-draws", damaged)
+  tab.store(:local, drawings_key, damaged)
   tab.reload()
   draw(tab, (3000, 2000), (3000, 3000))
-  expect tab.stored(:local, "rain-that-draws.unread") == damaged
+  expect tab.stored(:local, "{drawings_key}.unread") == damaged
 }
 
 test "whatever the storage and another tab do, work is either saved or said not to be" {
@@ -221,11 +213,7 @@ test "whatever the storage and another tab do, work is either saved or said not 
     }
 
     stored = saved_lines(tab)
-    listed = List.filled_by(tab.count(css(".preview")), i => {
-      strokes_in(tab, "[aria-label='Show drawing {i + 1}']", unit: 1)
-    })
-
-    expect tab.is_visible(unsaved_warning) == (listed != stored)
+    expect tab.is_visible(unsaved_warning) == (previews(tab, unit: 1) != stored)
     if has_company {
       expect stored.any(lines => lines[0] == [(1000 * (turn - 10), 5000)])
     }
@@ -233,9 +221,7 @@ test "whatever the storage and another tab do, work is either saved or said not 
 }
 
 // Each drawing's strokes, as a reload would show them.
-fn saved_lines(tab: BrowserTab) -> List<List<List<(Int, Int)>>> {
-  text = tab.stored(:local, "rain-that-draws") else panic("nothing is saved")
-  restore(saving.read(text) else panic("that can't be read")).map(
-    it => piece.lines_of(it.pieces).map(line => line.map(point => (Int(point.x), Int(point.y))))
-  )
+fn saved_lines(tab: BrowserTab) -> List<Pairs> {
+  saved = saving.read(saved_text(tab)) else panic("that can't be read")
+  restore(saved).map(it => pairs_of(piece.lines_of(it.pieces)))
 }

@@ -1,9 +1,10 @@
 // Adding a text or a figure.
 import test_tabs { BrowserTab, role }
 import ./helpers {
-  click_times, draw, exact_ink, ink, open_blank_drawing, open_page, rain_and_hold, settle, shines,
-  span_of,
+  click_times, draw, drawings_key, exact_ink, ink, open_blank_drawing, open_page, rain_and_hold,
+  settle, shines,
 }
+import ./sketches { span_of }
 
 with test_tabs
 
@@ -112,12 +113,12 @@ test "typing that leaves no word leaves the sketch, its saved copy and its histo
   tab = open_with_a_stroke()
   draw(tab, (1000, 3000), (2000, 3000))
   tab.click("Undo")
-  saved = tab.stored(:local, "rain-that-draws")
+  saved = tab.stored(:local, drawings_key)
   for text in each("  ", "€", " €", "hi|", "hi| ", "h|h€|", "€|h||ß").split('|') {
     tab.type("Word", text)
   }
 
-  expect ink(tab) == [[(1, 1), (2, 1)]] and tab.stored(:local, "rain-that-draws") == saved
+  expect ink(tab) == [[(1, 1), (2, 1)]] and tab.stored(:local, drawings_key) == saved
   tab.click("Redo")
   expect ink(tab) == [[(1, 1), (2, 1)], [(1, 3), (2, 3)]]
   tab.click("Undo")

@@ -1,7 +1,7 @@
 // Saying that the drawings aren't saved.
 import test_tabs { BoundingBox, BrowserTab, css, wait }
 import ./helpers {
-  ink, open_blank_drawing, open_page, settle, sketch_three, strokes_in, unsaved_warning,
+  ink, open_blank_drawing, open_page, previews, row_drops, settle, sketch_three, unsaved_warning,
 }
 
 with test_tabs
@@ -113,10 +113,10 @@ test "the warning is up only while there's something to lose, and a link still t
   expect tab.is_visible(unsaved_warning)
   tab.click("Copy link")
   friend = open_page("/#{(tab.copied() else "").cut('#').1 else ""}", browser: "friend")
-  expect friend.texts(css(".share")) == ["386 drops", "490 drops"]
+  expect row_drops(friend) == [386, 490]
   tab.click("Undo")
   expect ink(tab).is_empty() and not tab.is_visible(unsaved_warning)
   tab.click("Redo")
-  expect strokes_in(tab, "[aria-label='Show drawing 2']").size == 3
+  expect previews(tab)[1].size == 3
   expect tab.is_visible(unsaved_warning)
 }

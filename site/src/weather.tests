@@ -1,7 +1,9 @@
 // The limit on drops, and the figures that go with it.
 import random
 import test_tabs { BrowserTab, css }
-import ./helpers { draw, figures, open_page, open_with, settle }
+import ./helpers {
+  click_and_settle, draw, drawings_key, figures, limit_key, open_page, open_with, settle, visit,
+}
 import ./lettering
 import ./packing
 import ./planner
@@ -20,18 +22,8 @@ fn add_word(tab: BrowserTab, word: Str) {
   click_and_settle(tab, "Make it rain")
 }
 
-fn click_and_settle(tab: BrowserTab, target: Str) {
-  tab.click(target)
-  settle()
-}
-
 fn reload(tab: BrowserTab) {
   tab.reload()
-  settle()
-}
-
-fn visit(tab: BrowserTab, address: Str) {
-  tab.visit(address)
   settle()
 }
 
@@ -121,7 +113,7 @@ test "two tabs share the limit that was set last, and it costs neither its Undo"
 test "a tab that missed another's limit saves over it only when a limit is set there" {
   tab = open_with_dot()
   tab.type("Drops allowed", "3")
-  tab.store(:local, "rain-that-draws-limit", "5", is_heard: false)
+  tab.store(:local, limit_key, "5", is_heard: false)
   is_set = each(true, false)
   if is_set { tab.type("Drops allowed", "4") } else { draw(tab, (2000, 5000), (2000, 5000)) }
   reload(tab)
@@ -131,16 +123,16 @@ test "a tab that missed another's limit saves over it only when a limit is set t
 test "a saved limit that can't be read is no limit, and the drawings are unharmed" {
   set_time_limit(120s)
   tab = open_with_dot()
-  drawings = tab.stored(:local, "rain-that-draws")
+  drawings = tab.stored(:local, drawings_key)
   for damaged in ["", "three", "0", "-3", "2.5", "[3]", "99999999999999999999"] {
-    tab.store(:local, "rain-that-draws-limit", damaged)
+    tab.store(:local, limit_key, damaged)
     reload(tab)
     expect falling(tab) == 8 and tab.is_checked("No limit")
   }
 
   tab.type("Drops allowed", "3")
   reload(tab)
-  expect falling(tab) == 3 and tab.stored(:local, "rain-that-draws") == drawings
+  expect falling(tab) == 3 and tab.stored(:local, drawings_key) == drawings
 }
 
 test "a limit that can't be saved still holds, and the page says that it isn't saved" {
@@ -154,7 +146,7 @@ test "a limit that can't be saved still holds, and the page says that it isn't s
 
   // Once there's room, the last one to be set is saved, even over another tab's.
   tab.set_storage_full(false)
-  tab.store(:local, "rain-that-draws-limit", "5")
+  tab.store(:local, limit_key, "5")
   tab.type("Drops allowed", "4")
   reload(tab)
   expect falling(tab) == 4
@@ -175,8 +167,8 @@ test "while drops are being timed, the switch can't set a limit, but can lift on
 
 test "the switch stays put when the note beside it goes, even if the list fills the panel" {
   tab = open_page()
-  tab.store(:local, "rain-that-draws", "\"{packing.pack(List.filled(6, zigzag(1)))}\"")
-  tab.store(:local, "rain-that-draws-limit", "3000")
+  tab.store(:local, drawings_key, "\"{packing.pack(List.filled(6, zigzag(1)))}\"")
+  tab.store(:local, limit_key, "3000")
   reload(tab)
   before = tab.bounding_box("No limit")
   expect tab.is_visible("Only {falling(tab).with_commas()} drops needed") and falling(tab) > 1000

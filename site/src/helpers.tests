@@ -115,6 +115,13 @@ pub fn row_drops(tab: BrowserTab) -> List<Int> {
   tab.texts(css(".share")).map(text => text.cut(' ').0.to_int() else panic("that's no number"))
 }
 
+// The numbers of the drawings whose Keep sharp switches are on.
+pub fn sharp_rows(tab: BrowserTab) -> List<Int> {
+  List
+    .filled_by(tab.count(css(".preview")), i => i + 1)
+    .filter(it => tab.is_checked("Keep sharp, drawing {it}"))
+}
+
 // Whether this is the drawing that's open, or that the rain is nearest to.
 pub fn is_current(tab: BrowserTab, number: Int) -> Bool {
   tab.attribute(css(".current .preview"), "aria-label") == "Show drawing {number}"
@@ -135,6 +142,14 @@ pub fn open_blank_drawing() -> BrowserTab {
   tab
 }
 
+pub fn open_with_three_strokes() -> BrowserTab {
+  tab = open_page()
+  draw(tab, (2000, 2000), (6000, 2000))
+  draw(tab, (2000, 4000), (6000, 4000))
+  draw(tab, (5000, 6000), (12_000, 6000))
+  tab
+}
+
 pub fn sketch_three(tab: BrowserTab) {
   tab.click("Draw your own")
   tab.click("Umbrella")
@@ -150,6 +165,23 @@ pub fn click_times(tab: BrowserTab, target: Str, times: Int) {
   for _ in 0..times { tab.click(target) }
 }
 
+pub fn press_all(tab: BrowserTab, keys: Str) {
+  for key in keys.words() { tab.press(key) }
+}
+
 pub fn is_arranging(tab: BrowserTab) -> Bool { tab.attribute("Arrange", "aria-pressed") == "true" }
 
 pub const unsaved_warning = "Your changes aren't saved. A reload will lose them."
+
+// Saves drawings that are each one dot, as another tab would.
+pub fn save_elsewhere(tab: BrowserTab, dots: [Int], is_heard: Bool = true) {
+  theirs: List<Sketch> = dots.map(x => [[pond.Point { x: 1000 * x, y: 5000 }]])
+  tab.store(:local, drawings_key, "\"{packing.pack(theirs)}\"", is_heard: is_heard)
+}
+
+pub fn open_with_dots(dots: [Int]) -> BrowserTab {
+  tab = open_small_tab()
+  save_elsewhere(tab, dots)
+  visit(tab, "/")
+  tab
+}

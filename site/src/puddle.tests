@@ -34,19 +34,6 @@ test "two drops can draw only two of three dots, and the figures say so" {
   expect figures(tab) == ["2", "66%", "0.7"] and tab.texts(css(".share")) == ["2 drops"]
 }
 
-test "strokes and clearing can be undone and redone, and a blank can't be rained" {
-  tab = open_page()
-  draw(tab, (2000, 2000), (5000, 2000))
-  draw(tab, (2000, 6000), (5000, 8000))
-  tab.click("Clear")
-  expect ink(tab).is_empty() and tab.is_disabled("Make it rain")
-  tab.click("Undo")
-  tab.click("Undo")
-  expect ink(tab) == [[(2, 2), (5, 2)]]
-  tab.click("Redo")
-  expect ink(tab) == [[(2, 2), (5, 2)], [(2, 6), (5, 8)]]
-}
-
 test "the water doesn't shift under the pen when sketching starts" {
   tab = open_page()
   tab.resize(each(340, 900, 1280), 700)

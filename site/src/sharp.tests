@@ -1,8 +1,9 @@
-// Keeping some drawings sharp while the others thin.
+// Keeping some drawings sharp while the others thin. Toggles that cross another tab's changes are
+// in two_tabs.tests.
 import test_tabs { BrowserTab, css }
 import ./helpers {
-  click_and_settle, draw, drawings_key, figures, ink, is_arranging, is_current, limit_key,
-  open_page, open_small_tab, point_to, reading, row_drops, saved_text, settle, sketch_three, visit,
+  click_and_settle, drawings_key, figures, ink, is_arranging, is_current, limit_key, open_page,
+  open_small_tab, reading, row_drops, settle, sharp_rows, sketch_three, visit,
 }
 
 with test_tabs
@@ -17,11 +18,6 @@ fn open_with_three(limit: Int? = none) -> BrowserTab {
 
 fn switch(number: Int) -> Text { "Keep sharp, drawing {number}" }
 
-// The numbers of the drawings whose switches are on.
-fn sharp(tab: BrowserTab) -> List<Int> {
-  List.filled_by(tab.count(css(".preview")), i => i + 1).filter(it => tab.is_checked(switch(it)))
-}
-
 fn holds(tab: BrowserTab, number: Int) -> Bool {
   tab.is_visible("Play") and reading(tab) == "Lined up" and is_current(tab, number)
 }
@@ -30,10 +26,12 @@ test "with no limit, keeping a drawing sharp changes no count, and holds its pic
   set_time_limit(120s)
   tab = open_with_three()
   before = figures(tab)
-  expect row_drops(tab) == [438, 613, 498] and sharp(tab).is_empty() and tab.is_visible("Pause")
+  expect row_drops(tab) == [438, 613, 498]
+    and sharp_rows(tab).is_empty()
+    and tab.is_visible("Pause")
   click_and_settle(tab, switch(2))
   expect row_drops(tab) == [438, 613, 498] and figures(tab) == before
-  expect sharp(tab) == [2] and holds(tab, 2)
+  expect sharp_rows(tab) == [2] and holds(tab, 2)
 }
 
 test "a sharp drawing gets all of its drops, and that's one Undo" {
@@ -43,9 +41,9 @@ test "a sharp drawing gets all of its drops, and that's one Undo" {
   click_and_settle(tab, switch(2))
   expect row_drops(tab) == [85, 613, 102] and figures(tab) == ["800", "100%", "4.9"]
   click_and_settle(tab, "Undo")
-  expect row_drops(tab) == [221, 322, 257] and sharp(tab).is_empty() and holds(tab, 2)
+  expect row_drops(tab) == [221, 322, 257] and sharp_rows(tab).is_empty() and holds(tab, 2)
   click_and_settle(tab, "Redo")
-  expect row_drops(tab) == [85, 613, 102] and sharp(tab) == [2]
+  expect row_drops(tab) == [85, 613, 102] and sharp_rows(tab) == [2]
 }
 
 test "any number of drawings can be sharp" {
@@ -54,7 +52,7 @@ test "any number of drawings can be sharp" {
   tab.click(switch(2))
   expect row_drops(tab) == [272, 613, 315]
   tab.click(switch(3))
-  expect row_drops(tab) == [89, 613, 498] and sharp(tab) == [2, 3] and holds(tab, 3)
+  expect row_drops(tab) == [89, 613, 498] and sharp_rows(tab) == [2, 3] and holds(tab, 3)
   tab.click(switch(3))
   tab.click(switch(2))
   expect row_drops(tab) == [337, 481, 382] and holds(tab, 2)
@@ -85,9 +83,14 @@ test "a drawing stays sharp after a reload, in a second tab, and when it's moved
   tab.press("up")
   tab.press("space")
   settle()
-  for it in [tab, second] { expect row_drops(it) == [613, 83, 104] and sharp(it) == [1] }
+  for it in [tab, second] {
+    expect row_drops(it) == [613, 83, 104] and sharp_rows(it) == [1]
+  }
+
   click_and_settle(second, switch(1))
-  expect sharp(tab).is_empty() and row_drops(tab) == row_drops(second) and row_drops(tab)[0] < 400
+  expect sharp_rows(tab).is_empty()
+    and row_drops(tab) == row_drops(second)
+    and row_drops(tab)[0] < 400
 }
 
 test "a drawing stays sharp when it's cleared and retyped, or removed and brought back" {
@@ -100,9 +103,9 @@ test "a drawing stays sharp when it's cleared and retyped, or removed and brough
   click_and_settle(tab, "Make it rain")
   expect row_drops(tab) == [105, 573, 122]
   click_and_settle(tab, "Remove drawing 2")
-  expect row_drops(tab) == [367, 433] and sharp(tab).is_empty()
+  expect row_drops(tab) == [367, 433] and sharp_rows(tab).is_empty()
   click_and_settle(tab, "Undo")
-  expect row_drops(tab) == [105, 573, 122] and sharp(tab) == [2]
+  expect row_drops(tab) == [105, 573, 122] and sharp_rows(tab) == [2]
 }
 
 test "asking to edit a blank drawing keeps it open, in its place and sharp" {
@@ -114,7 +117,7 @@ test "asking to edit a blank drawing keeps it open, in its place and sharp" {
   }
 
   expect tab.is_visible("3 of 6") and is_current(tab, 2)
-  expect ink(tab).is_empty() and sharp(tab) == [2]
+  expect ink(tab).is_empty() and sharp_rows(tab) == [2]
   tab.type("Word", "LOVE")
   click_and_settle(tab, "Make it rain")
   expect row_drops(tab) == [105, 573, 122]
@@ -181,11 +184,11 @@ test "the switch works by keyboard and by touch, and fits a phone" {
   click_and_settle(tab, "Make it rain")
   tab.press_in("Remove drawing 2", "tab")
   tab.press("space")
-  expect sharp(tab) == [2] and holds(tab, 2) and tab.is_focused(switch(2))
+  expect sharp_rows(tab) == [2] and holds(tab, 2) and tab.is_focused(switch(2))
   tab.press("ctrl+z")
-  expect sharp(tab).is_empty()
+  expect sharp_rows(tab).is_empty()
   tab.tap(css("li:last-child .sharp"))
-  expect sharp(tab) == [3] and not tab.overflows_horizontally(css("html"))
+  expect sharp_rows(tab) == [3] and not tab.overflows_horizontally(css("html"))
   for box in tab.bounding_boxes(css(".sharp")) { expect box.height >= 24.0 }
 }
 
@@ -209,48 +212,14 @@ test "a toggle while sketching keeps the word and the tool, and is an Undo of it
   tab.click(switch(1))
   expect tab.value("Word") == "I" and is_arranging(tab)
   tab.type("Word", "HI")
-  expect sharp(tab) == [1]
+  expect sharp_rows(tab) == [1]
   tab.click("Undo")
-  expect sharp(tab) == [1] and tab.value("Word") == "I"
+  expect sharp_rows(tab) == [1] and tab.value("Word") == "I"
   tab.click("Undo")
-  expect sharp(tab).is_empty() and tab.value("Word") == "I"
+  expect sharp_rows(tab).is_empty() and tab.value("Word") == "I"
   tab.click("Redo")
   click_and_settle(tab, "Make it rain")
-  expect sharp(tab) == [1] and tab.is_visible("Pause")
-}
-
-test "one tab's toggle and another's stroke on the same drawing make one drawing with both" {
-  set_time_limit(120s)
-  first = open_page()
-  draw(first, (2000, 2000), (2000, 2000))
-  second = open_page()
-  second.click("Edit drawing 1")
-  point_to(second, (7000, 7000))
-  second.pointer_down()
-  first.click(switch(1))
-  second.pointer_up()
-  settle()
-  for tab in [first, second] {
-    tab.reload()
-    tab.click("Edit drawing 1")
-    expect tab.is_visible("1 of 6") and sharp(tab) == [1] and ink(tab) == [[(2, 2)], [(7, 7)]]
-  }
-}
-
-test "a toggle in a tab that missed another's save keeps that, and doubles nothing" {
-  tab = open_page()
-  draw(tab, (2000, 2000), (2000, 2000))
-  tab.click("Add a drawing")
-  draw(tab, (7000, 7000), (7000, 7000))
-  both = saved_text(tab)
-  click_and_settle(tab, "Remove drawing 2")
-  tab.store(:local, drawings_key, both, is_heard: false)
-  click_and_settle(tab, switch(1))
-
-  // The other tab's drawing makes it a new shower, which plays as any does.
-  expect tab.is_visible("2 of 6") and sharp(tab) == [1] and tab.is_visible("Pause")
-  tab.reload()
-  expect tab.is_visible("2 of 6") and sharp(tab) == [1]
+  expect sharp_rows(tab) == [1] and tab.is_visible("Pause")
 }
 
 // Umbrella, RAIN and Fish, as the page saved them before a drawing could be sharp.
@@ -275,5 +244,5 @@ test "drawings that were saved before there was a choice aren't sharp" {
   tab.store(:local, drawings_key, saved_before)
   tab.store(:local, limit_key, "800")
   visit(tab, "/")
-  expect row_drops(tab) == [221, 322, 257] and sharp(tab).is_empty()
+  expect row_drops(tab) == [221, 322, 257] and sharp_rows(tab).is_empty()
 }

@@ -1,8 +1,13 @@
 // Saying that the drawings aren't saved.
+import random
 import test_tabs { BoundingBox, BrowserTab, css, wait }
 import ./helpers {
-  ink, open_blank_drawing, open_page, previews, row_drops, settle, sketch_three, unsaved_warning,
+  draw, ink, open_blank_drawing, open_page, open_with_dots, previews, row_drops, save_elsewhere,
+  saved_text, settle, sketch_three, unsaved_warning,
 }
+import ./piece
+import ./saving
+import ./sketches { Pairs, pairs_of }
 
 with test_tabs
 
@@ -119,4 +124,41 @@ test "the warning is up only while there's something to lose, and a link still t
   tab.click("Redo")
   expect previews(tab)[1].size == 3
   expect tab.is_visible(unsaved_warning)
+}
+
+test "whatever the storage and another tab do, work is either saved or said not to be" {
+  set_time_limit(120s)
+  tab = open_with_dots([1])
+  tab.click("Edit drawing 1")
+  var rng = random.new(each(1, 2, 3)), is_full = false
+  for turn in 0..24 {
+    if rng.below(3) == 0 { is_full = not is_full }
+    tab.set_storage_full(is_full)
+
+    // From halfway on, another tab sometimes replaces the drawings with a dot.
+    has_company = turn >= 12 and rng.below(3) == 0
+    if has_company {
+      save_elsewhere(tab, [turn - 10], is_heard: rng.below(2) == 0)
+    }
+
+    if not tab.is_visible("Clear") { tab.click("Edit drawing 1") }
+    if not has_company and rng.below(2) == 0 and tab.is_enabled("Undo") {
+      tab.press("ctrl+z")
+    } else {
+      draw(tab, (15_000, 300 * turn + 500), (15_000, 300 * turn + 500))
+    }
+
+    stored = saved_lines(tab)
+    expect tab.is_visible(unsaved_warning) == (previews(tab, unit: 1) != stored)
+    if has_company {
+      expect stored.any(lines => lines[0] == [(1000 * (turn - 10), 5000)])
+    }
+  }
+}
+
+// Each drawing's strokes, as a reload would show them.
+fn saved_lines(tab: BrowserTab) -> List<Pairs> {
+  saved = saving.read(saved_text(tab)) else panic("that can't be read")
+  drawings = saving.from_saved(saved) else panic("that can't be opened")
+  drawings.map(it => pairs_of(piece.lines_of(it.pieces)))
 }

@@ -2,7 +2,8 @@
 import test_tabs { BrowserTab, css }
 import ./helpers {
   click_times, draw, drawings_key, exact_ink, figures, ink, is_arranging, limit_key, on_screen,
-  open_blank_drawing, open_page, point_to, rain_and_hold, settle, shines, strokes_in,
+  open_blank_drawing, open_page, point_to, rain_and_hold, save_before_pieces, settle, shines,
+  strokes_in,
 }
 import ./lettering
 import ./packing
@@ -203,7 +204,7 @@ test "a second finger is ignored, and a drag that's interrupted is kept where it
 test "a word that was saved before there were pieces rains as it did, and is separate strokes" {
   set_time_limit(120s)
   tab = open_page()
-  tab.store(:local, drawings_key, "\"{packing.pack([lettering.write("BIRTHDAY")])}\"")
+  save_before_pieces(tab, [lettering.write("BIRTHDAY")])
   tab.store(:local, limit_key, "400")
   tab.reload()
   settle()

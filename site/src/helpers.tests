@@ -1,8 +1,12 @@
 // Steps and questions that the page tests share.
+import json
 import test_tabs { BrowserTab, css, open_blank_tab, wait }
+import ./lineup { Drawing }
 import ./packing
+import ./piece { Piece }
 import ./pond { Sketch }
-import ./sketches { Pairs }
+import ./saving
+import ./sketches { Pairs, dots_at }
 
 // These are spelled out apart from the page's, so that changing one there fails the tests.
 pub const drawings_key = "rain-that-draws"
@@ -175,8 +179,13 @@ pub const unsaved_warning = "Your changes aren't saved. A reload will lose them.
 
 // Saves drawings that are each one dot, as another tab would.
 pub fn save_elsewhere(tab: BrowserTab, dots: [Int], is_heard: Bool = true) {
-  theirs: List<Sketch> = dots.map(x => [[pond.Point { x: 1000 * x, y: 5000 }]])
-  tab.store(:local, drawings_key, "\"{packing.pack(theirs)}\"", is_heard: is_heard)
+  theirs = dots_at(dots).map(sketch => Drawing { pieces: [Piece.of(sketch)] })
+  tab.store(:local, drawings_key, json.encode(saving.to_saved(theirs)), is_heard: is_heard)
+}
+
+// Saves drawings as the page did before there were pieces, which is as a link holds them.
+pub fn save_before_pieces(tab: BrowserTab, drawings: [Sketch], is_heard: Bool = true) {
+  tab.store(:local, drawings_key, "\"{packing.pack(drawings)}\"", is_heard: is_heard)
 }
 
 pub fn open_with_dots(dots: [Int]) -> BrowserTab {

@@ -1,6 +1,7 @@
 import test_tabs { BrowserTab, css, role, wait }
 import ./helpers {
-  draw, drawings_key, ink, open_blank_drawing, open_page, previews, row_drops, settle, shines,
+  draw, drawings_key, ink, open_blank_drawing, open_page, previews, row_drops, save_before_pieces,
+  settle, shines,
 }
 import ./lettering
 import ./pond { Point, Sketch }
@@ -214,7 +215,7 @@ test "any saved drawings rain, but only up to 5,000 strokes are copied or opened
   dash = [Point { x: 4000, y: 2000 }, Point { x: 4060, y: 2000 }]
   sketches: List<Sketch> = counts.map(count => List.filled_by(count, i => dash[..1 + i % 2].list()))
   tab = open_page()
-  tab.store(:local, drawings_key, "\"{packing.pack(sketches)}\"")
+  save_before_pieces(tab, sketches)
   tab.reload()
   settle()
   expect tab.is_visible("{counts.size} of 6") and tab.is_visible("Pause")

@@ -10,6 +10,9 @@ pub const sample: List<Sketch> = [
 
 pub fn at(x: pond.X, y: pond.Y) -> Point { Point { x, y } }
 
+// A sketch of one dot for each of these places, which are in thousands across.
+pub fn dots_at(places: [Int]) -> List<Sketch> { places.map(x => [[at(1000 * x, 5000)]]) }
+
 // Strokes whose points are plain pairs, which are short to write.
 pub type Pairs = List<List<(Int, Int)>>
 

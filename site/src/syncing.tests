@@ -1,8 +1,10 @@
 // Keeping drawings from one visit to the next.
 import test_tabs
 import ./helpers {
-  draw, drawings_key, ink, open_page, open_with_dots, saved_text, settle, stroke_starts,
+  draw, drawings_key, ink, open_page, open_with_dots, save_before_pieces, saved_text, settle,
+  stroke_starts,
 }
+import ./sketches { dots_at }
 
 with test_tabs
 
@@ -49,8 +51,10 @@ test "a save that failed doesn't undo or double the changes that follow it" {
 
 test "saved drawings that can't be read are set aside, and not erased" {
   tab = open_with_dots([1, 2])
-  whole = saved_text(tab)
-  damaged = whole.replace("AAI", "AAM")
+  if each(true, false) { save_before_pieces(tab, dots_at([1, 2])) }
+
+  // In either form, the packed strokes then claim to be three sketches.
+  damaged = saved_text(tab).replace(`"AAI`, `"AAM`).replace(`"AAE`, `"AAM`)
   tab.store(:local, drawings_key, damaged)
   tab.reload()
   draw(tab, (3000, 2000), (3000, 3000))

@@ -2,10 +2,10 @@
 import test_tabs { BrowserTab, css }
 import ./helpers {
   click_and_settle, draw, drawings_key, exact_ink, ink, open_blank_drawing, open_page,
-  open_with_dots, point_to, previews, save_elsewhere, saved_text, settle, sharp_rows, stroke_starts,
-  unsaved_warning,
+  open_with_dots, point_to, previews, save_before_pieces, save_elsewhere, saved_text, settle,
+  sharp_rows, stroke_starts, unsaved_warning,
 }
-import ./sketches { span_of }
+import ./sketches { dots_at, span_of }
 
 with test_tabs
 
@@ -103,6 +103,24 @@ test "when two tabs' changes cross, what each of them drew is kept and saved" {
 
   var expected: List<List<Int>> = theirs.map(x => [x])
   expected.push(if is_edit { [1, 5] } else { [5] })
+  expect stroke_starts(tab) == expected
+  tab.reload()
+  expect stroke_starts(tab) == expected
+}
+
+test "a save in the form from before there were pieces is joined like any other" {
+  set_time_limit(120s)
+  tab = open_page()
+  save_before_pieces(tab, dots_at([1, 2]))
+  tab.reload()
+  tab.click("Edit drawing 1")
+  theirs: List<Int> = each([1, 2, 9], [2], [])
+  point_to(tab, (5000, 2000))
+  tab.pointer_down()
+  save_before_pieces(tab, dots_at(theirs), is_heard: each(true, false))
+  tab.pointer_up()
+  var expected: List<List<Int>> = theirs.map(x => [x])
+  expected.push([1, 5])
   expect stroke_starts(tab) == expected
   tab.reload()
   expect stroke_starts(tab) == expected

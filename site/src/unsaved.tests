@@ -2,12 +2,12 @@
 import random
 import test_tabs { BoundingBox, BrowserTab, css, wait }
 import ./helpers {
-  draw, ink, open_blank_drawing, open_page, open_with_dots, previews, row_drops, save_elsewhere,
+  draw, ink, open_blank_drawing, open_page, previews, row_drops, save_before_pieces, save_elsewhere,
   saved_text, settle, sketch_three, unsaved_warning,
 }
 import ./piece
 import ./saving
-import ./sketches { Pairs, pairs_of }
+import ./sketches { Pairs, dots_at, pairs_of }
 
 with test_tabs
 
@@ -128,17 +128,24 @@ test "the warning is up only while there's something to lose, and a link still t
 
 test "whatever the storage and another tab do, work is either saved or said not to be" {
   set_time_limit(120s)
-  tab = open_with_dots([1])
+  tab = open_page()
+  save_before_pieces(tab, dots_at([1]))
+  tab.reload()
   tab.click("Edit drawing 1")
   var rng = random.new(each(1, 2, 3)), is_full = false
   for turn in 0..24 {
     if rng.below(3) == 0 { is_full = not is_full }
     tab.set_storage_full(is_full)
 
-    // From halfway on, another tab sometimes replaces the drawings with a dot.
+    // From halfway on, another tab sometimes replaces the drawings with a dot, in either form.
     has_company = turn >= 12 and rng.below(3) == 0
     if has_company {
-      save_elsewhere(tab, [turn - 10], is_heard: rng.below(2) == 0)
+      is_heard = rng.below(2) == 0
+      if turn % 2 == 0 {
+        save_elsewhere(tab, [turn - 10], is_heard)
+      } else {
+        save_before_pieces(tab, dots_at([turn - 10]), is_heard)
+      }
     }
 
     if not tab.is_visible("Clear") { tab.click("Edit drawing 1") }

@@ -2,7 +2,8 @@
 import random
 import test_tabs { BrowserTab, css }
 import ./helpers {
-  click_and_settle, draw, drawings_key, figures, limit_key, open_page, open_with, settle, visit,
+  click_and_settle, draw, drawings_key, figures, limit_key, open_page, open_with,
+  save_before_pieces, settle, visit,
 }
 import ./lettering
 import ./packing
@@ -167,7 +168,7 @@ test "while drops are being timed, the switch can't set a limit, but can lift on
 
 test "the switch stays put when the note beside it goes, even if the list fills the panel" {
   tab = open_page()
-  tab.store(:local, drawings_key, "\"{packing.pack(List.filled(6, zigzag(1)))}\"")
+  save_before_pieces(tab, List.filled(6, zigzag(1)))
   tab.store(:local, limit_key, "3000")
   reload(tab)
   before = tab.bounding_box("No limit")

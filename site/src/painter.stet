@@ -31,11 +31,11 @@ pub BrowserStopwatch is Stopwatch {
 }
 
 // All that a picture of the water depends on.
-data Scene { on_water: List<Ring>, depth: F64, lamp: F64 }
+data Scene { on_water: List<Ring>, expected_rings: F64, lamp: F64 }
 
 live scene = Scene {
   on_water: player.on_water,
-  depth: player.rain.line_depth_at(player.time),
+  expected_rings: player.rain.exposure.expected_rings_at(player.time),
   lamp: player.lamp,
 }
 
@@ -92,5 +92,5 @@ fn paint(display: Screen, shown: Scene, columns: Columns) {
   // The picture of those rings goes on the canvas untouched.
   claim before Screen.show(_, pixels, _) { last water.picture returned made and made == pixels }
 
-  display.show(water.picture(shown.on_water, columns, shown.depth, shown.lamp), columns)
+  display.show(water.picture(shown.on_water, columns, shown.expected_rings, shown.lamp), columns)
 }

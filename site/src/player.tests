@@ -18,9 +18,9 @@ fn columns_of(tab: BrowserTab) -> Columns {
 }
 
 // Compares the canvas with a picture of just these rings, at some places.
-fn expect_water(tab: BrowserTab, shown: [Ring], depth: F64, lamp: F64, places: [Point]) {
+fn expect_water(tab: BrowserTab, shown: [Ring], expected_rings: F64, lamp: F64, places: [Point]) {
   columns = columns_of(tab)
-  pixels = water.picture(shown, columns, depth, lamp)
+  pixels = water.picture(shown, columns, expected_rings, lamp)
   scale = tab.bounding_box(css("canvas")).width / F64(columns)
   for place in places {
     (x, y) = (min(place.x, 15_999) * columns / 16_000, min(place.y, 9999) * columns / 16_000)

@@ -55,7 +55,7 @@ fn strays(
   painted = water.picture(
     rings.rings_at(shower.drops, time),
     layout.columns,
-    shower.line_depth_at(time),
+    shower.exposure.expected_rings_at(time),
     1.0,
   )
   box = tab.bounding_box(css(".puddle"))

@@ -1,4 +1,4 @@
-import ./lettering
+import ./cover { Candidate }
 import ./pond { Point, Sketch }
 import ./schedule
 import ./sketches { at, sample }
@@ -83,7 +83,7 @@ test "a dot by the edge gets all of its rings" {
   expect rings_through(shower, at(150, 300), 3600) == 8
 }
 
-fn counts(shower: Shower) -> List<Int> { shower.pictures.map(picture => Int(picture.drops)) }
+pub fn counts(shower: Shower) -> List<Int> { shower.pictures.map(picture => Int(picture.drops)) }
 
 test "sharp pictures get all of their drops, and the others share the rest" {
   plan = planner.plan(sample)
@@ -101,32 +101,6 @@ test "sharp pictures that need more than the limit share just that" {
   expect counts(Shower(plan, 579, [1, 2])) == [0, 322, 257]
   expect Shower(plan, 579, [1, 2]).sharp_need == 1111
   expect Shower(plan, 800, [0, 1, 2]).drops == Shower(plan, 800).drops
-}
-
-// The depth that the light is set for at each of three pictures' moments.
-fn lights(shower: Shower) -> List<F64> { [3600, 7500, 11_400].map(at => shower.line_depth_at(at)) }
-
-test "each picture is lit as it is when a plain limit gives it the same drops" {
-  plan = planner.plan(sample)
-  (thin, full) = (lights(Shower(plan, 321))[0], lights(Shower(plan, 1549))[0])
-
-  // At 321, the line is getting its second coat.
-  expect counts(Shower(plan, 321)) == [85, 134, 102] and thin == 2.0 * most_overlap and full > 8.0
-  expect lights(Shower(plan, 800, [1])) == [thin, full, thin]
-
-  // That goes for sharp pictures too, if the limit cuts them short.
-  expect lights(Shower(plan, 800, [0, 1, 2])) == lights(Shower(plan, 800))
-  expect lights(Shower(plan, 579, [1, 2]))[1].is_near(lights(Shower(plan, 800))[1], 0.02)
-}
-
-test "the light never jumps, and is steady with no limit or nothing sharp" {
-  plan = planner.plan(sample)
-  (mixed, plain, full) = (Shower(plan, 620, [1]), Shower(plan, 800), Shower(plan, 1549, [1]))
-  (plain_depth, full_depth) = (plain.overall().depth(), Shower(plan, 1549).line_depth_at(0))
-  for time in 0..schedule.duration_of(3) {
-    expect mixed.line_depth_at(time + 1).is_near(mixed.line_depth_at(time), 0.004)
-    expect plain.line_depth_at(time) == plain_depth and full.line_depth_at(time) == full_depth
-  }
 }
 
 type Picture = Int where 0 <= it < 4
@@ -153,14 +127,4 @@ test "the drops are those that a plain sort would put first" (
   shower = Shower(plan, allowed, sharp.map(picture => Int(picture)))
   expect shower.drops == falling.map(i => plan.picks[i].drop)
   expect counts(shower) == [0, 1, 2, 3].map(picture => falling.count(i => pictures[i] == picture))
-}
-
-test "a small thin picture beside a large sharp one is lit for the rings that it has" {
-  plan = planner.plan([[[at(8000, 5000)]], lettering.write("rain")])
-  need = Shower(plan, 1, [1]).sharp_need
-  for count in 1..8 {
-    shower = Shower(plan, need + count, [1])
-    expect shower.pictures[0].depth() == F64(count)
-    expect F64(count) <= shower.line_depth_at(3600) <= F64(count) * most_overlap
-  }
 }

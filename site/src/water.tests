@@ -46,10 +46,10 @@ test "a ring looks the same wherever it is, but for the fade behind it" {
 }
 
 // The most red, of which unlit water has little.
-fn brightest(count: Size, depth: F64, lamp: F64) -> Int {
+fn brightest(count: Size, expected_rings: F64, lamp: F64) -> Int {
   ring = Ring { center: Point { x: 8000, y: 5000 }, radius: 2000 }
   var red = 0
-  for pixel in picture(List.filled(count, ring), 512, depth, lamp).chunks(4) {
+  for pixel in picture(List.filled(count, ring), 512, expected_rings, lamp).chunks(4) {
     red = max(red, pixel[0])
   }
 

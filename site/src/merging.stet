@@ -16,12 +16,8 @@ pub fn merged(known: [Drawing], mine: [Drawing], theirs: [Drawing]) -> Merger {
   spec before = pieces_of(known)
   spec after = pieces_of(result.drawings)
 
-  // Nothing that either tab drew is lost.
-  claim every pieces in pieces_of(mine) { before.has(pieces) or after.has(pieces) }
-  claim every pieces in pieces_of(theirs) { before.has(pieces) or after.has(pieces) }
-
-  // That goes for a drawing that's just like an old one. Each tab's new copies are there, as well
-  // as the old copies that the other tab kept.
+  // Nothing that either tab drew is lost, even if it's just like an old drawing. Each tab's new
+  // copies are there, as well as the old copies that the other tab kept.
   claim every pieces: Pieces {
     keeps_copies(
       copies(known, pieces),

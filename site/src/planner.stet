@@ -44,11 +44,8 @@ pub fn plan(sketches: [Sketch]) -> Plan {
   claim cover.is_best_first(result.picks, candidates, coats)
   claim result.picks.size <= max_drops
   claim result.picks.size == max_drops or cover.none_beats(0, candidates, result.picks, coats)
-  claim every pick in result.picks {
-    any picture in 0..sketches.size { draws(pick, picture, all_lines) }
-  }
 
-  // The picture that a drop draws can be told from when it lands.
+  // Each drop draws one picture, which can be told from when it lands.
   claim every pick in result.picks {
     picture = schedule.picture_of(pick.drop)
     0 <= picture < sketches.size and draws(pick, picture, all_lines)

@@ -35,16 +35,7 @@ pub fn Ring.drop_for(self, time: Int) -> Drop {
 
 // Every ring that's on the water at a time.
 pub fn rings_at(drops: [Drop], time: Int) -> List<Ring> {
-  claim result.size <= drops.size
-  claim every ring in result {
-    any drop in drops { drop.ring_at(time) == ring }
-  }
-
-  claim every drop in drops {
-    if drop.ring_at(time) is some(ring) { result.has(ring) }
-  }
-
-  // A drop makes just one ring, since two would pile up and shine.
+  // There's one for each drop that shows, and no other. Two for one drop would pile up and shine.
   claim result.map(ring => (ring.center, Int(ring.radius)))
     == drops
       .filter(drop => drop.shows_at(time))

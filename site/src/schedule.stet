@@ -1,5 +1,5 @@
 // When each picture forms. Times are in milliseconds from the start of the shower.
-import ./rings { Drop, Ring, speed }
+import ./rings { Drop, speed }
 
 pub const max_pictures = 6
 
@@ -25,7 +25,12 @@ pub spec fn exact_moment_of(picture: Int) -> Int { first_moment + picture * gap 
 pub fn picture_of(drop: Drop) -> Int { (drop.lands_at - first_moment).floor_div(gap) + 1 }
 
 // The water is still again by this time.
-pub fn duration_of(pictures: Int) -> Int { moment_of(pictures) }
+pub fn duration_of(pictures: Int) -> Int {
+  // This is the end that `keeps_to_one_picture` speaks of.
+  claim result == exact_moment_of(pictures)
+
+  moment_of(pictures)
+}
 
 // The drop's ring is on the water at the moment of just one of the pictures, and not when the
 // shower begins or ends.
@@ -33,15 +38,4 @@ pub spec fn keeps_to_one_picture(drop: Drop, pictures: Int) -> Bool {
   not drop.shows_at(0) and not drop.shows_at(exact_moment_of(pictures)) and any own in 0..pictures {
     every picture in 0..pictures { drop.shows_at(exact_moment_of(picture)) == (picture == own) }
   }
-}
-
-// A ring that's timed for one picture never spoils another, and the shower begins and ends with
-// still water.
-pub proof fn keeps_to_its_picture(ring: Ring, own: Int, other: Int, pictures: Int) {
-  require narrowest <= ring.radius <= widest
-  require 0 <= own < pictures <= max_pictures, 0 <= other < pictures
-
-  spec drop = ring.drop_for(moment_of(own))
-  claim drop.ring_at(moment_of(other)) == if other == own { some(ring) } else { none }
-  claim drop.ring_at(0) is none and drop.ring_at(duration_of(pictures)) is none
 }

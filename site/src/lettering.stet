@@ -180,6 +180,8 @@ pub fn lay_out(typed: Str) -> (Words, Sketch) {
 
   pitch = above + letter_height + below + line_gap
   height = letter_height + pitch * F64(max(lines.size - 1, 0))
+
+  // An I has no width, and the scale is found by dividing by this.
   widest = max(lines.map(line => line.width).max() else 0.0, 1.0)
   scale = min(
     min(most_width / widest, most_height / (height + 2.0 * max(above, below))),
@@ -188,6 +190,9 @@ pub fn lay_out(typed: Str) -> (Words, Sketch) {
 
   var sketch = List<pond.Stroke>()
   for row, line in lines {
+    // These differ only for a lone letter as thin as an I, which is then a little off center.
+    // That's where it was before texts had several lines, and it stays so that its rain is the
+    // same.
     width = if lines.size == 1 { widest } else { line.width }
     margin = (F64(pond.width) - width * scale) / 2.0
     top = (F64(pond.height) - height * scale) / 2.0 + F64(row) * pitch * scale

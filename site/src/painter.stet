@@ -12,6 +12,10 @@ import ./waves { Columns }
 // The widths that the water can be worked out at. The browser scales it to fit.
 pub const sizes: List<Columns> = [512, 640, 768, 896, 1024, 1280, 1600]
 
+// The position in `sizes` to start at, before any frame has been timed. It's on the coarse side,
+// since a frame that's too fine would stutter, and quick ones reach the sharpest in four more.
+const first_size = 2
+
 // While the water moves, a frame that takes longer than this makes the next one coarser, and a
 // frame that takes under half of it makes the next one finer.
 const frame_budget = 22ms
@@ -55,7 +59,7 @@ pub fn keep_painted(canvas: HTMLCanvasElement) {
 
   display = Screen.of(canvas) else return
   var painted: Scene? = none
-  var size = 2, still_frames = 0
+  var size = first_size, still_frames = 0
   loop {
     sharpest = sharpest_for(canvas)
     if painted != @scene {

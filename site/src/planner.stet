@@ -18,6 +18,10 @@ const tries_per_mark = coats
 // Even for a dot in a corner, a quarter of the drops land on the water, so this is plenty.
 const most_misses = 100
 
+// About half of the random radii are within this. So a mark with this much room on a side soon
+// finds a ring that fits, and one with less could only have the very narrowest.
+const least_room = narrowest + 90
+
 // A ring that hugs a curve for more marks than this isn't tried. Such drops would all land in a
 // huddle inside the curve, and trace a small copy of it long before the moment.
 const longest_hug = 16
@@ -201,7 +205,7 @@ fn across(mark: Mark, side: Int) -> F64 {
 
 // This is so only where a line runs into a corner of the pond.
 fn is_cramped(mark: Mark) -> Bool {
-  [0, 1].all(side => mark.place.moved(F64(narrowest + 90), across(mark, side)) is none)
+  [0, 1].all(side => mark.place.moved(F64(least_room), across(mark, side)) is none)
 }
 
 // A wide ring lies along more of a straight line, and so tends to be picked. If they weren't

@@ -9,8 +9,9 @@ import ./schedule { gap, moment_of }
 const easing = 1500.0
 const slowest_rate = 0.04
 
-// How much longer the track is on each side of a moment, for being stretched.
-const stretch = 960
+// How much longer the track is on each side of a moment, for being stretched. That's just what
+// the clock loses in `eased` over the easing, or it would jump where the easing ends.
+const stretch = (easing * (1.0 - slowest_rate) * 2.0 / 3.0).round().to_int_clamped()
 
 // A picture is plain to see for this much of the track on each side of its moment.
 pub const plain_within = 400.0

@@ -1,6 +1,6 @@
 // Watching a shower, by way of the sample that the page opens with.
 import test_tabs { BrowserTab, css, open_blank_tab, wait }
-import ./helpers { brightness, figures, open_page, reading, settle, shines }
+import ./helpers { brightness, click_and_settle, figures, open_page, reading, settle, shines }
 
 with test_tabs
 
@@ -128,4 +128,26 @@ test "the page fits a phone, both watching and sketching" {
 test "random clicking and typing never breaks the page" {
   set_time_limit(120s)
   open_page().run_random_steps(60)
+}
+
+test "the example in README.md goes as it says" {
+  set_time_limit(120s)
+  tab = open_page()
+  for target in ["Draw your own", "Heart", "Make it rain"] { tab.click(target) }
+
+  // This is the straight side that runs up and left from the heart's point.
+  from = (8000, 8500)
+  to = (5150, 5500)
+  wait(3s)
+  expect not shines(tab, from, to)
+  wait(1600ms)
+  expect shines(tab, from, to)
+  wait(2s)
+  expect not shines(tab, from, to)
+  click_and_settle(tab, "Hold picture 1")
+  expect reading(tab) == "Lined up"
+    and figures(tab)[..2] == ["383", "100%"]
+    and shines(tab, from, to)
+  tab.type("Drops allowed", "100")
+  expect figures(tab)[..2] == ["100", "100%"]
 }

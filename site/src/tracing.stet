@@ -27,25 +27,31 @@ fn has_stayed_put(known: [Pieces], now: [Pieces], is_one_step: Bool) -> Bool {
 }
 
 // One way that the known drawings could have become the new list. `origins` has the position that
-// each drawing had, or none if it was added. `edits` is how many of the others have changed.
-data Account { origins: List<Int?> = [], edits: Int = 0 }
+// each drawing had. One that was added began at the end, after all of the known ones.
+data Account { origins: List<Int> = [], additions: Int = 0, edits: Int = 0 }
 
-fn Account.followed_by(self, origin: Int?, is_edited: Bool = false) -> Account {
-  Account { origins: @origins + [origin], edits: if is_edited { @edits + 1 } else { @edits } }
+fn Account.with_added(self, at_end: Int) -> Account {
+  Account { origins: @origins + [at_end], additions: @additions + 1, edits: @edits }
+}
+
+fn Account.with_kept(self, was: Int, is_edited: Bool) -> Account {
+  edits = if is_edited { @edits + 1 } else { @edits }
+  Account { origins: @origins + [was], additions: @additions, edits }
 }
 
 // A drawing can only have come from one that had some of its pieces, wherever on the water those
 // now are.
 fn all_accounts(known: [Pieces], now: [Pieces]) -> List<Account> {
   known_shapes = known.map(pieces => Set.of(pieces.map(it => it.shape.strokes)))
+  at_end = Int(known.size)
   var accounts: List<Account> = [Account {}]
   for pieces in now {
-    var longer = accounts.map(it => it.followed_by(none))
+    var longer = accounts.map(it => it.with_added(at_end))
     for was, shapes in known_shapes {
       if not pieces.any(it => shapes.has(it.shape.strokes)) { continue }
       is_edited = pieces != known[was]
       for it in accounts {
-        if not it.origins.has(was) { longer.push(it.followed_by(was, is_edited)) }
+        if not it.origins.has(was) { longer.push(it.with_kept(was, is_edited)) }
       }
     }
 
@@ -68,24 +74,21 @@ fn shortest_accounts(known: [Pieces], now: [Pieces]) -> List<Account> {
 }
 
 fn Account.steps(self, known_count: Size) -> Int {
-  additions = @origins.count(origin => origin is none)
-  removals = known_count - (@origins.size - additions)
-
-  // A drawing is added at the end, after all of the known ones.
-  additions + removals + @edits + moves(@origins.map(origin => origin else known_count))
+  removals = known_count - (@origins.size - @additions)
+  @additions + removals + @edits + moves(@origins)
 }
 
-// All but the longest run of positions that are still in order have been moved.
-fn moves(positions: [Int]) -> Int {
+// All but the longest run of drawings that are still in order have been moved.
+fn moves(origins: [Int]) -> Int {
   var runs = List<Int>()
-  for at, was in positions {
+  for at, was in origins {
     var longest = 0
     for earlier in 0..at {
-      if positions[earlier] <= was { longest = max(longest, runs[earlier]) }
+      if origins[earlier] <= was { longest = max(longest, runs[earlier]) }
     }
 
     runs.push(longest + 1)
   }
 
-  positions.size - (runs.max() else 0)
+  origins.size - (runs.max() else 0)
 }

@@ -36,7 +36,7 @@ The proofs are about calls that return, and don't rule out a panic. Those about 
 
 ## The rules
 
-A rule that's marked **Proved** is proved just as far as it says. Every other rule is only tested.
+A rule that's marked **Proved** is proved just as far as it says. The others are only tested, but for what older tabs do and a notice that covers the warning, which have no tests.
 
 ### Drawing
 
